@@ -1,0 +1,112 @@
+// Links between sites, and the routes along them to the recording center.
+import json { Json }
+
+pub type SiteId = distinct Int
+
+pub const center = SiteId(0)
+
+// A link carries data both ways. Its ends are kept in order, so two sites have only one link.
+pub data Link { low: SiteId, high: SiteId } where low < high
+pub Link is Json
+
+// Returns none for a link from a site to itself.
+pub fn Link.between(a: SiteId, b: SiteId) -> Link? {
+  claim if result is some(link) { link.joins(a, b) } else { a == b }
+
+  if a == b { return none }
+  Link { low: min(a, b), high: max(a, b) }
+}
+
+pub fn Link.touches(self, site: SiteId) -> Bool { @low == site or @high == site }
+
+pub fn Link.joins(self, a: SiteId, b: SiteId) -> Bool {
+  (@low == a and @high == b) or (@low == b and @high == a)
+}
+
+// The sites along a path, with the center first.
+pub type Route = List<SiteId>
+
+pub spec fn is_route(links: [Link], route: [SiteId], site: SiteId) -> Bool {
+  route.size > 0
+    and route[0] == center
+    and route[route.size - 1] == site
+    and every i in 1..route.size {
+      any link in links { link.joins(route[i - 1], route[i]) }
+    }
+}
+
+// Whether an unbroken path of these links joins the site to the center.
+pub spec fn has_route(links: [Link], site: SiteId) -> Bool {
+  any route: Route { is_route(links, route, site) }
+}
+
+// Finds one route for each site that has any, by searching outward from the center.
+pub fn find_routes(links: [Link]) -> Map<SiteId, Route> {
+  claim every site, route in result { is_route(links, route, site) }
+  claim every site: SiteId { result.has(site) == has_route(links, site) }
+
+  // A Map keeps its entries in order, so it's also the queue of sites to search from.
+  var routes = Map<SiteId, Route>(), searched: Size = 0
+  routes[center] = [center]
+  while searched < routes.size {
+    invariant routes.has(center) and searched <= routes.size
+    invariant every site, route in routes { is_route(links, route, site) }
+    invariant every i in 0..searched { has_neighbors(routes, links, routes.key_at(i)) }
+
+    add_neighbors(edit routes, links, copy routes.key_at(searched))
+    searched += 1
+  }
+
+  prove every site: SiteId {
+    every route: Route {
+      if is_route(links, route, site) { routes.has(site) }
+    }
+  } by {
+    route_is_found(routes, links, route, site)
+  }
+
+  routes
+}
+
+fn add_neighbors(edit routes: Map<SiteId, Route>, links: [Link], here: SiteId) {
+  proved require routes.has(here)
+  proved require every site, route in routes { is_route(links, route, site) }
+  claim every site, route in routes { is_route(links, route, site) }
+  claim has_neighbors(routes, links, here)
+  claim begins_with(routes, old routes)
+
+  for at, link in links {
+    invariant every site, route in routes { is_route(links, route, site) }
+    invariant has_neighbors(routes, links[..at], here)
+    invariant begins_with(routes, old routes)
+
+    if not link.touches(here) { continue }
+    there = if link.low == here { link.high } else { link.low }
+    if not routes.has(there) { routes[there] = routes[here] + [there] }
+  }
+}
+
+spec fn has_neighbors(routes: Map<SiteId, Route>, links: [Link], site: SiteId) -> Bool {
+  every link in links {
+    if link.touches(site) { routes.has(link.low) and routes.has(link.high) }
+  }
+}
+
+spec fn begins_with(routes: Map<SiteId, Route>, earlier: Map<SiteId, Route>) -> Bool {
+  earlier.size <= routes.size
+    and (every i in 0..earlier.size { routes.key_at(i) == earlier.key_at(i) })
+    and every site: SiteId {
+      if earlier.has(site) { routes.has(site) }
+    }
+}
+
+// No route can lead out of a set that has the center and all of its own sites' neighbors.
+proof fn route_is_found(routes: Map<SiteId, Route>, links: [Link], route: [SiteId], site: SiteId) {
+  require routes.has(center) and every found, _ in routes { has_neighbors(routes, links, found) }
+  require is_route(links, route, site)
+  claim routes.has(site)
+
+  if route.size > 1 {
+    route_is_found(routes, links, route[..route.size - 1], route[route.size - 2])
+  }
+}

@@ -1,0 +1,173 @@
+// What the technician has drawn, and the edits that she can make to it. A diagram knows nothing of
+// failures, so striking something out can't change one.
+import json { Json }
+import ./links { Link, SiteId, center }
+
+pub const sheet_width = 1000
+pub const sheet_height = 700
+pub const longest_name = 28
+
+pub type AreaId = distinct Int
+pub type Name = Text where not it.is_blank() and it.char_count() <= longest_name
+pub type Quota = Int where 1 <= it <= 99, "Enter a number from 1 to 99."
+
+pub data Point { x: Int, y: Int } where 0 <= x <= sheet_width and 0 <= y <= sheet_height
+pub type Role = center | relay | station(area: AreaId)
+pub data Site { name: Name, role: Role, at: Point }
+
+// `needed` is how many stations must be reporting to locate an earthquake there.
+pub data Area { name: Name, needed: Quota, at: Point }
+
+pub type Diagram {
+  pub readonly sites: Map<SiteId, Site>,
+  pub readonly areas: Map<AreaId, Area>,
+  pub readonly links: Set<Link>,
+  // There's one spare radio, so there's at most one trial link.
+  pub readonly trial: Link?,
+}
+  claim @sites.has(center)
+  claim every id, site in @sites { (site.role == :center) == (id == center) }
+  // Each station belongs to a watched area.
+  claim every _, site in @sites {
+    if site.role is :station(area) { @areas.has(area) }
+  }
+  // No link has a loose end.
+  claim every link in @links { @sites.has(link.low) and @sites.has(link.high) }
+  claim if @trial is some(link) {
+    @sites.has(link.low) and @sites.has(link.high) and not @links.has(link)
+  }
+
+pub Diagram is Json
+
+pub type Edit =
+  | add_site(SiteId, Site)
+  | rename_site(SiteId, Name)
+  | move_site(SiteId, Point)
+  | assign(SiteId, AreaId)
+  | remove_site(SiteId)
+  | add_link(Link)
+  | remove_link(Link)
+  | try_link(Link)
+  | discard_trial
+  | add_area(AreaId, Area)
+  | rename_area(AreaId, Name)
+  | move_area(AreaId, Point)
+  | set_needed(AreaId, Quota)
+  | remove_area(AreaId)
+
+pub table Refusal | reason: Str {
+  missing         | "That's no longer in the diagram."
+  taken           | "That's already in the diagram."
+  one_center      | "A network has exactly one recording center."
+  not_a_station   | "Only a station belongs to an area."
+  already_linked  | "Those two are already linked."
+  area_in_use     | "Move or remove this area's stations first."
+}
+
+pub fn Diagram.new(center_name: Name, at: Point) -> Diagram {
+  var sites = Map<SiteId, Site>()
+  sites[center] = Site { name: center_name, role: :center, at }
+  Diagram { sites, areas: Map(), links: Set(), trial: none }
+}
+
+pub fn Diagram.apply(edit self, change: Edit) {
+  claim if fails { identical(self, old self) }
+
+  // Trying the spare radio never disturbs the real network.
+  claim if change is :try_link(_) | :discard_trial {
+    @links == old @links and identical(@sites, old @sites) and identical(@areas, old @areas)
+  }
+
+  match change {
+    :add_site(id, site) => @add_site(id, site)
+    :rename_site(id, name) => @sites[id] = Site { ..@site(id), name }
+    :move_site(id, at) => @sites[id] = Site { ..@site(id), at }
+    :assign(id, area) => @assign(id, area)
+    :remove_site(id) => @remove_site(id)
+    :add_link(link) => @add_link(link)
+    :remove_link(link) => @links.retain(other => other != link)
+    :try_link(link) => @try_link(link)
+    :discard_trial => @trial = none
+    :add_area(id, area) => @add_area(id, area)
+    :rename_area(id, name) => @areas[id] = Area { ..@area(id), name }
+    :move_area(id, at) => @areas[id] = Area { ..@area(id), at }
+    :set_needed(id, needed) => @areas[id] = Area { ..@area(id), needed }
+    :remove_area(id) => @remove_area(id)
+  }
+}
+
+fn Diagram.site(self, id: SiteId) -> Site { @sites.get(id) else fail Refusal.missing }
+fn Diagram.area(self, id: AreaId) -> Area { @areas.get(id) else fail Refusal.missing }
+
+fn Diagram.add_site(edit self, id: SiteId, site: Site) {
+  if @sites.has(id) { fail Refusal.taken }
+  if site.role == :center { fail Refusal.one_center }
+  if site.role is :station(area) and not @areas.has(area) { fail Refusal.missing }
+  @sites[id] = site
+}
+
+fn Diagram.assign(edit self, id: SiteId, area: AreaId) {
+  site = @site(id)
+  if site.role is not :station(_) { fail Refusal.not_a_station }
+  if not @areas.has(area) { fail Refusal.missing }
+  @sites[id] = Site { ..site, role: :station(area) }
+}
+
+fn Diagram.remove_site(edit self, id: SiteId) {
+  if id == center { fail Refusal.one_center }
+  @links.retain(link => not link.touches(id))
+  if @trial is some(link) and link.touches(id) { @trial = none }
+  @sites.retain((other, _) => other != id)
+}
+
+fn Diagram.check_new(self, link: Link) {
+  if not @sites.has(link.low) or not @sites.has(link.high) { fail Refusal.missing }
+  if @links.has(link) { fail Refusal.already_linked }
+}
+
+// Adding the link that's on trial makes it permanent.
+fn Diagram.add_link(edit self, link: Link) {
+  @check_new(link)
+  if @trial == link { @trial = none }
+  @links.add(link)
+}
+
+fn Diagram.try_link(edit self, link: Link) {
+  @check_new(link)
+  @trial = link
+}
+
+fn Diagram.add_area(edit self, id: AreaId, area: Area) {
+  if @areas.has(id) { fail Refusal.taken }
+  @areas[id] = area
+}
+
+fn Diagram.remove_area(edit self, id: AreaId) {
+  if @sites.any((_, site) => site.role == :station(id)) { fail Refusal.area_in_use }
+  @areas.retain((other, _) => other != id)
+}
+
+pub fn Diagram.sites_with(self, role: Role) -> List<SiteId> {
+  claim every id: SiteId { result.has(id) == (@sites.get(id)?.role == role) }
+  claim every j in 0..result.size {
+    every i in 0..j { result[i] != result[j] }
+  }
+
+  @sites.keys().filter(id => @sites.get(id)?.role == role)
+}
+
+pub fn Diagram.links_and_trial(self) -> List<Link> {
+  if @trial is some(link) { @links.keys() + [link] } else { @links.keys() }
+}
+
+pub fn Diagram.unused_site_id(self) -> SiteId {
+  var number = 0
+  while @sites.has(SiteId(number)) { number += 1 }
+  SiteId(number)
+}
+
+pub fn Diagram.unused_area_id(self) -> AreaId {
+  var number = 0
+  while @areas.has(AreaId(number)) { number += 1 }
+  AreaId(number)
+}

@@ -1,0 +1,50 @@
+const here = Point { x: 0, y: 0 }
+const valley = AreaId(0)
+const relay = SiteId(1)
+const station = SiteId(2)
+const uplink = Link { low: center, high: relay }
+const shortcut = Link { low: center, high: station }
+
+// A station that reports through one relay.
+fn chain() -> Diagram {
+  var diagram = Diagram("Center", here)
+  diagram.apply(:add_area(valley, Area { name: "Valley", needed: 1, at: here }))
+  diagram.apply(:add_site(relay, Site { name: "Relay", role: :relay, at: here }))
+  diagram.apply(:add_site(station, Site { name: "Station", role: :station(valley), at: here }))
+  diagram.apply(:add_link(uplink))
+  diagram.apply(:add_link(Link { low: relay, high: station }))
+  diagram
+}
+
+test "edits that would spoil the diagram are refused" {
+  var diagram = chain()
+  expect diagram.apply(:remove_site(center)) fails Refusal.one_center
+  expect diagram.apply(:remove_area(valley)) fails Refusal.area_in_use
+  expect diagram.apply(:add_link(uplink)) fails Refusal.already_linked
+  expect diagram.apply(:try_link(uplink)) fails Refusal.already_linked
+  expect diagram.apply(:assign(relay, valley)) fails Refusal.not_a_station
+  expect diagram.apply(:assign(station, AreaId(7))) fails Refusal.missing
+  expect diagram == chain()
+}
+
+test "a site takes its links and its trial link with it" {
+  var diagram = chain()
+  diagram.apply(:try_link(shortcut))
+  diagram.apply(:remove_site(station))
+  expect diagram.links_and_trial() == [uplink]
+  diagram.apply(:remove_area(valley))
+  expect diagram.areas.is_empty()
+}
+
+test "a trial link that's kept becomes an ordinary one" {
+  var diagram = chain()
+  diagram.apply(:try_link(shortcut))
+  diagram.apply(:add_link(shortcut))
+  expect diagram.trial is none and diagram.links.has(shortcut)
+}
+
+test "a saved diagram reads back, unless a link has a loose end" {
+  saved = json.encode(chain())
+  expect json.try_decode<Diagram>(saved) == chain()
+  expect json.try_decode<Diagram>(saved.replace(`"high":2`, `"high":9`)) is none
+}

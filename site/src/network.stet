@@ -1,0 +1,79 @@
+// A diagram, and the parts of it that are struck out. A failure is only a mark beside the diagram,
+// so restoring a part has nothing to rebuild and no edit to lose.
+import json { Json }
+import ./diagram { Diagram, Edit }
+import ./links { Link, SiteId, center }
+
+// Something that can fail.
+pub type Part = site(SiteId) | link(Link)
+
+pub type Network { pub readonly diagram: Diagram, pub readonly struck: Set<Part> }
+  // A mark goes with its part, so nothing that's drawn later can start out failed.
+  claim every part in @struck { can_fail(@diagram, part) }
+
+pub Network is Json
+
+pub fn can_fail(diagram: Diagram, part: Part) -> Bool {
+  match part {
+    :site(id) => id != center and diagram.sites.has(id)
+    :link(link) => diagram.links.has(link)
+  }
+}
+
+pub fn Network.new(diagram: Diagram) -> Network { Network { diagram, struck: Set() } }
+
+pub fn Network.strike(edit self, part: Part) {
+  claim identical(@diagram, old @diagram)
+  claim @struck.has(part) == can_fail(@diagram, part)
+  claim every other: Part {
+    other == part or @struck.has(other) == (old @struck).has(other)
+  }
+
+  if can_fail(@diagram, part) { @struck.add(part) }
+}
+
+pub fn Network.restore(edit self, part: Part) {
+  claim identical(@diagram, old @diagram)
+  claim not @struck.has(part)
+  claim every other: Part {
+    other == part or @struck.has(other) == (old @struck).has(other)
+  }
+
+  @struck.swap_remove(part)
+}
+
+pub fn Network.apply(edit self, change: Edit) {
+  claim if fails { identical(self, old self) }
+  claim every part: Part {
+    @struck.has(part) == ((old @struck).has(part) and can_fail(@diagram, part))
+  }
+
+  @diagram.apply(change)
+  @struck = @struck.filter(part => can_fail(@diagram, part))
+}
+
+// These two are never called. Each states a rule about several calls, for the prover.
+
+pub fn restoring_undoes_striking(network: Network, part: Part) -> Bool {
+  require not network.struck.has(part)
+  claim result
+
+  var restored = copy network
+  restored.strike(part)
+  restored.restore(part)
+  restored == network
+}
+
+pub fn restoring_keeps_an_edit(network: Network, part: Part, change: Edit) -> Bool {
+  require not network.struck.has(part)
+  claim result
+
+  var restored = copy network, never_struck = copy network
+  restored.strike(part)
+  restored.apply(change) catch _ {}
+  restored.restore(part)
+  never_struck.apply(change) catch _ {}
+  prove identical(restored.diagram, never_struck.diagram)
+  prove every other: Part { restored.struck.has(other) == never_struck.struck.has(other) }
+  restored == never_struck
+}

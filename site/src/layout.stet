@@ -1,0 +1,46 @@
+// Where names and hairlines go on the sheet, in the sheet's own units.
+import ./diagram { Point, sheet_height, sheet_width }
+
+// The white space that a name keeps round itself. (x, y) is the middle of the name.
+pub data Label { x: F64, y: F64, half_width: F64, above: F64, below: F64 }
+pub data Line { x1: F64, y1: F64, x2: F64, y2: F64 }
+
+// Widths are estimated, and not measured, so that hairlines stay still when a name turns bold.
+pub table Lettering | letter_width: F64 {
+  plain             | 9.0
+  capitals          | 14.0
+  caption           | 5.8
+}
+
+// A name near an edge is nudged inward, so that none of it is cut off.
+pub fn Label.new(at: Point, name: Str, lettering: Lettering, caption: Str) -> Label {
+  half_width = max(width(name, lettering), width(caption, :caption)) / 2.0 + 7.0
+  above = 15.0
+  below = if caption.is_empty() { 15.0 } else { 29.0 }
+  x = F64(at.x).clamp(half_width, F64(sheet_width) - half_width)
+  y = F64(at.y).clamp(above, F64(sheet_height) - below)
+  Label { x, y, half_width, above, below }
+}
+
+fn width(text: Str, lettering: Lettering) -> F64 { F64(text.char_count()) * lettering.letter_width }
+
+// A hairline stops short of the names at its ends. If they're too close to leave room for one, it
+// runs from middle to middle, so that a link is never invisible.
+pub fn hairline(from: Label, to: Label) -> Line {
+  (dx, dy) = (to.x - from.x, to.y - from.y)
+  (leaves, arrives) = (from.exit(dx, dy), 1.0 - to.exit(-dx, -dy))
+  has_room = (arrives - leaves) * dx.hypot(dy) >= 4.0
+  (start, end) = if has_room { (leaves, arrives) } else { (0.0, 1.0) }
+  Line {
+    x1: from.x + dx * start,
+    y1: from.y + dy * start,
+    x2: from.x + dx * end,
+    y2: from.y + dy * end,
+  }
+}
+
+// The fraction of a step from the middle that's inside the label.
+fn Label.exit(self, dx: F64, dy: F64) -> F64 {
+  height = if dy < 0.0 { @above } else { @below }
+  min(@half_width / max(dx.abs(), @half_width), height / max(dy.abs(), height))
+}

@@ -1,0 +1,19 @@
+fn mill_at(x: Int, y: Int) -> Label { Label(Point { x, y }, "Mill", :plain, "") }
+
+test "a hairline stops short of both names" {
+  expect hairline(mill_at(100, 50), mill_at(300, 50))
+    == Line { x1: 125.0, y1: 50.0, x2: 275.0, y2: 50.0 }
+}
+
+test "a hairline between names that overlap is still drawn" {
+  expect hairline(mill_at(100, 50), mill_at(120, 50))
+    == Line { x1: 100.0, y1: 50.0, x2: 120.0, y2: 50.0 }
+}
+
+test "names and hairlines stay on the sheet" (a: Point, b: Point) {
+  label = Label(a, "W".repeat(28), :capitals, "caption")
+  expect label.half_width <= label.x <= 1000.0 - label.half_width
+  line = hairline(label, mill_at(b.x, b.y))
+  expect [line.x1, line.x2].all(x => 0.0 <= x <= 1000.0)
+  expect [line.y1, line.y2].all(y => 0.0 <= y <= 700.0)
+}

@@ -1,0 +1,79 @@
+// Draws the diagram, with nothing but names, hairlines and white space.
+import ./diagram { Area, AreaId, Site, sheet_height, sheet_width }
+import ./layout { Label, Lettering, hairline }
+import ./links { Link, SiteId }
+import ./state
+import ./wording
+
+live labels = Map.of(state.diagram.sites.keys(), id => (id, site_label(id)))
+
+fn site_label(id: SiteId) -> Label {
+  site = state.diagram.sites[id]
+  lettering: Lettering = if site.role == :center { :capitals } else { :plain }
+  Label(site.at, site.name, lettering, wording.caption(state.diagram, site.role))
+}
+
+pub view Sheet() {
+  <svg id="sheet" viewBox="0 0 {sheet_width} {sheet_height}" role="group" aria-label="Diagram">
+    for link in state.diagram.links_and_trial() key link {
+      <Hairline link={link}/>
+    }
+    for id, area in state.diagram.areas key id {
+      <AreaName id={id} area={area}/>
+    }
+    for id, site in state.diagram.sites key id {
+      <SiteName id={id} site={site}/>
+    }
+  </svg>
+}
+
+view Hairline(link: Link) {
+  live line = hairline(@labels[link.low], @labels[link.high])
+  live is_struck = state.struck.has(:link(link))
+  live is_carrying = [link.low, link.high].all(end => state.coverage.routes.has(end))
+
+  <g
+    class="hairline"
+    class.trial={state.diagram.trial == link}
+    class.struck={@is_struck}
+    class.faded={not @is_carrying and not @is_struck}
+    aria-label={wording.link_name(state.diagram, link)}
+  >
+    <line class="ink" x1={@line.x1} y1={@line.y1} x2={@line.x2} y2={@line.y2}/>
+  </g>
+}
+
+view SiteName(id: SiteId, site: Site) {
+  live is_struck = state.struck.has(:site(id))
+
+  <Lettered
+    label={@labels[id]}
+    name={site.name}
+    caption={wording.caption(state.diagram, site.role)}
+    class.center={site.role == :center}
+    class.relay={site.role == :relay}
+    class.station={site.role is :station(_)}
+    class.weak={state.weak_points.relays.has(id)}
+    class.struck={@is_struck}
+    class.faded={not state.coverage.routes.has(id) and not @is_struck}
+  />
+}
+
+view AreaName(id: AreaId, area: Area) {
+  live caption = wording.tally(state.coverage.reporting[id], area.needed)
+
+  <Lettered
+    label={Label(area.at, area.name, :capitals, @caption)}
+    name={area.name}
+    caption={@caption}
+    class="area"
+    class.short={state.coverage.short_areas.has(id)}
+  />
+}
+
+view Lettered(label: Label, name: Str, caption: Str, ...g) {
+  <g transform="translate({label.x} {label.y})" ...>
+    <text class="name" y="6">{name}</text>
+    if not caption.is_empty() { <text class="caption" y="21">{caption}</text> }
+  </g>
+}

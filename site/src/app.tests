@@ -10,3 +10,27 @@ test "the page opens on the sample, with its one weak relay in bold" {
   expect tab.texts(css(".area .caption"))
     == ["5 reporting, needs 3", "5 reporting, needs 3", "4 reporting, needs 3"]
 }
+
+test "the margin says what the weak relay's loss would do" {
+  tab = open_tab("/")
+  expect tab.texts(css(".headline"))
+    == ["Losing Sawmill would leave Cinder Caldera with too few stations."]
+  expect tab.texts(css("#weak-relays .detail"))
+    == ["Its loss alone leaves Cinder Caldera with 1 of the 3 it needs."]
+}
+
+test "striking out the weak relay fades what's behind it, and restoring brings all of it back" {
+  tab = open_tab("/")
+  before = tab.screen()
+  tab.click("Strike out Sawmill")
+  expect tab.texts(css(".struck .name")) == ["Sawmill"]
+  expect tab.texts(css(".station.faded .name"))
+    == ["Fumarole", "Obsidian", "North Rim", "Pumice Flat"]
+  expect tab.texts(css(".relay.faded .name")) == ["High Camp", "Raven Crag", "Windy Gap"]
+  expect tab.count(css(".hairline.faded")) == 12
+  expect tab.texts(css(".area.short .caption")) == ["only 1 reporting, needs 3"]
+  expect tab.texts(css(".headline")) == ["Too few stations are reporting from Cinder Caldera."]
+
+  tab.click("Restore Sawmill")
+  expect tab.screen() == before and tab.count(css(".faded")) == 0
+}

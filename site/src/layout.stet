@@ -22,7 +22,20 @@ pub fn Label.new(at: Point, name: Str, lettering: Lettering, caption: Str) -> La
   Label { x, y, half_width, above, below }
 }
 
-fn width(text: Str, lettering: Lettering) -> F64 { F64(text.char_count()) * lettering.letter_width }
+fn width(text: Str, lettering: Lettering) -> F64 {
+  var letters = 0.0
+  for letter in text.chars { letters += relative_width(letter) }
+  letters * lettering.letter_width
+}
+
+fn relative_width(letter: Char) -> F64 {
+  match letter {
+    ' ' | 'f' | 'i' | 'j' | 'l' | 'r' | 't' => 0.7
+    'm' | 'w' | 'A'..='Z' => 1.5
+    '\u{2e80}'..='\u{10ffff}' => 2.1  // East Asian scripts and emoji
+    else => 1.0
+  }
+}
 
 // A hairline stops short of the names at its ends. If they're too close to leave room for one, it
 // runs from middle to middle, so that a link is never invisible.

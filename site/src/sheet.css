@@ -24,6 +24,7 @@ g { transition: opacity 0.5s }
 
 .hairline { color: var(--hairline) }
 .ink { stroke: currentColor; stroke-width: 0.75px; vector-effect: non-scaling-stroke }
+.hairline.struck .ink { stroke-dasharray: 1 5; stroke: var(--ink) }
 
 @media (prefers-reduced-motion) {
   g { transition: none }

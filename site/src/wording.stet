@@ -1,6 +1,27 @@
 // The page's words for the things in a diagram.
-import ./diagram { Diagram, Role }
+import ./diagram { AreaId, Diagram, Role }
 import ./links { Link }
+import ./network { Part }
+
+pub fn listed(names: [Text]) -> Text {
+  if names.size <= 2 { return names.join(" and ") }
+  last = names.size - 1
+  "{names[..last].join(", ")} and {names[last]}"
+}
+
+expect listed(["a"]) == "a"
+expect listed(["a", "b", "c"]) == "a, b and c"
+
+pub fn area_names(diagram: Diagram, areas: [AreaId]) -> Text {
+  listed(areas.map(id => "{diagram.areas[id].name}"))
+}
+
+pub fn part_name(diagram: Diagram, part: Part) -> Text {
+  match part {
+    :site(id) => diagram.sites[id].name
+    :link(link) => link_name(diagram, link)
+  }
+}
 
 pub fn link_name(diagram: Diagram, link: Link) -> Text {
   "{diagram.sites[link.low].name} – {diagram.sites[link.high].name}"

@@ -1,0 +1,17 @@
+.page { display: grid; grid-template-columns: minmax(0, 1fr) 24rem; height: 100dvh }
+
+main { display: grid; grid-template: auto minmax(0, 1fr) / minmax(0, 1fr); min-height: 0; padding: 1.25rem 2rem 0 }
+h1 { font: 1.25rem var(--serif); letter-spacing: 0 }
+
+/* The sheet is as large as will fit, without changing its shape. */
+.desk { container-type: size; display: grid; place-items: center }
+.paper { width: min(100cqw, 100cqh * 10 / 7) }
+
+aside {
+  display: grid;
+  align-content: start;
+  gap: 1.4rem;
+  padding: 1.5rem 2rem 2rem;
+  border-left: 1px solid var(--rule);
+  overflow-y: auto;
+}

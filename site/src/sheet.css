@@ -25,6 +25,23 @@ g { transition: opacity 0.5s }
 .hairline { color: var(--hairline) }
 .ink { stroke: currentColor; stroke-width: 0.75px; vector-effect: non-scaling-stroke }
 .hairline.struck .ink { stroke-dasharray: 1 5; stroke: var(--ink) }
+.hairline.trial { color: var(--trial) }
+.hairline.trial .ink { stroke-dasharray: 7 4; stroke-width: 1.25px }
+
+/* A target is the unseen shape that takes clicks. It only shows for the keyboard's focus. */
+g[role=button] { outline: none; cursor: pointer }
+rect.target { fill: transparent }
+line.target { stroke: transparent; stroke-width: 14 }
+g:focus-visible rect.target { stroke: var(--ink); stroke-width: 0.75; stroke-dasharray: 2 2 }
+.hairline:focus-visible .ink { stroke: var(--ink); stroke-width: 2px }
+.selected .name, .link-start .name { text-decoration: underline; text-underline-offset: 2px }
+.selected.struck .name { text-decoration: underline line-through }
+.with-trial .link-start { color: var(--trial) }
+.faded:focus-visible, .faded.selected, .faded.link-start { opacity: 0.6 }
+
+@media (hover: hover) {
+  :is(.with-select, .with-strike) .hairline:hover .ink { stroke-width: 1.5px }
+}
 
 @media (prefers-reduced-motion) {
   g { transition: none }

@@ -3,6 +3,7 @@ import ./diagram { Area, AreaId, Site, sheet_height, sheet_width }
 import ./layout { Label, Lettering, hairline }
 import ./links { Link, SiteId }
 import ./state
+import ./tools { Thing }
 import ./wording
 
 live labels = Map.of(state.diagram.sites.keys(), id => (id, site_label(id)))
@@ -14,7 +15,14 @@ fn site_label(id: SiteId) -> Label {
 }
 
 pub view Sheet() {
-  <svg id="sheet" viewBox="0 0 {sheet_width} {sheet_height}" role="group" aria-label="Diagram">
+  <svg
+    id="sheet"
+    viewBox="0 0 {sheet_width} {sheet_height}"
+    role="group"
+    aria-label="Diagram"
+    class="with-{tools.tool.name}"
+    on.click={if event.target_is_self { tools.let_go() }}
+  >
     for link in state.diagram.links_and_trial() key link {
       <Hairline link={link}/>
     }
@@ -38,7 +46,12 @@ view Hairline(link: Link) {
     class.struck={@is_struck}
     class.faded={not @is_carrying and not @is_struck}
     aria-label={wording.link_name(state.diagram, link)}
+    role="button"
+    tabindex="0"
+    on.click={tools.click(:link(link))}
+    on.keydown={press_key(:link(link), event)}
   >
+    <line class="target" x1={@line.x1} y1={@line.y1} x2={@line.x2} y2={@line.y2}/>
     <line class="ink" x1={@line.x1} y1={@line.y1} x2={@line.x2} y2={@line.y2}/>
   </g>
 }
@@ -47,9 +60,11 @@ view SiteName(id: SiteId, site: Site) {
   live is_struck = state.struck.has(:site(id))
 
   <Lettered
+    thing={:site(id)}
     label={@labels[id]}
     name={site.name}
     caption={wording.caption(state.diagram, site.role)}
+    class.link-start={tools.link_start == id}
     class.center={site.role == :center}
     class.relay={site.role == :relay}
     class.station={site.role is :station(_)}
@@ -63,6 +78,7 @@ view AreaName(id: AreaId, area: Area) {
   live caption = wording.tally(state.coverage.reporting[id], area.needed)
 
   <Lettered
+    thing={:area(id)}
     label={Label(area.at, area.name, :capitals, @caption)}
     name={area.name}
     caption={@caption}
@@ -71,9 +87,35 @@ view AreaName(id: AreaId, area: Area) {
   />
 }
 
-view Lettered(label: Label, name: Str, caption: Str, ...g) {
-  <g transform="translate({label.x} {label.y})" ...>
+view Lettered(thing: Thing, label: Label, name: Str, caption: Str, ...g) {
+  <g
+    transform="translate({label.x} {label.y})"
+    role="button"
+    tabindex="0"
+    aria-label={name}
+    class.selected={tools.selection == thing}
+    on.click={tools.click(thing)}
+    on.keydown={press_key(thing, event)}
+    ...
+  >
+    <rect
+      class="target"
+      x={-label.half_width}
+      y={-label.above}
+      width={label.half_width * 2.0}
+      height={label.above + label.below}
+    />
     <text class="name" y="6">{name}</text>
     if not caption.is_empty() { <text class="caption" y="21">{caption}</text> }
   </g>
+}
+
+fn press_key(thing: Thing, event: KeyEvent) {
+  match event.key {
+    "Enter" | " " => tools.click(thing)
+    else => return
+  }
+
+  event.prevent_default()
+  event.stop_propagation()
 }

@@ -1,0 +1,20 @@
+// What the page tests share: ways to read the page back, and common steps.
+import test_tabs { BrowserTab, css }
+
+pub fn bold(tab: BrowserTab) -> List<Text> { tab.texts(css(".weak .name")) }
+pub fn faded(tab: BrowserTab) -> List<Text> { tab.texts(css(".station.faded .name")) }
+pub fn text_of(tab: BrowserTab, selector: Str) -> Text { tab.texts(css(selector)).join(" | ") }
+
+pub fn draw(tab: BrowserTab, tool: Str, from: Str, to: Str) {
+  tab.click(tool)
+  tab.click(name(from))
+  tab.click(name(to))
+}
+
+pub fn strike(tab: BrowserTab, site: Str) {
+  tab.click(css(".strike-tool"))
+  tab.click(name(site))
+}
+
+// A name or a hairline on the sheet.
+pub fn name(label: Str) -> Text { css("#sheet [aria-label='{label}']") }

@@ -1,0 +1,84 @@
+// The tool that's in hand, what's selected, and what a click on the sheet does.
+import widgets/toasts
+import ./diagram { AreaId }
+import ./links { Link, SiteId }
+import ./network { Part, can_fail }
+import ./state
+
+pub table Tool | label: Str   | hint: Str {
+  select       | "Select"     | "Click a name or a link to edit it. Drag a name to move it."
+  strike       | "Strike out" | "Click a relay, a station or a link to fail it. Click it again to restore it."
+  trial        | "Trial link" | "Click two names, or drag from one to the other, to try the spare radio there."
+  link         | "Link"       | "Click two names, or drag from one to the other, to link them."
+}
+
+// Anything on the sheet that can be clicked.
+pub type Thing = site(SiteId) | link(Link) | area(AreaId)
+
+pub var tool = Tool.select
+var last_selected: Thing? = none
+var first_end: SiteId? = none
+
+// An edit can remove what these refer to, so they're only given out while it's there.
+pub live selection: Thing? = if @last_selected is some(thing) and exists(thing) {
+  thing
+} else {
+  none
+}
+
+pub live link_start: SiteId? = if @first_end is some(id) and exists(:site(id)) { id } else { none }
+pub live is_linking = @tool is :trial | :link
+
+fn exists(thing: Thing) -> Bool {
+  match thing {
+    :site(id) => state.diagram.sites.has(id)
+    :link(link) => state.diagram.links_and_trial().has(link)
+    :area(id) => state.diagram.areas.has(id)
+  }
+}
+
+pub fn choose(chosen: Tool) {
+  @tool = chosen
+  let_go()
+}
+
+pub fn let_go() {
+  @last_selected = none
+  @first_end = none
+}
+
+pub fn select(thing: Thing) {
+  choose(:select)
+  @last_selected = thing
+}
+
+pub fn click(thing: Thing) {
+  match (@tool, thing) {
+    (:strike, :site(id)) => strike(:site(id))
+    (:strike, :link(link)) => strike(:link(link))
+    (:trial | :link, :site(id)) => if @link_start is none {
+      start_link(id)
+    } else {
+      finish_link(id)
+    }
+    else => select(thing)
+  }
+}
+
+fn strike(part: Part) {
+  if can_fail(state.diagram, part) {
+    state.toggle_strike(part)
+  } else {
+    toasts.show("The recording center and the trial link can't be struck out.")
+  }
+}
+
+pub fn start_link(id: SiteId) { @first_end = id }
+
+// A link that ends where it began is called off.
+pub fn finish_link(end: SiteId) {
+  start = @link_start else return
+  @first_end = none
+  link = Link.between(start, end) else return
+  state.apply([if @tool == :trial { :try_link(link) } else { :add_link(link) }])
+}

@@ -1,0 +1,63 @@
+import test_tabs { css, open_tab }
+import ./steps { bold, draw, faded, name, text_of }
+
+with test_tabs
+
+test "the strike tool fails a relay, shows which is next, and restores it on a second click" {
+  tab = open_tab("/")
+  steps.strike(tab, "Windy Gap")
+  expect faded(tab) == ["Pumice Flat"] and bold(tab) == ["Raven Crag", "Sawmill"]
+  expect tab.is_visible("Losing it too leaves Cinder Caldera with 1 of the 3 it needs.")
+  tab.click(name("Windy Gap"))
+  expect faded(tab) == [] and bold(tab) == ["Sawmill"]
+}
+
+test "a station or a link can fail too, but the center can't" {
+  tab = open_tab("/")
+  steps.strike(tab, "Scarp")
+  tab.click(name("Quarry – Old Mine"))
+  tab.click(name("Observatory"))
+  expect tab.texts(css("#struck-out s")) == ["Scarp", "Quarry – Old Mine"]
+  expect faded(tab) == ["Old Mine"]
+  expect tab.texts(css(".area .caption"))[1] == "3 reporting, needs 3"
+  expect tab.is_visible("The recording center and the trial link can't be struck out.")
+}
+
+test "a trial link round the weak relay ends the weakness, until the radio is tried elsewhere" {
+  tab = open_tab("/")
+  draw(tab, "Trial link", "Windy Gap", "Signal Peak")
+  expect bold(tab) == []
+  expect text_of(tab, ".headline") == "Every area can survive any single failure."
+  draw(tab, "Trial link", "Windy Gap", "Raven Crag")
+  expect bold(tab) == ["Sawmill"]
+  expect tab.attribute(css(".hairline.trial"), "aria-label") == "Raven Crag – Windy Gap"
+}
+
+test "a link that's drawn while a relay is out is still there when it's restored" {
+  tab = open_tab("/")
+  tab.click("Strike out Sawmill")
+  draw(tab, "Link", "Raven Crag", "Inlet")
+  expect faded(tab) == []
+  tab.click("Restore Sawmill")
+  expect tab.count(css(".hairline")) == 30 and bold(tab) == []
+}
+
+test "a link to itself, one that's there already and one left half drawn all add nothing" {
+  tab = open_tab("/")
+  draw(tab, "Link", "Quarry", "Quarry")
+  draw(tab, "Link", "Old Mine", "Quarry")
+  expect tab.is_visible("Those two are already linked.")
+  tab.click(name("Scarp"))
+  tab.click("Trial link")
+  tab.click(name("Inlet"))
+  expect tab.count(css(".hairline")) == 29
+  expect text_of(tab, ".hint").starts_with("From Inlet to where?")
+}
+
+test "a link can be drawn from the keyboard" {
+  tab = open_tab("/")
+  tab.click("Link")
+  tab.press_in(name("Scarp"), "enter")
+  tab.press_in(name("Tamarack"), "space")
+  expect tab.count(name("Scarp – Tamarack")) == 1
+}

@@ -25,3 +25,5 @@ aside {
   border-left: 1px solid var(--rule);
   overflow-y: auto;
 }
+
+aside, footer { outline: none }

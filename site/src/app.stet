@@ -1,5 +1,8 @@
 import widgets/toasts
 import ./findings { Headline, StruckOut, WeakPoints }
+import ./areas { Areas }
+import ./inspector { Inspector }
+import ./tools
 import ./sheet { Sheet }
 import ./toolbar { Hint, Toolbar }
 
@@ -9,12 +12,19 @@ view Page() {
       <header><h1>"Seismic Network Weak Points"</h1></header>
       <Toolbar/>
       <div class="desk"><div class="paper"><Sheet/></div></div>
-      <footer><Hint/></footer>
+      <footer tabindex="-1">
+        if tools.selection is some(thing) {
+          <Inspector thing={thing} key={thing}/>
+        } else {
+          <Hint/>
+        }
+      </footer>
     </main>
     <aside class="notes" aria-label="Findings" tabindex="-1">
       <Headline/>
       <StruckOut/>
       <WeakPoints/>
+      <Areas/>
     </aside>
     <toasts.ToastList/>
   </div>

@@ -9,7 +9,7 @@ pub const longest_name = 28
 
 pub type AreaId = distinct Int
 pub type Name = Text where not it.is_blank() and it.char_count() <= longest_name
-pub type Quota = Int where 1 <= it <= 99, "Enter a number from 1 to 99."
+pub type Quota = Int where 1 <= it <= 99
 
 pub data Point { x: Int, y: Int } where 0 <= x <= sheet_width and 0 <= y <= sheet_height
 pub type Role = center | relay | station(area: AreaId)

@@ -1,9 +1,10 @@
 // Puts what was found about a network into sentences.
 import ./coverage { Coverage }
-import ./diagram { Diagram }
+import ./diagram { AreaId, Diagram }
+import ./links { SiteId }
 import ./network { Part }
 import ./weakness { WeakPoints, Weakness }
-import ./wording { area_names, part_name }
+import ./wording { area_names, part_name, site_names }
 
 // The one thing that matters most just now.
 pub fn headline(diagram: Diagram, coverage: Coverage, weak: WeakPoints) -> Text {
@@ -42,4 +43,43 @@ fn effects(diagram: Diagram, lost: [Part], part: Part, weaknesses: [Weakness]) -
     area = diagram.areas[weakness.area]
     "{area.name} with {left[weakness.area]} of the {area.needed} it needs"
   })
+}
+
+pub fn about_site(diagram: Diagram, struck: [Part], id: SiteId) -> Text {
+  role = diagram.sites[id].role
+  if role == :center {
+    return "The recording center. A station counts only if its data gets here."
+  }
+
+  if struck.has(:site(id)) { return about_loss(diagram, struck, :site(id)) }
+  route =
+    Coverage(diagram, struck).routes.get(id) else return "It has no working path to the center."
+  if role == :relay { return about_loss(diagram, struck, :site(id)) }
+  between = route[1..route.size - 1].reversed()
+  if between.is_empty() { return "It reports straight to the center." }
+  "It reports by way of {site_names(diagram, between)}."
+}
+
+// Names the stations that report when this part works, and don't when it fails.
+pub fn about_loss(diagram: Diagram, struck: [Part], part: Part) -> Text {
+  working = Coverage(diagram, struck.filter(other => other != part)).routes
+  failed = Coverage(diagram, struck + [part]).routes
+  behind = diagram.sites.filter(
+    (id, site) => site.role is :station(_) and working.has(id) and not failed.has(id)
+  )
+  names = if behind.is_empty() { "no station" } else { site_names(diagram, behind.keys()) }
+  if struck.has(part) {
+    "Restoring it would bring back {names}."
+  } else {
+    "Losing it would silence {names}."
+  }
+}
+
+pub fn about_area(diagram: Diagram, id: AreaId) -> Text {
+  stations = diagram.sites_with(:station(id))
+  if stations.is_empty() {
+    return "No station watches it yet. Add one, or select one and change its area."
+  }
+
+  "It's watched by {site_names(diagram, stations)}."
 }

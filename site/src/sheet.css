@@ -25,6 +25,8 @@ g { transition: opacity 0.5s }
 .hairline { color: var(--hairline) }
 .ink { stroke: currentColor; stroke-width: 0.75px; vector-effect: non-scaling-stroke }
 .hairline.struck .ink { stroke-dasharray: 1 5; stroke: var(--ink) }
+.hairline:is(.selected, .on-route) { color: var(--ink) }
+.hairline:is(.selected, .on-route) .ink { stroke-width: 1.25px }
 .hairline.trial { color: var(--trial) }
 .hairline.trial .ink { stroke-dasharray: 7 4; stroke-width: 1.25px }
 

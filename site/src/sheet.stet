@@ -1,12 +1,19 @@
 // Draws the diagram, with nothing but names, hairlines and white space.
 import ./diagram { Area, AreaId, Site, sheet_height, sheet_width }
 import ./layout { Label, Lettering, hairline }
-import ./links { Link, SiteId }
+import ./links { Link, Route, SiteId }
 import ./state
 import ./tools { Thing }
 import ./wording
 
 live labels = Map.of(state.diagram.sites.keys(), id => (id, site_label(id)))
+
+// The selected site's way to the center, whose hairlines are darkened.
+live route: Route = if tools.selection is some(:site(id)) {
+  state.coverage.routes.get(id) else []
+} else {
+  []
+}
 
 fn site_label(id: SiteId) -> Label {
   site = state.diagram.sites[id]
@@ -38,10 +45,14 @@ pub view Sheet() {
 view Hairline(link: Link) {
   live line = hairline(@labels[link.low], @labels[link.high])
   live is_struck = state.struck.has(:link(link))
+  live is_on_route =
+    @route.find(link.low) is some(a) and @route.find(link.high) is some(b) and (a - b).abs() == 1
   live is_carrying = [link.low, link.high].all(end => state.coverage.routes.has(end))
 
   <g
     class="hairline"
+    class.selected={tools.selection == :link(link)}
+    class.on-route={@is_on_route}
     class.trial={state.diagram.trial == link}
     class.struck={@is_struck}
     class.faded={not @is_carrying and not @is_struck}

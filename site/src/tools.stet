@@ -1,6 +1,6 @@
 // The tool that's in hand, what's selected, and what a click on the sheet does.
 import widgets/toasts
-import ./diagram { AreaId }
+import ./diagram { AreaId, Edit }
 import ./links { Link, SiteId }
 import ./network { Part, can_fail }
 import ./state
@@ -81,4 +81,15 @@ pub fn finish_link(end: SiteId) {
   @first_end = none
   link = Link.between(start, end) else return
   state.apply([if @tool == :trial { :try_link(link) } else { :add_link(link) }])
+}
+
+pub fn remove_selection() {
+  thing = @selection else return
+  change: Edit = match thing {
+    :site(id) => :remove_site(id)
+    :link(link) => if state.diagram.trial == link { :discard_trial } else { :remove_link(link) }
+    :area(id) => :remove_area(id)
+  }
+
+  state.apply([change])
 }

@@ -1,6 +1,6 @@
 // The page's words for the things in a diagram.
 import ./diagram { AreaId, Diagram, Role }
-import ./links { Link }
+import ./links { Link, SiteId }
 import ./network { Part }
 
 pub fn listed(names: [Text]) -> Text {
@@ -14,6 +14,10 @@ expect listed(["a", "b", "c"]) == "a, b and c"
 
 pub fn area_names(diagram: Diagram, areas: [AreaId]) -> Text {
   listed(areas.map(id => "{diagram.areas[id].name}"))
+}
+
+pub fn site_names(diagram: Diagram, sites: [SiteId]) -> Text {
+  listed(sites.map(id => "{diagram.sites[id].name}"))
 }
 
 pub fn part_name(diagram: Diagram, part: Part) -> Text {

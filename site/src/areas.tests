@@ -1,0 +1,35 @@
+import test_tabs { css, open_tab }
+import ./steps { bold, strike, text_of }
+
+with test_tabs
+
+test "each area names its silent stations, whether or not it's short" {
+  tab = open_tab("/")
+  strike(tab, "Sawmill")
+  strike(tab, "Eagle Nest")
+  expect text_of(tab, "#areas .short .area-name") == "Cinder Caldera"
+  expect tab.texts(css("#areas .detail")) == [
+    "1 of 5 reporting. Silent: Fumarole, Obsidian, North Rim and Pumice Flat.",
+    "3 of 5 reporting. Silent: Scarp and Tamarack.",
+    "4 of 4 reporting.",
+  ]
+}
+
+test "asking more of an area makes more relays weak, until it's short outright" {
+  tab = open_tab("/")
+  tab.click("Need more in Larch Fault")
+  expect bold(tab) == ["Sawmill", "Eagle Nest"]
+  tab.click("Need more in Larch Fault")
+  expect bold(tab) == ["Sawmill", "Eagle Nest", "Quarry"]
+  expect text_of(tab, ".headline")
+    == "Any one of 3 relays could leave an area with too few stations."
+  tab.click("Need more in Larch Fault")
+  expect text_of(tab, "output") == "3 | 6 | 3"
+  expect text_of(tab, ".headline") == "Too few stations are reporting from Larch Fault."
+}
+
+test "an area needs at least one station" {
+  tab = open_tab("/")
+  for _ in 0..2 { tab.click("Need fewer in Cinder Caldera") }
+  expect tab.is_disabled("Need fewer in Cinder Caldera") and bold(tab) == []
+}

@@ -1,0 +1,87 @@
+// The strip below the sheet, which describes and edits whatever is selected.
+import unicode
+import ./diagram { Area, AreaId, Edit, Name, Site, longest_name }
+import ./links { Link, SiteId, center }
+import ./network { Part }
+import ./report
+import ./state
+import ./tools { Thing }
+import ./wording
+
+pub view Inspector(thing: Thing) {
+  match thing {
+    :site(id) => if state.diagram.sites.get(id) is some(site) { <SiteFields id={id} site={site}/> }
+    :area(id) => if state.diagram.areas.get(id) is some(area) { <AreaFields id={id} area={area}/> }
+    :link(link) => <LinkFields link={link}/>
+  }
+}
+
+view SiteFields(id: SiteId, site: Site) {
+  <div class="fields">
+    <NameField name={site.name} on.rename={state.apply([:rename_site(id, value)])}/>
+    if site.role is :station(current) {
+      <select
+        aria-label="Watched area"
+        value={Int(current)}
+        on.change={state.apply([:assign(id, AreaId(value))])}
+      >
+        for area_id, area in state.diagram.areas key area_id {
+          <option value={Int(area_id)}>{area.name}</option>
+        }
+      </select>
+    }
+    if id != center {
+      <StrikeButton part={:site(id)}/>
+      <RemoveButton/>
+    }
+  </div>
+  <p class="about">{report.about_site(state.diagram, state.struck, id)}</p>
+}
+
+view AreaFields(id: AreaId, area: Area) {
+  <div class="fields">
+    <NameField name={area.name} on.rename={state.apply([:rename_area(id, value)])}/>
+    <RemoveButton/>
+  </div>
+  <p class="about">{report.about_area(state.diagram, id)}</p>
+}
+
+view LinkFields(link: Link) {
+  <div class="fields">
+    <span class="title">{wording.link_name(state.diagram, link)}</span>
+    if state.diagram.trial != link { <StrikeButton part={:link(link)}/> }
+    <RemoveButton/>
+  </div>
+  <p class="about">{report.about_loss(state.diagram, state.struck, :link(link))}</p>
+}
+
+// The name changes as it's typed. A field that's left blank goes back to the last name that it
+// held.
+view NameField(name: Str, on.rename: Name) {
+  var typed: Text? = none
+
+  <input
+    id="name"
+    class="title"
+    aria-label="Name"
+    autocomplete="off"
+    maxlength={longest_name}
+    value={@typed else name}
+    on.input={
+      @typed = value
+      if Name.of(unicode.trim(value)) is some(new_name) { on.rename(new_name) }
+    }
+    on.blur={@typed = none}
+    on.keydown.enter={tools.let_go()}
+  />
+}
+
+view StrikeButton(part: Part) {
+  <button class="link toggle" on.click={state.toggle_strike(part)}>
+    if state.struck.has(part) { "Restore it" } else { "Strike it out" }
+  </button>
+}
+
+view RemoveButton() {
+  <button class="link" on.click={tools.remove_selection()}>"Remove"</button>
+}

@@ -1,0 +1,61 @@
+import test_tabs { css, open_tab }
+import ./steps { bold, faded, name, text_of }
+
+with test_tabs
+
+test "a station's route is spelled out and darkened, and goes round a failure" {
+  tab = open_tab("/")
+  tab.click(name("Sag Pond"))
+  expect text_of(tab, ".about") == "It reports by way of Quarry."
+  tab.click(name("Quarry"))
+  expect text_of(tab, ".about") == "Losing it would silence Old Mine."
+  tab.click("Strike it out")
+  expect text_of(tab, ".about") == "Restoring it would bring back Old Mine."
+  tab.click(name("Old Mine"))
+  expect text_of(tab, ".about") == "It has no working path to the center."
+  tab.click(name("Sag Pond"))
+  expect text_of(tab, ".about") == "It reports by way of Eagle Nest and Signal Peak."
+  expect tab.count(css(".on-route")) == 3
+  for link in ["Eagle Nest – Sag Pond", "Signal Peak – Eagle Nest", "Observatory – Signal Peak"] {
+    expect tab.count(css(".on-route[aria-label='{link}']")) == 1
+  }
+}
+
+test "a name changes as it's typed, and a blank one is ignored" {
+  tab = open_tab("/")
+  tab.click(name("Sawmill"))
+  tab.type("Name", " New Mill ")
+  expect bold(tab) == ["New Mill"]
+  tab.type("Name", "  ")
+  tab.click(name("Quarry"))
+  expect bold(tab) == ["New Mill"] and tab.value("Name") == "Quarry"
+}
+
+test "a station that changes area counts there, and no longer in its old one" {
+  tab = open_tab("/")
+  tab.click(name("Inlet"))
+  tab.type("Watched area", "Cinder Caldera")
+  expect text_of(tab, "#areas .detail")
+    == "6 of 6 reporting. | 5 of 5 reporting. | 3 of 3 reporting."
+  expect bold(tab) == ["Sawmill", "Ferry Hill"]
+}
+
+test "removing a struck relay takes its links and its mark with it" {
+  tab = open_tab("/")
+  tab.click("Strike out Sawmill")
+  tab.click(name("Sawmill"))
+  tab.click("Remove")
+  expect tab.count(css(".hairline")) == 24 and tab.count(css("#struck-out")) == 0
+  expect faded(tab) == ["Fumarole", "Obsidian", "North Rim", "Pumice Flat"]
+}
+
+test "a link can be removed, but not an area that has stations" {
+  tab = open_tab("/")
+  tab.click(name("Quarry – Old Mine"))
+  tab.click("Remove")
+  expect faded(tab) == ["Old Mine"]
+  tab.click(name("Mirror Lake"))
+  tab.click("Remove")
+  expect tab.is_visible("Move or remove this area's stations first.")
+  expect text_of(tab, ".about") == "It's watched by Inlet, Boathouse, Heron Bay and Spillway."
+}

@@ -3,10 +3,6 @@
 main { display: grid; grid-template: auto auto minmax(0, 1fr) auto / minmax(0, 1fr); min-height: 0; padding: 1.25rem 2rem 0 }
 h1 { font: 1.25rem var(--serif); letter-spacing: 0 }
 
-/* The sheet is as large as will fit, without changing its shape. */
-.desk { container-type: size; display: grid; place-items: center }
-.paper { width: min(100cqw, 100cqh * 10 / 7) }
-
 /* Its height is fixed, so that the sheet doesn't shift under the pointer when it changes. */
 footer {
   display: grid;

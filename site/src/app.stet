@@ -11,7 +11,7 @@ view Page() {
     <main>
       <header><h1>"Seismic Network Weak Points"</h1></header>
       <Toolbar/>
-      <div class="desk"><div class="paper"><Sheet/></div></div>
+      <Sheet/>
       <footer tabindex="-1">
         if tools.selection is some(thing) {
           <Inspector thing={thing} key={thing}/>

@@ -57,3 +57,11 @@ fn Label.exit(self, dx: F64, dy: F64) -> F64 {
   height = if dy < 0.0 { @above } else { @below }
   min(@half_width / max(dx.abs(), @half_width), height / max(dy.abs(), height))
 }
+
+pub fn Label.covers(self, point: Point) -> Bool {
+  (F64(point.x) - @x).abs() <= @half_width and @y - @above <= F64(point.y) <= @y + @below
+}
+
+pub fn nearest_point(x: Int, y: Int) -> Point {
+  Point { x: x.clamp(0, sheet_width), y: y.clamp(0, sheet_height) }
+}

@@ -1,6 +1,9 @@
+.desk { min-height: 0 }
+.desk :global(button) { border: 0; color: var(--quiet); background: none }
+
 svg {
   display: block;
-  width: 100%;
+  touch-action: none;
   color: var(--ink);
   text-anchor: middle;
   user-select: none;
@@ -29,6 +32,8 @@ g { transition: opacity 0.5s }
 .hairline:is(.selected, .on-route) .ink { stroke-width: 1.25px }
 .hairline.trial { color: var(--trial) }
 .hairline.trial .ink { stroke-dasharray: 7 4; stroke-width: 1.25px }
+.unfinished { pointer-events: none }
+.with-trial .unfinished { stroke: var(--trial); stroke-dasharray: 7 4 }
 
 /* A target is the unseen shape that takes clicks. It only shows for the keyboard's focus. */
 g[role=button] { outline: none; cursor: pointer }

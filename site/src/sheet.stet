@@ -1,7 +1,9 @@
 // Draws the diagram, with nothing but names, hairlines and white space.
+import extra/zoomable { Zoomable }
 import ./diagram { Area, AreaId, Site, sheet_height, sheet_width }
 import ./layout { Label, Lettering, hairline }
 import ./links { Link, Route, SiteId }
+import ./pointer
 import ./state
 import ./tools { Thing }
 import ./wording
@@ -18,18 +20,36 @@ live route: Route = if tools.selection is some(:site(id)) {
 fn site_label(id: SiteId) -> Label {
   site = state.diagram.sites[id]
   lettering: Lettering = if site.role == :center { :capitals } else { :plain }
-  Label(site.at, site.name, lettering, wording.caption(state.diagram, site.role))
+  Label(
+    pointer.shown_at(:site(id), site.at),
+    site.name,
+    lettering,
+    wording.caption(state.diagram, site.role),
+  )
 }
 
+// The frame takes the pointer while it's panned, so moves are heard from outside it.
 pub view Sheet() {
+  <div
+    class="desk"
+    on.pointermove={pointer.move(event)}
+    on.pointerup={pointer.up(event, @labels)}
+    on.pointercancel={pointer.cancel()}
+  >
+    <Zoomable label="Sheet" fills={true} most={4.0}><Drawing/></Zoomable>
+  </div>
+}
+
+view Drawing() {
   <svg
     id="sheet"
     viewBox="0 0 {sheet_width} {sheet_height}"
     role="group"
     aria-label="Diagram"
     class="with-{tools.tool.name}"
-    on.click={if event.target_is_self { tools.let_go() }}
+    on.pointerdown={if event.target_is_self { pointer.down(none, event) }}
   >
+    <UnfinishedLink/>
     for link in state.diagram.links_and_trial() key link {
       <Hairline link={link}/>
     }
@@ -59,12 +79,26 @@ view Hairline(link: Link) {
     aria-label={wording.link_name(state.diagram, link)}
     role="button"
     tabindex="0"
-    on.click={tools.click(:link(link))}
+    on.pointerdown={pointer.down(:link(link), event)}
     on.keydown={press_key(:link(link), event)}
   >
     <line class="target" x1={@line.x1} y1={@line.y1} x2={@line.x2} y2={@line.y2}/>
     <line class="ink" x1={@line.x1} y1={@line.y1} x2={@line.x2} y2={@line.y2}/>
   </g>
+}
+
+// A link that's being drawn follows the pointer, and snaps to the name that's under it.
+view UnfinishedLink() {
+  start = tools.link_start else return
+  at = pointer.position else return
+  end = pointer.site_under_pointer(@labels)
+
+  if end == start { return }
+
+  line =
+    hairline(@labels[start], if end is some(id) { @labels[id] } else { Label(at, "", :plain, "") })
+
+  <line class="ink unfinished" x1={line.x1} y1={line.y1} x2={line.x2} y2={line.y2}/>
 }
 
 view SiteName(id: SiteId, site: Site) {
@@ -90,7 +124,7 @@ view AreaName(id: AreaId, area: Area) {
 
   <Lettered
     thing={:area(id)}
-    label={Label(area.at, area.name, :capitals, @caption)}
+    label={Label(pointer.shown_at(:area(id), area.at), area.name, :capitals, @caption)}
     name={area.name}
     caption={@caption}
     class="area"
@@ -105,7 +139,11 @@ view Lettered(thing: Thing, label: Label, name: Str, caption: Str, ...g) {
     tabindex="0"
     aria-label={name}
     class.selected={tools.selection == thing}
-    on.click={tools.click(thing)}
+    on.pointerdown={
+      event.stop_propagation()  // Otherwise the frame would pan.
+      pointer.down(thing, event)
+    }
+    on.pointermove={}
     on.keydown={press_key(thing, event)}
     ...
   >
@@ -124,6 +162,10 @@ view Lettered(thing: Thing, label: Label, name: Str, caption: Str, ...g) {
 fn press_key(thing: Thing, event: KeyEvent) {
   match event.key {
     "Enter" | " " => tools.click(thing)
+    "ArrowLeft" => tools.nudge(thing, -10, 0)
+    "ArrowRight" => tools.nudge(thing, 10, 0)
+    "ArrowUp" => tools.nudge(thing, 0, -10)
+    "ArrowDown" => tools.nudge(thing, 0, 10)
     else => return
   }
 

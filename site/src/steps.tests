@@ -18,3 +18,9 @@ pub fn strike(tab: BrowserTab, site: Str) {
 
 // A name or a hairline on the sheet.
 pub fn name(label: Str) -> Text { css("#sheet [aria-label='{label}']") }
+
+pub fn click_at(tab: BrowserTab, x: F64, y: F64) {
+  tab.point_at(css("#sheet"), x, y)
+  tab.pointer_down()
+  tab.pointer_up()
+}

@@ -1,0 +1,84 @@
+// Turns presses and drags on the sheet into clicks, moves and links. Nothing is edited until a drag
+// ends, so one that's interrupted leaves the diagram as it was.
+import page
+import ./diagram { Point, sheet_height, sheet_width }
+import ./layout { Label, nearest_point }
+import ./links { SiteId }
+import ./state
+import ./tools { Thing }
+
+// How many screen pixels a press may wander and still be a click.
+const slack = 6.0
+
+type Press { id: Int, x: F64, y: F64, thing: Thing?, from: Point, is_drag: Bool = false }
+
+var press: Press? = none
+
+// Where the pointer last was on the sheet.
+pub var position: Point? = none
+
+// Where to draw a name, allowing for a drag that's under way.
+pub fn shown_at(thing: Thing, at: Point) -> Point {
+  held = @press else return at
+  now = @position else return at
+  if not held.is_drag or held.thing != thing or draws_link(thing) { return at }
+  nearest_point(at.x + now.x - held.from.x, at.y + now.y - held.from.y)
+}
+
+fn draws_link(thing: Thing) -> Bool { tools.is_linking and thing is :site(_) }
+
+// `thing` is none for a press on white space.
+pub fn down(thing: Thing?, event: PointerEvent) {
+  if event.button != 0 { return }
+  if @press is some(held) and held.id != event.id { return cancel() }
+  from = point_of(event) else return
+  @press = Press { id: event.id, x: event.client_x, y: event.client_y, thing, from }
+  @position = from
+}
+
+pub fn move(event: PointerEvent) {
+  if @press is some(other) and other.id != event.id { return }
+  if @press is not none or tools.is_linking { @position = point_of(event) }
+  held = @press else return
+  if held.is_drag or (event.client_x - held.x).hypot(event.client_y - held.y) <= slack { return }
+  @press = Press { ..held, is_drag: true }
+  if tools.is_linking and held.thing is some(:site(id)) { tools.start_link(id) }
+}
+
+pub fn up(event: PointerEvent, labels: Map<SiteId, Label>) {
+  move(event)
+  held = @press else return
+  if held.id != event.id { return }
+  match held.thing {
+    none => if not held.is_drag { tools.let_go() }
+    some(thing) if not held.is_drag => tools.click(thing)
+    some(:site(start)) if tools.is_linking =>
+      tools.finish_link(site_under_pointer(labels) else start)
+    some(thing) => if tools.place_of(thing) is some(at) { tools.move(thing, shown_at(thing, at)) }
+  }
+
+  @press = none
+}
+
+pub fn cancel() {
+  if @press is some(held) and held.is_drag and tools.is_linking { tools.let_go() }
+  @press = none
+}
+
+pub fn site_under_pointer(labels: Map<SiteId, Label>) -> SiteId? {
+  at = try @position
+  labels.keys().last_where(id => labels[id].covers(at))
+}
+
+// The drawing is centered in its element, which may be wider or taller than it is.
+fn point_of(event: PointerEvent) -> Point? {
+  sheet = try page.rect("#sheet")
+  (width, height) = (F64(sheet_width), F64(sheet_height))
+  scale = min(sheet.width / width, sheet.height / height)
+  x = width / 2.0 + (event.client_x - sheet.x - sheet.width / 2.0) / scale
+  y = height / 2.0 + (event.client_y - sheet.y - sheet.height / 2.0) / scale
+  Point {
+    x: x.round().to_int_clamped(0, sheet_width),
+    y: y.round().to_int_clamped(0, sheet_height),
+  }
+}

@@ -1,0 +1,100 @@
+import test_tabs { BrowserTab, css, open_tab }
+import ./steps { bold, name, text_of }
+
+with test_tabs
+
+fn open_wide() -> BrowserTab {
+  tab = open_tab("/")
+  tab.resize(1448, 900)
+  tab
+}
+
+// Presses on Windy Gap, and drags to a point of the sheet without letting go.
+fn pull_windy_gap(tab: BrowserTab, x: F64, y: F64) {
+  tab.point_at(css("#sheet"), 405.0, 300.0)
+  tab.pointer_down()
+  tab.point_at(css("#sheet"), x, y)
+}
+
+fn windy_gap(tab: BrowserTab) -> Text? { tab.attribute(name("Windy Gap"), "transform") }
+
+test "a name follows a drag, with its hairlines, and stays where it's dropped" {
+  tab = open_wide()
+  tab.click(css(".strike-tool"))
+  pull_windy_gap(tab, 320.0, 310.0)
+  expect tab.attribute(css("[aria-label='Windy Gap – Sawmill'] .ink"), "x1") == "320"
+  tab.pointer_up()
+  tab.point_at(css("#sheet"), 600.0, 80.0)
+  expect windy_gap(tab) == "translate(320 310)" and tab.count(css(".struck")) == 0
+}
+
+test "dragging from one name to another draws a link, and dragging to nowhere doesn't" {
+  tab = open_wide()
+  tab.click("Trial link")
+  pull_windy_gap(tab, 620.0, 80.0)
+  expect tab.count(css(".unfinished")) == 1
+  tab.pointer_up()
+  expect tab.count(css(".unfinished")) == 0 and tab.count(css(".hairline")) == 29
+
+  pull_windy_gap(tab, 565.0, 385.0)
+  tab.pointer_up()
+  expect tab.attribute(css(".hairline.trial"), "aria-label") == "Windy Gap – Signal Peak"
+  expect bold(tab) == [] and windy_gap(tab) == "translate(405 300)"
+}
+
+test "a touch that's interrupted moves nothing, and the next tap still works" {
+  tab = open_wide()
+  tab.finger_down(css("#sheet"), 405.0, 300.0)
+  tab.finger_move(css("#sheet"), 405.0, 60.0)
+  expect windy_gap(tab) == "translate(405 60)"
+  tab.cancel_touch()
+  expect windy_gap(tab) == "translate(405 300)"
+  tab.tap(name("Quarry"))
+  expect text_of(tab, ".selected .name") == "Quarry"
+}
+
+test "a drag still lands under the pointer once the sheet is zoomed" {
+  tab = open_wide()
+  tab.click("Zoom in")
+  test_tabs.wait(1s)
+  pull_windy_gap(tab, 450.0, 330.0)
+  tab.pointer_up()
+  expect windy_gap(tab) == "translate(450 330)"
+}
+
+test "a click on a hairline selects it, and one on white space lets it go" {
+  tab = open_wide()
+  steps.click_at(tab, 580.0, 470.0)
+  expect text_of(tab, ".title") == "Observatory – Signal Peak"
+  steps.click_at(tab, 620.0, 80.0)
+  expect tab.count(css(".selected")) == 0
+}
+
+test "the arrow keys move a name" {
+  tab = open_tab("/")
+  tab.press_in(name("Windy Gap"), "right")
+  tab.press_in(name("Windy Gap"), "up")
+  expect windy_gap(tab) == "translate(415 290)"
+}
+
+test "a link lands on the name under the pointer, whatever the window's shape" {
+  tab = open_tab("/")
+  tab.click("Trial link")
+  for (width, height, x, y, end) in [
+    (1900, 600, 905.0, 605.0, "Old Mine"), (1000, 1200, 75.0, 235.0, "Fumarole"),
+  ] {
+    tab.resize(width, height)
+    pull_windy_gap(tab, x, y)
+    tab.pointer_up()
+    expect tab.attribute(css(".hairline.trial"), "aria-label") == "Windy Gap – {end}"
+  }
+}
+
+test "a double click strikes a relay out and restores it, and doesn't zoom" {
+  tab = open_wide()
+  tab.click(css(".strike-tool"))
+  before = tab.bounding_box(name("Quarry"))
+  tab.double_click(name("Sawmill"))
+  test_tabs.wait(1s)
+  expect tab.count(css(".struck")) == 0 and tab.bounding_box(name("Quarry")) == before
+}

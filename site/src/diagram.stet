@@ -64,6 +64,10 @@ pub table Refusal | reason: Str {
   area_in_use     | "Move or remove this area's stations first."
 }
 
+pub fn Point.squared_distance(self, other: Point) -> Int {
+  (@x - other.x).pow(2) + (@y - other.y).pow(2)
+}
+
 pub fn Diagram.new(center_name: Name, at: Point) -> Diagram {
   var sites = Map<SiteId, Site>()
   sites[center] = Site { name: center_name, role: :center, at }

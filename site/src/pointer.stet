@@ -50,7 +50,7 @@ pub fn up(event: PointerEvent, labels: Map<SiteId, Label>) {
   held = @press else return
   if held.id != event.id { return }
   match held.thing {
-    none => if not held.is_drag { tools.let_go() }
+    none => if not held.is_drag { tools.click_white_space(held.from) }
     some(thing) if not held.is_drag => tools.click(thing)
     some(:site(start)) if tools.is_linking =>
       tools.finish_link(site_under_pointer(labels) else start)

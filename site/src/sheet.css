@@ -39,6 +39,8 @@ g { transition: opacity 0.5s }
 g[role=button] { outline: none; cursor: pointer }
 rect.target { fill: transparent }
 line.target { stroke: transparent; stroke-width: 14 }
+svg:not(.with-select, .with-strike) .hairline { pointer-events: none }
+.with-station, .with-relay, .with-area { cursor: crosshair }
 g:focus-visible rect.target { stroke: var(--ink); stroke-width: 0.75; stroke-dasharray: 2 2 }
 .hairline:focus-visible .ink { stroke: var(--ink); stroke-width: 2px }
 .selected .name, .link-start .name { text-decoration: underline; text-underline-offset: 2px }

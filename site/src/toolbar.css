@@ -14,6 +14,7 @@
 .tools .trial-tool[aria-pressed=true] { color: var(--trial) }
 
 .hint { font: italic 1.0625rem var(--serif) }
+.hint button { margin-left: 1rem }
 .legend { display: flex; flex-wrap: wrap; gap: 0 1.25rem; color: var(--quiet); font: 0.9375rem var(--serif) }
 .legend b { font-weight: 700 }
 .pale { opacity: 0.5 }

@@ -1,4 +1,5 @@
 // The row of tools above the sheet.
+import ./additions { emptiest_point }
 import ./tools { Tool }
 import ./state
 
@@ -22,6 +23,11 @@ pub view Hint() {
       "From {state.diagram.sites[id].name} to where? Click the other end, or an empty spot to cancel."
     } else {
       {tools.tool.hint}
+    }
+    if tools.is_adding {
+      <button class="link" on.click={tools.click_white_space(emptiest_point(state.diagram))}>
+        "Put it anywhere"
+      </button>
     }
   </p>
   <p class="legend">

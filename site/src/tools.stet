@@ -1,5 +1,7 @@
 // The tool that's in hand, what's selected, and what a click on the sheet does.
+import browser
 import widgets/toasts
+import ./additions
 import ./diagram { AreaId, Edit, Point }
 import ./layout { nearest_point }
 import ./links { Link, SiteId }
@@ -11,6 +13,9 @@ pub table Tool | label: Str   | hint: Str {
   strike       | "Strike out" | "Click a relay, a station or a link to fail it. Click it again to restore it."
   trial        | "Trial link" | "Click two names, or drag from one to the other, to try the spare radio there."
   link         | "Link"       | "Click two names, or drag from one to the other, to link them."
+  station      | "+ Station"  | "Click where the station should go. It joins the nearest area."
+  relay        | "+ Relay"    | "Click where the relay should go."
+  area         | "+ Area"     | "Click where the area's name should go."
 }
 
 // Anything on the sheet that can be clicked.
@@ -29,6 +34,7 @@ pub live selection: Thing? = if @last_selected is some(thing) and exists(thing) 
 
 pub live link_start: SiteId? = if @first_end is some(id) and exists(:site(id)) { id } else { none }
 pub live is_linking = @tool is :trial | :link
+pub live is_adding = @tool is :station | :relay | :area
 
 fn exists(thing: Thing) -> Bool {
   match thing {
@@ -64,6 +70,32 @@ pub fn click(thing: Thing) {
     }
     else => select(thing)
   }
+}
+
+pub fn click_white_space(at: Point) {
+  (site, area) = (state.diagram.unused_site_id(), state.diagram.unused_area_id())
+  match @tool {
+    :station => add(:site(site), additions.new_station(state.diagram, site, at))
+    :relay => add(:site(site), [additions.new_relay(state.diagram, site, at)])
+    :area => add(:area(area), [additions.new_area(state.diagram, area, at)])
+    else => let_go()
+  }
+}
+
+fn add(thing: Thing, edits: [Edit]) {
+  state.apply(edits)
+  select(thing)
+  offer_name()
+}
+
+// Selects the made-up name in its field, so that typing replaces it.
+action offer_name() {
+  restart if running
+
+  await next_draw()
+  field = document.query_selector("#name")?.as<HTMLInputElement>() else return
+  field.focus()
+  field.select()
 }
 
 fn strike(part: Part) {

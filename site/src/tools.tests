@@ -61,3 +61,27 @@ test "a link can be drawn from the keyboard" {
   tab.press_in(name("Tamarack"), "space")
   expect tab.count(name("Scarp – Tamarack")) == 1
 }
+
+test "a new station joins the nearest area, ready to be named, and counts once it's linked" {
+  tab = open_tab("/")
+  tab.click("+ Station")
+  steps.click_at(tab, 940.0, 280.0)
+  expect tab.is_focused("Name") and tab.value("Name") == "Station 1"
+  tab.press("x")
+  expect tab.texts(css("#areas .detail"))[1] == "5 of 6 reporting. Silent: x."
+  draw(tab, "Link", "x", "Eagle Nest")
+  expect tab.texts(css("#areas .detail"))[1] == "6 of 6 reporting."
+}
+
+test "relays and areas can be added without pointing, and get names of their own" {
+  tab = open_tab("/")
+  for tool in ["+ Relay", "+ Relay", "+ Area"] {
+    tab.click(tool)
+    tab.click("Put it anywhere")
+  }
+
+  expect text_of(tab, ".relay.faded .name") == "Relay 1 | Relay 2"
+  expect text_of(tab, ".headline") == "Too few stations are reporting from Area 1."
+  tab.click("Remove")
+  expect tab.count(css(".area")) == 3
+}

@@ -1,0 +1,56 @@
+// Chooses a name, an area and a place for something that's being added to a diagram.
+import ./diagram { Area, AreaId, Diagram, Edit, Name, Point, Site, sheet_height, sheet_width }
+import ./links { SiteId }
+
+// It takes three arrival times to fix an epicenter.
+const usual_quota = 3
+
+pub fn new_area(diagram: Diagram, id: AreaId, at: Point) -> Edit {
+  :add_area(id, Area { name: unused_name(diagram, "Area"), needed: usual_quota, at })
+}
+
+pub fn new_relay(diagram: Diagram, id: SiteId, at: Point) -> Edit {
+  :add_site(id, Site { name: unused_name(diagram, "Relay"), role: :relay, at })
+}
+
+// A station joins the nearest area. If there's none, it starts one.
+pub fn new_station(diagram: Diagram, id: SiteId, at: Point) -> List<Edit> {
+  area = nearest_area(diagram, at) else diagram.unused_area_id()
+  station =
+    Edit.add_site(id, Site { name: unused_name(diagram, "Station"), role: :station(area), at })
+  if diagram.areas.has(area) { return [station] }
+  beside = Point { x: at.x, y: if at.y < 120 { at.y + 80 } else { at.y - 80 } }
+  [new_area(diagram, area, beside), station]
+}
+
+// An area is as near as its name or the nearest of its stations.
+fn nearest_area(diagram: Diagram, at: Point) -> AreaId? {
+  var places = diagram.areas.map((id, area) => (id, area.at))
+  for _, site in diagram.sites {
+    if site.role is :station(id) { places.push((id, site.at)) }
+  }
+
+  places.min_by(((_, place)) => place.squared_distance(at)).map(((id, _)) => id)
+}
+
+fn unused_name(diagram: Diagram, kind: Str) -> Name {
+  names = diagram.sites.map((_, site) => site.name) + diagram.areas.map((_, area) => area.name)
+  var number = 1
+  while names.any(name => name == "{kind} {number}") { number += 1 }
+  "{kind} {number}"
+}
+
+// The point that's farthest from any name, for someone who can't point at one.
+pub fn emptiest_point(diagram: Diagram) -> Point {
+  taken = diagram.sites.map((_, site) => site.at) + diagram.areas.map((_, area) => area.at)
+  var best = Point { x: 0, y: 0 }, most_room = -1
+  for x in 100..sheet_width - 50 by 50 {
+    for y in 100..sheet_height - 50 by 50 {
+      point = Point { x, y }
+      room = taken.map(other => other.squared_distance(point)).min() else 0
+      if room > most_room { (best, most_room) = (point, room) }
+    }
+  }
+
+  best
+}

@@ -3,6 +3,7 @@ import ./findings { Headline, StruckOut, WeakPoints }
 import ./areas { Areas }
 import ./inspector { Inspector }
 import ./tools
+import ./radio { SpareRadio }
 import ./sheet { Sheet }
 import ./toolbar { Hint, Toolbar }
 
@@ -24,6 +25,7 @@ view Page() {
       <Headline/>
       <StruckOut/>
       <WeakPoints/>
+      <SpareRadio/>
       <Areas/>
     </aside>
     <toasts.ToastList/>

@@ -164,6 +164,8 @@ pub fn Diagram.links_and_trial(self) -> List<Link> {
   if @trial is some(link) { @links.keys() + [link] } else { @links.keys() }
 }
 
+pub fn Diagram.without_trial(self) -> Diagram { Diagram { ..self, trial: none } }
+
 pub fn Diagram.unused_site_id(self) -> SiteId {
   var number = 0
   while @sites.has(SiteId(number)) { number += 1 }

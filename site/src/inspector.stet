@@ -49,7 +49,7 @@ view AreaFields(id: AreaId, area: Area) {
 view LinkFields(link: Link) {
   <div class="fields">
     <span class="title">{wording.link_name(state.diagram, link)}</span>
-    if state.diagram.trial != link { <StrikeButton part={:link(link)}/> }
+    <StrikeButton part={:link(link)}/>
     <RemoveButton/>
   </div>
   <p class="about">{report.about_loss(state.diagram, state.struck, :link(link))}</p>

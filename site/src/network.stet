@@ -16,7 +16,7 @@ pub Network is Json
 pub fn can_fail(diagram: Diagram, part: Part) -> Bool {
   match part {
     :site(id) => id != center and diagram.sites.has(id)
-    :link(link) => diagram.links.has(link)
+    :link(link) => diagram.links.has(link) or diagram.trial == link
   }
 }
 

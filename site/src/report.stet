@@ -3,8 +3,9 @@ import ./coverage { Coverage }
 import ./diagram { AreaId, Diagram }
 import ./links { SiteId }
 import ./network { Part }
+import ./trial { Verdict }
 import ./weakness { WeakPoints, Weakness }
-import ./wording { area_names, part_name, site_names }
+import ./wording { area_names, part_name, part_names, site_names }
 
 // The one thing that matters most just now.
 pub fn headline(diagram: Diagram, coverage: Coverage, weak: WeakPoints) -> Text {
@@ -43,6 +44,34 @@ fn effects(diagram: Diagram, lost: [Part], part: Part, weaknesses: [Weakness]) -
     area = diagram.areas[weakness.area]
     "{area.name} with {left[weakness.area]} of the {area.needed} it needs"
   })
+}
+
+// `remaining` has the weaknesses that are left with the trial link in place.
+pub fn verdict(diagram: Diagram, trial: Verdict, remaining: [Weakness]) -> Text {
+  short_areas = Coverage(diagram, []).short_areas
+  helps = not (trial.revived.is_empty() and trial.cured.is_empty())
+  var text: Text = opening(helps, remaining.is_empty() and short_areas.is_empty())
+  if not trial.revived.is_empty() {
+    text += " It gives {area_names(diagram, trial.revived)} enough stations."
+  }
+
+  for id, area in diagram.areas {
+    parts = trial.cured.filter(weakness => weakness.area == id).map(weakness => weakness.part)
+    if parts.is_empty() { continue }
+    text += " {area.name} no longer depends on {part_names(diagram, parts, "or")}."
+  }
+
+  weak_parts = remaining.map(weakness => weakness.part)
+  if not short_areas.is_empty() { text += " Still short: {area_names(diagram, short_areas)}." }
+  if not weak_parts.is_empty() { text += " Still weak: {part_names(diagram, weak_parts)}." }
+  text
+}
+
+table opening(helps: Bool, is_all_safe: Bool) -> Str {
+  true  | true  => "The weakness is gone."
+  true  | false => "It helps."
+  false | true  => "There's no weakness for it to mend."
+  false | false => "It's no help there."
 }
 
 pub fn about_site(diagram: Diagram, struck: [Part], id: SiteId) -> Text {

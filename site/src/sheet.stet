@@ -20,12 +20,18 @@ live route: Route = if tools.selection is some(:site(id)) {
 fn site_label(id: SiteId) -> Label {
   site = state.diagram.sites[id]
   lettering: Lettering = if site.role == :center { :capitals } else { :plain }
-  Label(
-    pointer.shown_at(:site(id), site.at),
-    site.name,
-    lettering,
-    wording.caption(state.diagram, site.role),
-  )
+  Label(pointer.shown_at(:site(id), site.at), site.name, lettering, caption_of(id, site))
+}
+
+// What's written in small type under a site's name.
+fn caption_of(id: SiteId, site: Site) -> Text {
+  is_weak_alone = state.weak_points.alone.any(weakness => weakness.part == :site(id))
+  match site.role {
+    :center => "recording center"
+    :station(area) => state.diagram.areas[area].name
+    :relay if state.weak_points.relays.has(id) and not is_weak_alone => "if it fails too"
+    :relay => ""
+  }
 }
 
 // The frame takes the pointer while it's panned, so moves are heard from outside it.
@@ -108,7 +114,7 @@ view SiteName(id: SiteId, site: Site) {
     thing={:site(id)}
     label={@labels[id]}
     name={site.name}
-    caption={wording.caption(state.diagram, site.role)}
+    caption={caption_of(id, site)}
     class.link-start={tools.link_start == id}
     class.center={site.role == :center}
     class.relay={site.role == :relay}

@@ -102,7 +102,7 @@ fn strike(part: Part) {
   if can_fail(state.diagram, part) {
     state.toggle_strike(part)
   } else {
-    toasts.show("The recording center and the trial link can't be struck out.")
+    toasts.show("The recording center can't be struck out.")
   }
 }
 

@@ -20,7 +20,7 @@ test "a station or a link can fail too, but the center can't" {
   expect tab.texts(css("#struck-out s")) == ["Scarp", "Quarry – Old Mine"]
   expect faded(tab) == ["Old Mine"]
   expect tab.texts(css(".area .caption"))[1] == "3 reporting, needs 3"
-  expect tab.is_visible("The recording center and the trial link can't be struck out.")
+  expect tab.is_visible("The recording center can't be struck out.")
 }
 
 test "a trial link round the weak relay ends the weakness, until the radio is tried elsewhere" {

@@ -54,7 +54,7 @@ fn parts_that_can_fail(diagram: Diagram) -> List<Part> {
   claim every part: Part { result.has(part) == can_fail(diagram, part) }
 
   sites = diagram.sites.keys().filter(id => id != center)
-  sites.map(id => Part.site(id)) + diagram.links.keys().map(link => Part.link(link))
+  sites.map(id => Part.site(id)) + diagram.links_and_trial().map(link => Part.link(link))
 }
 
 pub data WeakPoints {

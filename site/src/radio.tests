@@ -1,0 +1,57 @@
+import test_tabs { css, open_tab }
+import ./steps { bold, draw, faded, text_of }
+
+with test_tabs
+
+test "a good trial link brings the stations back while the weak relay is still out" {
+  tab = open_tab("/")
+  tab.click("Strike out Sawmill")
+  draw(tab, "Draw a trial link", "Pumice Flat", "Ash Creek")
+  expect faded(tab) == []
+  expect text_of(tab, ".verdict")
+    == "The weakness is gone. Cinder Caldera no longer depends on Sawmill."
+  expect bold(tab) == ["High Camp", "Windy Gap", "Signal Peak", "Ferry Hill"]
+  expect tab.texts(css(".weak .caption")) == List.filled(4, "if it fails too")
+
+  tab.click("Take it away")
+  expect faded(tab).size == 4 and bold(tab) == ["Sawmill", "Ferry Hill"]
+  expect tab.count(css(".weak .caption")) == 1
+}
+
+test "a link inside the ring is no help" {
+  tab = open_tab("/")
+  draw(tab, "Trial link", "High Camp", "Sawmill")
+  expect text_of(tab, ".trial-name") == "High Camp – Sawmill"
+  expect text_of(tab, ".verdict") == "It's no help there. Still weak: Sawmill."
+}
+
+test "a link that mends one weakness doesn't hide another" {
+  tab = open_tab("/")
+  tab.click("Need more in Larch Fault")
+  draw(tab, "Trial link", "Scarp", "Signal Peak")
+  expect text_of(tab, ".verdict")
+    == "It helps. Larch Fault no longer depends on Eagle Nest. Still weak: Sawmill."
+}
+
+test "once a link is permanent, there's nothing left for another to mend" {
+  tab = open_tab("/")
+  draw(tab, "Trial link", "Windy Gap", "Signal Peak")
+  tab.click("Make it permanent")
+  expect tab.count(css(".hairline")) == 30 and tab.count(css(".hairline.trial")) == 0
+  draw(tab, "Trial link", "Scarp", "Signal Peak")
+  expect text_of(tab, ".verdict") == "There's no weakness for it to mend."
+}
+
+test "a link that doesn't reach a short area isn't called a cure" {
+  tab = open_tab("/")
+  tab.click(steps.name("Sawmill"))
+  tab.click("Remove")
+  draw(tab, "Trial link", "Boathouse", "Observatory")
+  expect text_of(tab, ".verdict")
+    == "It helps. Mirror Lake no longer depends on Ferry Hill or Ferry Hill – Boathouse."
+      + " Still short: Cinder Caldera. Still weak: Boathouse."
+  draw(tab, "Trial link", "High Camp", "Observatory")
+  expect text_of(tab, ".verdict")
+    == "It helps. It gives Cinder Caldera enough stations."
+      + " Still weak: High Camp, Ferry Hill and 3 more."
+}

@@ -85,7 +85,7 @@ fn working_routes(diagram: Diagram, lost: [Part]) -> Map<SiteId, Route> {
   find_routes(working)
 }
 
-fn working_links(diagram: Diagram, lost: [Part]) -> List<Link> {
+pub fn working_links(diagram: Diagram, lost: [Part]) -> List<Link> {
   claim every from: SiteId {
     every to: SiteId {
       (any link in result { link.joins(from, to) }) == is_working_hop(diagram, lost, from, to)

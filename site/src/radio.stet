@@ -2,11 +2,14 @@
 import ./links { Link }
 import ./report
 import ./state
+import ./suggestions { suggest }
 import ./tools
 import ./trial { Verdict }
 import ./wording { link_name }
 
 pub view SpareRadio() {
+  var shows_suggestions = false
+
   <section id="radio">
     <h2>"The spare radio"</h2>
     if state.diagram.trial is some(link) {
@@ -15,10 +18,23 @@ pub view SpareRadio() {
       <p class="detail">
         "There's one spare, and it makes one new link. Where should it go before the roads close?"
       </p>
-      <div class="choices">
-        <button class="link" on.click={tools.choose(:trial)}>"Draw a trial link"</button>
-      </div>
     }
+    <div class="choices">
+      if state.diagram.trial is some(link) {
+        <button class="link" on.click={state.apply([:add_link(link)])}>"Make it permanent"</button>
+        <button class="link" on.click={state.apply([:discard_trial])}>"Take it away"</button>
+      } else {
+        <button class="link" on.click={tools.choose(:trial)}>"Draw a trial link"</button>
+      }
+      <button
+        class="link"
+        aria-expanded={@shows_suggestions}
+        on.click={@shows_suggestions = not @shows_suggestions}
+      >
+        "Suggestions"
+      </button>
+    </div>
+    if @shows_suggestions { <Suggestions/> }
   </section>
 }
 
@@ -29,8 +45,26 @@ view Trial(link: Link) {
       {report.verdict(state.diagram, Verdict(state.diagram), state.weak_points.alone)}
     </p>
   </div>
-  <div class="choices">
-    <button class="link" on.click={state.apply([:add_link(link)])}>"Make it permanent"</button>
-    <button class="link" on.click={state.apply([:discard_trial])}>"Take it away"</button>
-  </div>
+}
+
+view Suggestions() {
+  live all = suggest(state.diagram)
+
+  <p class="detail" id="search">{report.search(@all.size)}</p>
+  <ul id="suggestions">
+    for suggestion in @all[..min(3, @all.size)] {
+      name = link_name(state.diagram, suggestion.link)
+      <li>
+        <span>{name} <small>{report.gain(suggestion)}</small></span>
+        <button
+          class="link"
+          aria-label="Try {name}"
+          disabled={state.diagram.trial == suggestion.link}
+          on.click={state.apply([:try_link(suggestion.link)])}
+        >
+          "Try"
+        </button>
+      </li>
+    }
+  </ul>
 }

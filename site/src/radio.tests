@@ -55,3 +55,21 @@ test "a link that doesn't reach a short area isn't called a cure" {
     == "It helps. It gives Cinder Caldera enough stations."
       + " Still weak: High Camp, Ferry Hill and 3 more."
 }
+
+test "the suggestions are the shortest links round Sawmill, and each can be tried" {
+  tab = open_tab("/")
+  tab.click("Suggestions")
+
+  // Any of the 7 sites behind Sawmill can be linked to any of the 15 that aren't.
+  expect text_of(tab, "#search").starts_with("105 links would help.")
+  names = ["Pumice Flat – Ash Creek", "Raven Crag – Inlet", "Windy Gap – Ash Creek"]
+  expect text_of(tab, "#suggestions small") == "ends 1 weakness | ends 1 weakness | ends 1 weakness"
+  for at, link in names {
+    expect tab.texts(css("#suggestions li"))[at].starts_with(link)
+    tab.click("Try {link}")
+    expect text_of(tab, ".trial-name") == link and bold(tab) == []
+  }
+
+  tab.click("Make it permanent")
+  expect text_of(tab, "#search") == "No single new link would improve on this."
+}

@@ -3,6 +3,7 @@ import ./coverage { Coverage }
 import ./diagram { AreaId, Diagram }
 import ./links { SiteId }
 import ./network { Part }
+import ./suggestions { Suggestion }
 import ./trial { Verdict }
 import ./weakness { WeakPoints, Weakness }
 import ./wording { area_names, part_name, part_names, site_names }
@@ -72,6 +73,27 @@ table opening(helps: Bool, is_all_safe: Bool) -> Str {
   true  | false => "It helps."
   false | true  => "There's no weakness for it to mend."
   false | false => "It's no help there."
+}
+
+pub fn search(found: Int) -> Text {
+  match found {
+    0 => "No single new link would improve on this."
+    1 => "Only one link would help."
+    else => "{found} links would help. These do the most, and are the shortest as drawn."
+  }
+}
+
+pub fn gain(suggestion: Suggestion) -> Text {
+  var gains = List<Text>()
+  if suggestion.revived > 0 {
+    gains.push("brings back {suggestion.revived.with_noun("area", "areas")}")
+  }
+
+  if suggestion.cured > 0 {
+    gains.push("ends {suggestion.cured.with_noun("weakness", "weaknesses")}")
+  }
+
+  gains.join(" and ")
 }
 
 pub fn about_site(diagram: Diagram, struck: [Part], id: SiteId) -> Text {

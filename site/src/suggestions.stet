@@ -1,0 +1,61 @@
+// Searches every pair of sites for the places where the spare radio would do the most good.
+import ./coverage { Coverage, working_links }
+import ./diagram { AreaId, Diagram }
+import ./links { Link, SiteId, center, find_routes }
+import ./network { Part }
+import ./weakness { find_weaknesses }
+
+// `revived` counts short areas that would have enough, and `cured` counts weaknesses that would go.
+pub data Suggestion { key link: Link, revived: Int = 0, cured: Int = 0 }
+
+// Returns every link that would help, the best first. Of two that help as much, the shorter wins.
+pub fn suggest(drawn: Diagram) -> List<Suggestion> {
+  diagram = drawn.without_trial()
+  var found = Map<Link, Suggestion>()
+  for area in Coverage(diagram, []).short_areas {
+    for link in remedies(diagram, [], area) {
+      found.get_or_insert(link, Suggestion { link }).revived += 1
+    }
+  }
+
+  for weakness in find_weaknesses(diagram, []) {
+    for link in remedies(diagram, [weakness.part], weakness.area) {
+      found.get_or_insert(link, Suggestion { link }).cured += 1
+    }
+  }
+
+  found.values().sorted_by(it => {
+    length = diagram.sites[it.link.low].at.squared_distance(diagram.sites[it.link.high].at)
+    (-it.revived, -it.cured, length)
+  })
+}
+
+// The new links that would each give a short area enough stations. A link can only help by joining
+// an island of sites to one that's still connected, and it doesn't matter which two it joins.
+fn remedies(diagram: Diagram, lost: [Part], area: AreaId) -> List<Link> {
+  coverage = Coverage(diagram, lost)
+  missing = diagram.areas[area].needed - coverage.reporting[area]
+  var found = List<Link>()
+  for island in islands(diagram, lost, coverage) {
+    if island.count(id => diagram.sites[id].role == :station(area)) < missing { continue }
+    for near, _ in coverage.routes { found += island.filter_map(far => Link.between(near, far)) }
+  }
+
+  found.filter(link => not diagram.links.has(link))
+}
+
+// The groups of working sites that can reach each other, but not the center.
+fn islands(diagram: Diagram, lost: [Part], coverage: Coverage) -> List<List<SiteId>> {
+  working = working_links(diagram, lost)
+  var found = List<List<SiteId>>()
+  for id, _ in diagram.sites {
+    if coverage.routes.has(id) or lost.has(:site(id)) or found.any(island => island.has(id)) {
+      continue
+    }
+
+    bridge = Link.between(center, id) else continue
+    found.push(find_routes(working + [bridge]).keys().filter(site => not coverage.routes.has(site)))
+  }
+
+  found
+}

@@ -1,6 +1,8 @@
 .page { display: grid; grid-template-columns: minmax(0, 1fr) 24rem; height: 100dvh }
 
 main { display: grid; grid-template: auto auto minmax(0, 1fr) auto / minmax(0, 1fr); min-height: 0; padding: 1.25rem 2rem 0 }
+header, .commands { display: flex; flex-wrap: wrap; align-items: baseline; justify-content: space-between; gap: 0.4rem 1.25rem }
+.unreadable { color: var(--alarm) }
 h1 { font: 1.25rem var(--serif); letter-spacing: 0 }
 
 /* Its height is fixed, so that the sheet doesn't shift under the pointer when it changes. */

@@ -1,4 +1,6 @@
 import widgets/toasts
+import ./file_menu { FileMenu }
+import ./state
 import ./findings { Headline, StruckOut, WeakPoints }
 import ./areas { Areas }
 import ./inspector { Inspector }
@@ -10,7 +12,18 @@ import ./toolbar { Hint, Toolbar }
 view Page() {
   <div class="page">
     <main>
-      <header><h1>"Seismic Network Weak Points"</h1></header>
+      <header>
+        <h1>"Seismic Network Weak Points"</h1>
+        <div class="commands">
+          <button class="link" disabled={not state.can_undo} on.click={state.step_back()}>
+            "Undo"
+          </button>
+          <button class="link" disabled={not state.can_redo} on.click={state.step_forward()}>
+            "Redo"
+          </button>
+          <FileMenu/>
+        </div>
+      </header>
       <Toolbar/>
       <Sheet/>
       <footer tabindex="-1">
@@ -22,6 +35,11 @@ view Page() {
       </footer>
     </main>
     <aside class="notes" aria-label="Findings" tabindex="-1">
+      if state.is_unreadable {
+        <p class="unreadable" role="alert">
+          "The network that was saved here couldn't be read, so this is the sample."
+        </p>
+      }
       <Headline/>
       <StruckOut/>
       <WeakPoints/>

@@ -1,4 +1,5 @@
 import test_tabs { css, open_tab }
+import ./steps
 
 with test_tabs
 
@@ -21,7 +22,7 @@ test "the margin says what the weak relay's loss would do" {
 
 test "striking out the weak relay fades what's behind it, and restoring brings all of it back" {
   tab = open_tab("/")
-  before = tab.screen()
+  before = steps.showing(tab)
   tab.click("Strike out Sawmill")
   expect tab.texts(css(".struck .name")) == ["Sawmill"]
   expect tab.texts(css(".station.faded .name"))
@@ -32,5 +33,5 @@ test "striking out the weak relay fades what's behind it, and restoring brings a
   expect tab.texts(css(".headline")) == ["Too few stations are reporting from Cinder Caldera."]
 
   tab.click("Restore Sawmill")
-  expect tab.screen() == before and tab.count(css(".faded")) == 0
+  expect steps.showing(tab) == before and tab.count(css(".faded")) == 0
 }

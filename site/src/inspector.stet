@@ -18,7 +18,7 @@ pub view Inspector(thing: Thing) {
 
 view SiteFields(id: SiteId, site: Site) {
   <div class="fields">
-    <NameField name={site.name} on.rename={state.apply([:rename_site(id, value)])}/>
+    <NameField name={site.name} on.rename={state.apply_keystroke(:rename_site(id, value))}/>
     if site.role is :station(current) {
       <select
         aria-label="Watched area"
@@ -40,7 +40,7 @@ view SiteFields(id: SiteId, site: Site) {
 
 view AreaFields(id: AreaId, area: Area) {
   <div class="fields">
-    <NameField name={area.name} on.rename={state.apply([:rename_area(id, value)])}/>
+    <NameField name={area.name} on.rename={state.apply_keystroke(:rename_area(id, value))}/>
     <RemoveButton/>
   </div>
   <p class="about">{report.about_area(state.diagram, id)}</p>
@@ -71,7 +71,10 @@ view NameField(name: Str, on.rename: Name) {
       @typed = value
       if Name.of(unicode.trim(value)) is some(new_name) { on.rename(new_name) }
     }
-    on.blur={@typed = none}
+    on.blur={
+      @typed = none
+      state.finish_typing()
+    }
     on.keydown.enter={tools.let_go()}
   />
 }

@@ -24,3 +24,6 @@ pub fn click_at(tab: BrowserTab, x: F64, y: F64) {
   tab.pointer_down()
   tab.pointer_up()
 }
+
+// All that shows, apart from whether there's anything to undo.
+pub fn showing(tab: BrowserTab) -> Text { tab.screen().replace("[Undo, disabled]", "[Undo]") }

@@ -1,0 +1,66 @@
+// The menu that saves the network to a file, or puts another in its place. Undo reverses each of
+// those, so none asks first.
+import browser
+import json
+import widgets/menus
+import widgets/toasts
+import ./diagram { Diagram, Point }
+import ./network { Network }
+import ./sample { sample }
+import ./state
+import ./tools
+
+// A new key replaces the file field, so that the same file can be chosen again.
+var files_read = 0
+
+pub view FileMenu() {
+  <menus.Menu class="link">
+    view label() { "Network" }
+    <menus.MenuItem on.click={download()}>"Save to a file"</menus.MenuItem>
+    <menus.MenuItem on.click={await choose_file()}>"Open a file…"</menus.MenuItem>
+    <menus.MenuItem on.click={Window.print()}>"Print"</menus.MenuItem>
+    <menus.MenuItem on.click={open(blank())}>"Start a blank sheet"</menus.MenuItem>
+    <menus.MenuItem on.click={open(sample())}>"Go back to the sample"</menus.MenuItem>
+  </menus.Menu>
+  <input
+    type="file"
+    id="file"
+    class="sr-only"
+    tabindex="-1"
+    aria-label="File to open"
+    accept=".json"
+    key={@files_read}
+    on.change={for file in event.files { open_file(file) }}
+  />
+}
+
+fn blank() -> Network { Network(Diagram("Center", Point { x: 500, y: 400 })) }
+
+fn open(next: Network) {
+  if next != state.current {
+    toasts.show("The network was replaced. Undo brings the last one back.")
+  }
+
+  state.replace_with(next)
+  tools.choose(:select)
+}
+
+fn download() {
+  Files.download(File([json.encode(state.current)], "seismic-network.json"))
+}
+
+fn choose_file() {
+  if document.query_selector("#file")?.as<HTMLInputElement>() is some(field) { await field.click() }
+}
+
+action open_file(file: File) {
+  queue if running
+
+  if await Files.read_text(file) is some(text) and json.try_decode<Network>(text) is some(found) {
+    open(found)
+  } else {
+    toasts.show("That file isn't a network that this page saved.", kind: :error)
+  }
+
+  @files_read += 1
+}

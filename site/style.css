@@ -42,3 +42,7 @@ button.link:hover { text-decoration-color: var(--ink) }
 .notes ul { display: grid; gap: 0.6rem; margin: 0; padding: 0; list-style: none }
 .notes li { display: grid; grid-template-columns: 1fr auto; gap: 0 1rem; align-items: baseline; margin: 0 }
 .notes .detail { grid-column: 1 / -1; color: var(--quiet); font-size: 0.9375rem }
+
+@media print {
+  .page button { display: none }
+}

@@ -24,4 +24,17 @@ aside {
   overflow-y: auto;
 }
 
-aside, footer { outline: none }
+.page, aside, footer { outline: none }
+
+/* On a phone or on paper, the notes go below the sheet. */
+@media (max-width: 60rem), print {
+  .page { display: block; height: auto }
+  main { grid-template-rows: auto auto min(max(70vw, 52svh), 85svh) auto; padding: 1rem 1rem 0 }
+  footer { height: auto; min-height: 5.75rem; padding-block: 0.6rem }
+  aside { margin-inline: 1rem; padding-inline: 0; border-top: 1px solid var(--rule); border-left: 0; overflow: visible }
+}
+
+@media print {
+  main { grid-template-rows: auto 12cm }
+  .commands, footer { display: none }
+}

@@ -3,6 +3,8 @@ import ./file_menu { FileMenu }
 import ./state
 import ./findings { Headline, StruckOut, WeakPoints }
 import ./areas { Areas }
+import ./help { Help }
+import ./keys
 import ./inspector { Inspector }
 import ./tools
 import ./radio { SpareRadio }
@@ -10,7 +12,7 @@ import ./sheet { Sheet }
 import ./toolbar { Hint, Toolbar }
 
 view Page() {
-  <div class="page">
+  <div class="page" on.keydown={keys.press(event)}>
     <main>
       <header>
         <h1>"Seismic Network Weak Points"</h1>
@@ -22,6 +24,7 @@ view Page() {
             "Redo"
           </button>
           <FileMenu/>
+          <Help/>
         </div>
       </header>
       <Toolbar/>

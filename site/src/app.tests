@@ -35,3 +35,13 @@ test "striking out the weak relay fades what's behind it, and restoring brings a
   tab.click("Restore Sawmill")
   expect steps.showing(tab) == before and tab.count(css(".faded")) == 0
 }
+
+test "on a phone, the page fits and the weak relay is in view and large enough to tap" {
+  tab = test_tabs.open_blank_tab()
+  tab.resize(390, 800)
+  tab.visit("/")
+  sawmill = tab.bounding_box(steps.name("Sawmill"))
+  expect sawmill.width > 44.0 and 0.0 < sawmill.x < 390.0 - sawmill.width
+  tab.tap(steps.name("Sawmill"))
+  expect tab.value("Name") == "Sawmill" and not tab.overflows_horizontally(css("html"))
+}

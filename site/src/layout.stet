@@ -7,9 +7,9 @@ pub data Line { x1: F64, y1: F64, x2: F64, y2: F64 }
 
 // Widths are estimated, and not measured, so that hairlines stay still when a name turns bold.
 pub table Lettering | letter_width: F64 {
-  plain             | 9.0
-  capitals          | 14.0
-  caption           | 5.8
+  plain             | 10.0
+  capitals          | 15.0
+  caption           | 6.4
 }
 
 // A name near an edge is nudged inward, so that none of it is cut off.

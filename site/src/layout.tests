@@ -2,7 +2,7 @@ fn mill_at(x: Int, y: Int) -> Label { Label(Point { x, y }, "Mill", :plain, "") 
 
 test "a hairline stops short of both names" {
   expect hairline(mill_at(100, 50), mill_at(300, 50))
-    == Line { x1: 123.2, y1: 50.0, x2: 276.8, y2: 50.0 }
+    == Line { x1: 125.0, y1: 50.0, x2: 275.0, y2: 50.0 }
 }
 
 test "a hairline between names that overlap is still drawn" {

@@ -1,5 +1,5 @@
 // Draws the diagram, with nothing but names, hairlines and white space.
-import extra/zoomable { Zoomable }
+import extra/zoomable { Zoom, Zoomable }
 import ./diagram { Area, AreaId, Site, sheet_height, sheet_width }
 import ./layout { Label, Lettering, hairline }
 import ./links { Link, Route, SiteId }
@@ -36,13 +36,16 @@ fn caption_of(id: SiteId, site: Site) -> Text {
 
 // The frame takes the pointer while it's panned, so moves are heard from outside it.
 pub view Sheet() {
+  // The whole sheet is too small to read on a phone, so there it starts out zoomed in.
+  var zoom = if Window.size().0 < 600 { Zoom(scale: 1.6, x: 0.33) } else { Zoom() }
+
   <div
     class="desk"
     on.pointermove={pointer.move(event)}
     on.pointerup={pointer.up(event, @labels)}
     on.pointercancel={pointer.cancel()}
   >
-    <Zoomable label="Sheet" fills={true} most={4.0}><Drawing/></Zoomable>
+    <Zoomable label="Sheet" fills={true} most={4.0} zoom={edit @zoom}><Drawing/></Zoomable>
   </div>
 }
 

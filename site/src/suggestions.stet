@@ -54,7 +54,9 @@ fn islands(diagram: Diagram, lost: [Part], coverage: Coverage) -> List<List<Site
     }
 
     bridge = Link.between(center, id) else continue
-    found.push(find_routes(working + [bridge]).keys().filter(site => not coverage.routes.has(site)))
+    found.push(
+      find_routes(copy working + [bridge]).keys().filter(site => not coverage.routes.has(site))
+    )
   }
 
   found

@@ -18,3 +18,8 @@
 .legend { display: flex; flex-wrap: wrap; gap: 0 1.25rem; color: var(--quiet); font: 0.9375rem var(--serif) }
 .legend b { font-weight: 700 }
 .pale { opacity: 0.5 }
+
+@media (max-width: 32rem) {
+  .tools { justify-content: space-between; gap: 0 0.4rem; margin-top: 0.6rem }
+  .tools button { padding-block: 0.7rem; font-size: 0.8125rem }
+}

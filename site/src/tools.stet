@@ -8,14 +8,14 @@ import ./links { Link, SiteId }
 import ./network { Part, can_fail }
 import ./state
 
-pub table Tool | label: Str   | hint: Str {
-  select       | "Select"     | "Click a name or a link to edit it. Drag a name to move it."
-  strike       | "Strike out" | "Click a relay, a station or a link to fail it. Click it again to restore it."
-  trial        | "Trial link" | "Click two names, or drag from one to the other, to try the spare radio there."
-  link         | "Link"       | "Click two names, or drag from one to the other, to link them."
-  station      | "+ Station"  | "Click where the station should go. It joins the nearest area."
-  relay        | "+ Relay"    | "Click where the relay should go."
-  area         | "+ Area"     | "Click where the area's name should go."
+pub table Tool | label: Str   | shortcut: Str | hint: Str {
+  select       | "Select"     | "v"           | "Click a name or a link to edit it. Drag to move."
+  strike       | "Strike out" | "x"           | "Click a name or a link to fail it, or to restore it."
+  trial        | "Trial link" | "t"           | "Click two names, to try the spare radio between them."
+  link         | "Link"       | "l"           | "Click two names, or drag from one to the other."
+  station      | "+ Station"  | "s"           | "Click where it should go. It joins the nearest area."
+  relay        | "+ Relay"    | "r"           | "Click where the relay should go."
+  area         | "+ Area"     | "a"           | "Click where the area's name should go."
 }
 
 // Anything on the sheet that can be clicked.

@@ -1,0 +1,43 @@
+import test_tabs { css, open_tab }
+import ./steps { bold, name, text_of }
+
+with test_tabs
+
+test "letters choose tools, and Escape goes back to Select" {
+  tab = open_tab("/")
+  tab.press("t")
+  expect text_of(tab, ".tools [aria-pressed=true]") == "Trial link"
+  tab.press("escape")
+  expect text_of(tab, ".tools [aria-pressed=true]") == "Select"
+}
+
+test "Delete removes what's selected, but not while its name is being typed" {
+  tab = open_tab("/")
+  tab.press_in(name("Sawmill"), "enter")
+  tab.type("Name", "Mills")
+  tab.press("backspace")
+  expect bold(tab) == ["Mill"]
+  tab.press_in(name("Mill"), "delete")
+  expect tab.count(css(".relay")) == 7
+  tab.press("control+z")
+  expect bold(tab) == ["Mill"]
+}
+
+test "Escape calls off a drag" {
+  tab = open_tab("/")
+  tab.point_at(css("#sheet"), 405.0, 300.0)
+  tab.pointer_down()
+  tab.point_at(css("#sheet"), 600.0, 80.0)
+  tab.press("escape")
+  tab.pointer_up()
+  expect tab.attribute(name("Windy Gap"), "transform") == "translate(405 300)"
+  expect tab.is_disabled("Undo")
+}
+
+test "the help lists the keys" {
+  tab = open_tab("/")
+  tab.click("Help")
+  expect tab.is_visible("Remove selection")
+  tab.click("Close")
+  expect not tab.is_visible("Remove selection")
+}

@@ -39,6 +39,7 @@ button.link:hover { text-decoration-color: var(--ink) }
 /* The notes in the margin. Each entry is some words, with its control at the side. */
 .notes { font: 1rem/1.4 var(--serif); overflow-wrap: anywhere }
 .notes section { display: grid; gap: 0.6rem; padding-top: 0.9rem; border-top: 1px solid var(--rule) }
+.notes p { margin: 0 }
 .notes ul { display: grid; gap: 0.6rem; margin: 0; padding: 0; list-style: none }
 .notes li { display: grid; grid-template-columns: 1fr auto; gap: 0 1rem; align-items: baseline; margin: 0 }
 .notes .detail { grid-column: 1 / -1; color: var(--quiet); font-size: 0.9375rem }

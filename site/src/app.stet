@@ -44,10 +44,11 @@ view Page() {
         </p>
       }
       <Headline/>
+      // The lists that grow and shrink come last, so that buttons don't move between clicks.
+      <Areas/>
+      <SpareRadio/>
       <StruckOut/>
       <WeakPoints/>
-      <SpareRadio/>
-      <Areas/>
     </aside>
     <toasts.ToastList/>
   </div>

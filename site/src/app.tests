@@ -45,3 +45,8 @@ test "on a phone, the page fits and the weak relay is in view and large enough t
   tab.tap(steps.name("Sawmill"))
   expect tab.value("Name") == "Sawmill" and not tab.overflows_horizontally(css("html"))
 }
+
+test "clicking and typing at random breaks nothing" {
+  set_time_limit(120s)
+  open_tab("/").run_random_steps(80)
+}

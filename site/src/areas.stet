@@ -5,7 +5,7 @@ import ./wording { site_names }
 
 pub view Areas() {
   <section id="areas">
-    <h2>"Watched areas"</h2>
+    <h2>"To locate an earthquake"</h2>
     if state.diagram.areas.is_empty() {
       <p class="detail">"Add a station, and it will start one."</p>
     }

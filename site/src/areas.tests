@@ -33,3 +33,16 @@ test "an area needs at least one station" {
   for _ in 0..2 { tab.click("Need fewer in Cinder Caldera") }
   expect tab.is_disabled("Need fewer in Cinder Caldera") and bold(tab) == []
 }
+
+test "a relay that two areas depend on is listed once, with both" {
+  tab = open_tab("/")
+  tab.click(steps.name("Ferry Hill – Boathouse"))
+  tab.click("Remove")
+  expect text_of(tab, ".headline")
+    == "Losing Sawmill would leave Cinder Caldera and Mirror Lake with too few stations."
+  expect text_of(tab, "#weak-relays .detail")
+    == "Its loss alone leaves Cinder Caldera with 1 of the 3 it needs"
+      + " and Mirror Lake with 2 of the 3 it needs."
+  tab.click("2 stations or links")
+  expect text_of(tab, "#weak-others .part") == "Inlet | Sawmill – Inlet"
+}

@@ -5,7 +5,7 @@ import ./wording { part_name }
 
 pub view Headline() {
   <p class="headline" class.short={not state.coverage.short_areas.is_empty()} role="status">
-    {report.headline(state.diagram, state.coverage, state.weak_points)}
+    {report.headline(state.diagram, state.struck, state.coverage, state.weak_points)}
   </p>
 }
 

@@ -8,6 +8,7 @@ test "a good trial link brings the stations back while the weak relay is still o
   tab.click("Strike out Sawmill")
   draw(tab, "Draw a trial link", "Pumice Flat", "Ash Creek")
   expect faded(tab) == []
+  expect text_of(tab, ".headline") == "With Sawmill out, every area still has enough stations."
   expect text_of(tab, ".verdict")
     == "The weakness is gone. Cinder Caldera no longer depends on Sawmill."
   expect bold(tab) == ["High Camp", "Windy Gap", "Signal Peak", "Ferry Hill"]

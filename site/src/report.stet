@@ -6,23 +6,28 @@ import ./network { Part }
 import ./suggestions { Suggestion }
 import ./trial { Verdict }
 import ./weakness { WeakPoints, Weakness }
-import ./wording { area_names, part_name, part_names, site_names }
+import ./wording { area_names, listed, part_name, part_names, site_names }
 
 // The one thing that matters most just now.
-pub fn headline(diagram: Diagram, coverage: Coverage, weak: WeakPoints) -> Text {
+pub fn headline(diagram: Diagram, struck: [Part], coverage: Coverage, weak: WeakPoints) -> Text {
   if diagram.areas.is_empty() { return "No area is being watched yet." }
   if not coverage.short_areas.is_empty() {
     return "Too few stations are reporting from {area_names(diagram, coverage.short_areas)}."
   }
 
-  all = weak.alone + weak.next
+  if not struck.is_empty() {
+    return "With {part_names(diagram, struck)} out, every area still has enough stations."
+  }
+
   match weak.relays {
-    [] if all.is_empty() => "Every area can survive any single failure."
+    [] if weak.alone.is_empty() => "Every area can survive any single failure."
     [] => "No relay is a weak point, but a station or a link is."
     [relay] => {
-      areas = all.filter(weakness => weakness.part == :site(relay)).map(weakness => weakness.area)
+      areas =
+        weak.alone.filter(weakness => weakness.part == :site(relay)).map(weakness => weakness.area)
       "Losing {diagram.sites[relay].name} would leave {area_names(diagram, areas)} with too few stations."
     }
+    [_, _] => "Either of two relays could leave an area with too few stations."
     else => "Any one of {weak.relays.size} relays could leave an area with too few stations."
   }
 }
@@ -33,18 +38,26 @@ pub data Finding { key part: Part, name: Text, effect: Text }
 pub fn findings(diagram: Diagram, struck: [Part], weak: WeakPoints) -> List<Finding> {
   parts = Set.of((weak.alone + weak.next).map(weakness => weakness.part))
   parts.map(part => {
-    alone = effects(diagram, [], part, weak.alone).map(text => "Its loss alone leaves {text}.")
-    next = effects(diagram, struck, part, weak.next).map(text => "Losing it too leaves {text}.")
-    Finding { part, name: part_name(diagram, part), effect: (alone + next).join(" ") }
+    var sentences = List<Text>()
+    if shortfall(diagram, [], part, weak.alone) is some(text) {
+      sentences.push("Its loss alone leaves {text}.")
+    }
+
+    if shortfall(diagram, struck, part, weak.next) is some(text) {
+      sentences.push("Losing it too leaves {text}.")
+    }
+
+    Finding { part, name: part_name(diagram, part), effect: sentences.join(" ") }
   })
 }
 
-fn effects(diagram: Diagram, lost: [Part], part: Part, weaknesses: [Weakness]) -> List<Text> {
+fn shortfall(diagram: Diagram, lost: [Part], part: Part, weaknesses: [Weakness]) -> Text? {
+  areas = weaknesses.filter(weakness => weakness.part == part).map(weakness => weakness.area)
+  if areas.is_empty() { return none }
   left = Coverage(diagram, lost + [part]).reporting
-  weaknesses.filter(weakness => weakness.part == part).map(weakness => {
-    area = diagram.areas[weakness.area]
-    "{area.name} with {left[weakness.area]} of the {area.needed} it needs"
-  })
+  listed(areas.map(id => {
+    "{diagram.areas[id].name} with {left[id]} of the {diagram.areas[id].needed} it needs"
+  }))
 }
 
 // `remaining` has the weaknesses that are left with the trial link in place.

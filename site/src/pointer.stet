@@ -1,5 +1,6 @@
 // Turns presses and drags on the sheet into clicks, moves and links. Nothing is edited until a drag
 // ends, so one that's interrupted leaves the diagram as it was.
+import browser
 import page
 import ./diagram { Point, sheet_height, sheet_width }
 import ./layout { Label, nearest_point }
@@ -26,6 +27,12 @@ pub fn shown_at(thing: Thing, at: Point) -> Point {
 }
 
 fn draws_link(thing: Thing) -> Bool { tools.is_linking and thing is :site(_) }
+
+// That includes the margins beside the drawing, but not the zoom buttons.
+pub fn is_on_white_space(event: PointerEvent) -> Bool {
+  target = browser.event_of(event.handle)?.target?.as<browser.Element>() else return false
+  target.closest("button, [role=button]") is none
+}
 
 // `thing` is none for a press on white space.
 pub fn down(thing: Thing?, event: PointerEvent) {

@@ -98,3 +98,17 @@ test "a double click strikes a relay out and restores it, and doesn't zoom" {
   test_tabs.wait(1s)
   expect tab.count(css(".struck")) == 0 and tab.bounding_box(name("Quarry")) == before
 }
+
+test "a click in the margin beside the drawing adds a name at its edge, but zooming doesn't" {
+  tab = open_tab("/")
+  tab.resize(1900, 700)
+  tab.click("+ Relay")
+  tab.click("Zoom in")
+  tab.click("Show all")
+  test_tabs.wait(1s)
+  expect tab.count(css(".relay")) == 8
+  tab.point_at(css(".desk"), 20.0, 200.0)
+  tab.pointer_down()
+  tab.pointer_up()
+  expect text_of(tab, ".selected .name") == "Relay 1"
+}

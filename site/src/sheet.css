@@ -1,5 +1,5 @@
 .desk { min-height: 0 }
-.desk :global(button) { border: 0; color: var(--quiet); background: none }
+.desk :global(button) { border: 0; color: var(--quiet); background: var(--background) }
 
 svg {
   display: block;
@@ -26,13 +26,14 @@ g { transition: opacity 0.5s }
 .area .caption { fill: currentColor; font: italic 16px var(--serif); translate: 0 3px }
 .area.short { color: var(--alarm) }
 
+/* A hairline stays a hairline, however far the sheet is zoomed. */
 .hairline { color: var(--hairline) }
-.ink { stroke: currentColor; stroke-width: 0.75px; vector-effect: non-scaling-stroke }
+.ink { stroke: currentColor; stroke-width: calc(0.75px / var(--zoom)); vector-effect: non-scaling-stroke }
 .hairline.struck .ink { stroke-dasharray: 1 5; stroke: var(--ink) }
 .hairline:is(.selected, .on-route) { color: var(--ink) }
-.hairline:is(.selected, .on-route) .ink { stroke-width: 1.25px }
+.hairline:is(.selected, .on-route) .ink { stroke-width: calc(1.25px / var(--zoom)) }
 .hairline.trial { color: var(--trial) }
-.hairline.trial .ink { stroke-dasharray: 7 4; stroke-width: 1.25px }
+.hairline.trial .ink { stroke-dasharray: 7 4; stroke-width: calc(1.25px / var(--zoom)) }
 .unfinished { pointer-events: none }
 .with-trial .unfinished { stroke: var(--trial); stroke-dasharray: 7 4 }
 
@@ -43,14 +44,14 @@ line.target { stroke: transparent; stroke-width: 14 }
 svg:not(.with-select, .with-strike) .hairline { pointer-events: none }
 .with-station, .with-relay, .with-area { cursor: crosshair }
 g:focus-visible rect.target { stroke: var(--ink); stroke-width: 0.75; stroke-dasharray: 2 2 }
-.hairline:focus-visible .ink { stroke: var(--ink); stroke-width: 2px }
+.hairline:focus-visible .ink { stroke: var(--ink); stroke-width: calc(2px / var(--zoom)) }
 .selected .name, .link-start .name { text-decoration: underline; text-underline-offset: 2px }
 .selected.struck .name { text-decoration: underline line-through }
 .with-trial .link-start { color: var(--trial) }
 .faded:focus-visible, .faded.selected, .faded.link-start { opacity: 0.6 }
 
 @media (hover: hover) {
-  :is(.with-select, .with-strike) .hairline:hover .ink { stroke-width: 1.5px }
+  :is(.with-select, .with-strike) .hairline:hover .ink { stroke-width: calc(1.5px / var(--zoom)) }
 }
 
 @media (prefers-reduced-motion) {

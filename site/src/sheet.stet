@@ -41,6 +41,8 @@ pub view Sheet() {
 
   <div
     class="desk"
+    style.--zoom="{@zoom.scale}"
+    on.pointerdown={if pointer.is_on_white_space(event) { pointer.down(none, event) }}
     on.pointermove={pointer.move(event)}
     on.pointerup={pointer.up(event, @labels)}
     on.pointercancel={pointer.cancel()}
@@ -56,7 +58,6 @@ view Drawing() {
     role="group"
     aria-label="Diagram"
     class="with-{tools.tool.name}"
-    on.pointerdown={if event.target_is_self { pointer.down(none, event) }}
   >
     <UnfinishedLink/>
     for link in state.diagram.links_and_trial() key link {
@@ -112,20 +113,32 @@ view UnfinishedLink() {
 
 view SiteName(id: SiteId, site: Site) {
   live is_struck = state.struck.has(:site(id))
+  live is_weak = state.weak_points.relays.has(id)
+  live is_cut_off = not state.coverage.routes.has(id) and not @is_struck
+  live description = spoken_state(@is_struck, @is_cut_off, @is_weak)
 
   <Lettered
     thing={:site(id)}
     label={@labels[id]}
     name={site.name}
     caption={caption_of(id, site)}
+    aria-description={@description}
     class.link-start={tools.link_start == id}
     class.center={site.role == :center}
     class.relay={site.role == :relay}
     class.station={site.role is :station(_)}
-    class.weak={state.weak_points.relays.has(id)}
+    class.weak={@is_weak}
     class.struck={@is_struck}
-    class.faded={not state.coverage.routes.has(id) and not @is_struck}
+    class.faded={@is_cut_off}
   />
+}
+
+// What a screen reader says in place of the lettering.
+table spoken_state(is_struck: Bool, is_cut_off: Bool, is_weak: Bool) -> Str {
+  true | _    | _    => "struck out"
+  _    | true | _    => "cut off"
+  _    | _    | true => "weak relay"
+  _    | _    | _    => "working"
 }
 
 view AreaName(id: AreaId, area: Area) {

@@ -76,6 +76,8 @@ fn working_routes(diagram: Diagram, lost: [Part]) -> Map<SiteId, Route> {
   claim every site, route in result { is_working_route(diagram, lost, route, site) }
 
   working = working_links(diagram, lost)
+
+  // A working route is just a route along the links that still work.
   prove every site: SiteId {
     every route: Route {
       is_route(working, route, site) == is_working_route(diagram, lost, route, site)

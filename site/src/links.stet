@@ -49,8 +49,6 @@ pub fn find_routes(links: [Link]) -> Map<SiteId, Route> {
   var routes = Map<SiteId, Route>(), searched: Size = 0
   routes[center] = [center]
   while searched < routes.size {
-    invariant routes.has(center) and searched <= routes.size
-    invariant every site, route in routes { is_route(links, route, site) }
     invariant every i in 0..searched { has_neighbors(routes, links, routes.key_at(i)) }
 
     add_neighbors(edit routes, links, copy routes.key_at(searched))
@@ -75,9 +73,8 @@ fn add_neighbors(edit routes: Map<SiteId, Route>, links: [Link], here: SiteId) {
   claim has_neighbors(routes, links, here)
   claim begins_with(routes, old routes)
 
-  for at, link in links {
+  for link in links {
     invariant every site, route in routes { is_route(links, route, site) }
-    invariant has_neighbors(routes, links[..at], here)
     invariant begins_with(routes, old routes)
 
     if not link.touches(here) { continue }

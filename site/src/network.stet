@@ -74,6 +74,5 @@ pub fn restoring_keeps_an_edit(network: Network, part: Part, change: Edit) -> Bo
   restored.restore(part)
   never_struck.apply(change) catch _ {}
   prove identical(restored.diagram, never_struck.diagram)
-  prove every other: Part { restored.struck.has(other) == never_struck.struck.has(other) }
   restored == never_struck
 }

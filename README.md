@@ -53,6 +53,8 @@ These hold for every network. The files are in site/src.
 - The suggestions, which are compared with trying every link in turn on generated networks.
 - Clicks, drags, touch, keys, undo, saving, files and a second tab.
 
+Printing, and the opening of the browser's file chooser, are neither proved nor tested.
+
 ## Stet's parts
 
 The page uses the starter's look, extra/zoomable, extra/undo, and the dialog, menus, shortcuts and toasts widgets. It leaves out extra/data_table, since the margin has a few sentences and no table, and icons, since the brief asks for names and hairlines.

@@ -46,3 +46,12 @@ test "a relay that two areas depend on is listed once, with both" {
   tab.click("2 stations or links")
   expect text_of(tab, "#weak-others .part") == "Inlet | Sawmill – Inlet"
 }
+
+test "what a relay's loss alone would do doesn't depend on what's struck out" {
+  tab = open_tab("/")
+  strike(tab, "Ash Creek")
+  expect text_of(tab, "#weak-relays .detail")
+    == "Its loss alone leaves Cinder Caldera with 1 of the 3 it needs."
+  strike(tab, "Sawmill")
+  expect text_of(tab, ".area.short .caption") == "none reporting, needs 3"
+}

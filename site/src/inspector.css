@@ -13,6 +13,7 @@ input, select {
   background-color: var(--background);
   box-shadow: none;
 }
+input { min-width: 10rem; max-width: 100%; field-sizing: content }
 input:focus { border-color: var(--ink); outline: none }
 
 .title { font: 1.1875rem var(--serif) }

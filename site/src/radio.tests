@@ -74,3 +74,11 @@ test "the suggestions are the shortest links round Sawmill, and each can be trie
   tab.click("Make it permanent")
   expect text_of(tab, "#search") == "No single new link would improve on this."
 }
+
+test "when an area is short already, the suggestions bring it back first" {
+  tab = open_tab("/")
+  tab.click(steps.name("Sawmill"))
+  tab.click("Remove")
+  tab.click("Suggestions")
+  expect tab.texts(css("#suggestions small")) == List.filled(3, "brings back 1 area")
+}

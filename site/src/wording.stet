@@ -39,7 +39,9 @@ pub fn link_name(diagram: Diagram, link: Link) -> Text {
 }
 
 pub fn tally(reporting: Int, needed: Int) -> Text {
-  if reporting < needed {
+  if reporting == 0 {
+    "none reporting, needs {needed}"
+  } else if reporting < needed {
     "only {reporting} reporting, needs {needed}"
   } else {
     "{reporting} reporting, needs {needed}"

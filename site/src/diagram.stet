@@ -1,6 +1,7 @@
 // What the technician has drawn, and the edits that she can make to it. A diagram knows nothing of
 // failures, so striking something out can't change one.
 import json { Json }
+import ./edit_rules { is_allowed, is_result_of }
 import ./links { Link, SiteId, center }
 
 pub const sheet_width = 1000
@@ -75,6 +76,8 @@ pub fn Diagram.new(center_name: Name, at: Point) -> Diagram {
 }
 
 pub fn Diagram.apply(edit self, change: Edit) {
+  claim succeeds == is_allowed(old self, change)
+  claim if succeeds { is_result_of(old self, change, self) }
   claim if fails { identical(self, old self) }
 
   // Trying the spare radio never disturbs the real network.
@@ -164,15 +167,24 @@ pub fn Diagram.links_and_trial(self) -> List<Link> {
   if @trial is some(link) { @links.keys() + [link] } else { @links.keys() }
 }
 
-pub fn Diagram.without_trial(self) -> Diagram { Diagram { ..self, trial: none } }
+pub fn Diagram.without_trial(self) -> Diagram {
+  claim identical(result.sites, @sites) and identical(result.areas, @areas)
+  claim identical(result.links, @links) and result.trial is none
+
+  Diagram { ..self, trial: none }
+}
 
 pub fn Diagram.unused_site_id(self) -> SiteId {
+  claim not @sites.has(result)
+
   var number = 0
   while @sites.has(SiteId(number)) { number += 1 }
   SiteId(number)
 }
 
 pub fn Diagram.unused_area_id(self) -> AreaId {
+  claim not @areas.has(result)
+
   var number = 0
   while @areas.has(AreaId(number)) { number += 1 }
   AreaId(number)

@@ -27,6 +27,29 @@ test "edits that would spoil the diagram are refused" {
   expect diagram == chain()
 }
 
+test "an edit that names something that's gone, or adds it twice, is told so" {
+  var diagram = chain()
+  (gone, gone_area) = (SiteId(7), AreaId(7))
+  site = Site { name: "New", role: :relay, at: here }
+  expect diagram.apply(:rename_site(gone, "New")) fails Refusal.missing
+  expect diagram.apply(:set_needed(gone_area, 2)) fails Refusal.missing
+  expect diagram.apply(:try_link(Link { low: relay, high: gone })) fails Refusal.missing
+  stray = Site { ..site, role: :station(gone_area) }
+  expect diagram.apply(:add_site(gone, stray)) fails Refusal.missing
+  expect diagram.apply(:add_site(gone, Site { ..site, role: :center })) fails Refusal.one_center
+  expect diagram.apply(:add_site(relay, site)) fails Refusal.taken
+  expect diagram.apply(:add_area(valley, chain().areas[valley])) fails Refusal.taken
+}
+
+test "the trial link outlasts a link that's added and a site that's removed elsewhere" {
+  var diagram = chain()
+  diagram.apply(:try_link(shortcut))
+  for change in [Edit.remove_link(uplink), :add_link(uplink), :remove_site(relay)] {
+    diagram.apply(change)
+    expect diagram.trial == shortcut
+  }
+}
+
 test "a site takes its links and its trial link with it" {
   var diagram = chain()
   diagram.apply(:try_link(shortcut))

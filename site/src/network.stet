@@ -2,6 +2,7 @@
 // so restoring a part has nothing to rebuild and no edit to lose.
 import json { Json }
 import ./diagram { Diagram, Edit }
+import ./edit_rules { is_allowed, is_result_of }
 import ./links { Link, SiteId, center }
 
 // Something that can fail.
@@ -43,6 +44,8 @@ pub fn Network.restore(edit self, part: Part) {
 }
 
 pub fn Network.apply(edit self, change: Edit) {
+  claim succeeds == is_allowed(old @diagram, change)
+  claim if succeeds { is_result_of(old @diagram, change, @diagram) }
   claim if fails { identical(self, old self) }
   claim every part: Part {
     @struck.has(part) == ((old @struck).has(part) and can_fail(@diagram, part))

@@ -21,7 +21,11 @@ pub fn can_fail(diagram: Diagram, part: Part) -> Bool {
   }
 }
 
-pub fn Network.new(diagram: Diagram) -> Network { Network { diagram, struck: Set() } }
+pub fn Network.new(diagram: Diagram) -> Network {
+  claim identical(result.diagram, diagram) and result.struck.is_empty()
+
+  Network { diagram, struck: Set() }
+}
 
 pub fn Network.strike(edit self, part: Part) {
   claim identical(@diagram, old @diagram)
@@ -67,15 +71,33 @@ pub fn restoring_undoes_striking(network: Network, part: Part) -> Bool {
   restored == network
 }
 
-pub fn restoring_keeps_an_edit(network: Network, part: Part, change: Edit) -> Bool {
-  require not network.struck.has(part)
+// Anything that the technician can do to a network.
+pub type Step = change(Edit) | strike(Part) | restore(Part)
+
+pub fn restoring_keeps_what_was_done(network: Network, part: Part, meanwhile: [Step]) -> Bool {
+  require not network.struck.has(part) and not meanwhile.has(:strike(part))
   claim result
 
   var restored = copy network, never_struck = copy network
   restored.strike(part)
-  restored.apply(change) catch _ {}
+  for step in meanwhile {
+    invariant identical(restored.diagram, never_struck.diagram)
+    invariant every other: Part {
+      never_struck.struck.has(other) == (other != part and restored.struck.has(other))
+    }
+
+    restored.take_step(step)
+    never_struck.take_step(step)
+  }
+
   restored.restore(part)
-  never_struck.apply(change) catch _ {}
-  prove identical(restored.diagram, never_struck.diagram)
   restored == never_struck
+}
+
+fn Network.take_step(edit self, step: Step) {
+  match step {
+    :change(change) => @apply(change) catch _ {}
+    :strike(part) => @strike(part)
+    :restore(part) => @restore(part)
+  }
 }

@@ -71,6 +71,28 @@ pub fn Coverage.new(diagram: Diagram, lost: [Part]) -> Coverage {
   Coverage { routes, reporting, short_areas }
 }
 
+// The stations that report when this part works, and don't when it fails. The other struck parts
+// stay out in both cases.
+pub fn stations_behind(diagram: Diagram, struck: [Part], part: Part) -> List<SiteId> {
+  claim every id: SiteId {
+    result.has(id)
+      == (diagram.sites.get(id)?.role is some(:station(_))
+        and is_connected(diagram, struck.filter(other => other != part), id)
+        and not is_connected(diagram, struck + [part], id))
+  }
+
+  working = working_routes(diagram, struck.filter(other => other != part))
+  failed = working_routes(diagram, struck + [part])
+  prove every id: SiteId {
+    working.has(id) == is_connected(diagram, struck.filter(other => other != part), id)
+  }
+
+  prove every id: SiteId { failed.has(id) == is_connected(diagram, struck + [part], id) }
+  diagram.sites.keys().filter(id => {
+    diagram.sites.get(id)?.role is some(:station(_)) and working.has(id) and not failed.has(id)
+  })
+}
+
 fn working_routes(diagram: Diagram, lost: [Part]) -> Map<SiteId, Route> {
   claim every site: SiteId { result.has(site) == is_connected(diagram, lost, site) }
   claim every site, route in result { is_working_route(diagram, lost, route, site) }

@@ -21,6 +21,21 @@ test "a station's route is spelled out and darkened, and goes round a failure" {
   }
 }
 
+test "what a relay or a link would silence allows for what's struck out already" {
+  tab = open_tab("/")
+  steps.strike(tab, "Eagle Nest")
+  tab.click("Select")
+  tab.click(name("Quarry"))
+  expect text_of(tab, ".about") == "Losing it would silence Sag Pond and Old Mine."
+  tab.click(name("Quarry – Sag Pond"))
+  expect text_of(tab, ".about") == "Losing it would silence Sag Pond."
+  tab.click("Strike it out")
+  expect text_of(tab, ".about") == "Restoring it would bring back Sag Pond."
+  expect faded(tab) == ["Scarp", "Tamarack", "Sag Pond"]
+  tab.click("Restore it")
+  expect faded(tab) == ["Scarp", "Tamarack"]
+}
+
 test "a name changes as it's typed, and a blank one is ignored" {
   tab = open_tab("/")
   tab.click(name("Sawmill"))

@@ -1,5 +1,5 @@
 // Puts what was found about a network into sentences.
-import ./coverage { Coverage }
+import ./coverage { Coverage, stations_behind }
 import ./diagram { AreaId, Diagram }
 import ./links { SiteId }
 import ./network { Part }
@@ -124,14 +124,9 @@ pub fn about_site(diagram: Diagram, struck: [Part], id: SiteId) -> Text {
   "It reports by way of {site_names(diagram, between)}."
 }
 
-// Names the stations that report when this part works, and don't when it fails.
 pub fn about_loss(diagram: Diagram, struck: [Part], part: Part) -> Text {
-  working = Coverage(diagram, struck.filter(other => other != part)).routes
-  failed = Coverage(diagram, struck + [part]).routes
-  behind = diagram.sites.filter(
-    (id, site) => site.role is :station(_) and working.has(id) and not failed.has(id)
-  )
-  names = if behind.is_empty() { "no station" } else { site_names(diagram, behind.keys()) }
+  behind = stations_behind(diagram, struck, part)
+  names = if behind.is_empty() { "no station" } else { site_names(diagram, behind) }
   if struck.has(part) {
     "Restoring it would bring back {names}."
   } else {

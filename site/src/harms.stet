@@ -1,0 +1,107 @@
+// What must never happen, as the technician would put it. The other claims hold the code to the
+// definitions of "connected", "short" and "weakness". These would catch a slip in the definitions.
+import ./coverage { is_connected, is_short, is_working_hop, is_working_route, reporting_count }
+import ./diagram { AreaId, Diagram }
+import ./links { Link, Route, SiteId, center }
+import ./network { Part }
+import ./weakness { Weakness, is_weakness }
+
+pub proof fn a_failed_site_never_reports(diagram: Diagram, lost: [Part], site: SiteId) {
+  require lost.has(:site(site)) and site != center
+  claim not is_connected(diagram, lost, site)
+}
+
+// However its sites are linked to each other, a group whose every way out has failed is silent.
+pub proof fn a_cut_off_loop_carries_nothing(diagram: Diagram, lost: [Part], group: [SiteId]) {
+  require not group.has(center)
+  require every link: Link {
+    if (diagram.links.has(link) or diagram.trial == link)
+        and group.has(link.low) != group.has(link.high) {
+      lost.has(:link(link)) or lost.has(:site(link.low)) or lost.has(:site(link.high))
+    }
+  }
+
+  claim every site in group { not is_connected(diagram, lost, site) }
+
+  prove every site: SiteId {
+    every route: Route {
+      if is_working_route(diagram, lost, route, site) { not group.has(site) }
+    }
+  } by {
+    route_stays_outside(diagram, lost, group, route, site)
+  }
+}
+
+// Read the other way, this says that restoring parts never silences a station.
+pub proof fn a_failure_never_helps(diagram: Diagram, lost: [Part], more: [Part], area: AreaId) {
+  require every part in lost { more.has(part) }
+  claim every site: SiteId {
+    if is_connected(diagram, more, site) { is_connected(diagram, lost, site) }
+  }
+
+  claim if is_short(diagram, lost, area) { is_short(diagram, more, area) }
+
+  more_hops_carry_more(diagram, more, diagram, lost, area)
+}
+
+pub proof fn the_trial_link_never_hurts(diagram: Diagram, lost: [Part], area: AreaId) {
+  claim every site: SiteId {
+    if is_connected(diagram.without_trial(), lost, site) { is_connected(diagram, lost, site) }
+  }
+
+  claim if is_short(diagram, lost, area) { is_short(diagram.without_trial(), lost, area) }
+
+  more_hops_carry_more(diagram.without_trial(), lost, diagram, lost, area)
+}
+
+// No radio is sent to guard an area that would be short even with everything working.
+pub proof fn a_short_area_blames_no_part(diagram: Diagram, struck: [Part], weakness: Weakness) {
+  require is_short(diagram, [], weakness.area)
+  claim not is_weakness(diagram, struck, weakness)
+
+  a_failure_never_helps(diagram, [], struck, weakness.area)
+}
+
+proof fn more_hops_carry_more(
+  worse: Diagram,
+  worse_lost: [Part],
+  better: Diagram,
+  better_lost: [Part],
+  area: AreaId,
+) {
+  require identical(worse.sites, better.sites)
+  require every from: SiteId {
+    every to: SiteId {
+      if is_working_hop(worse, worse_lost, from, to) {
+        is_working_hop(better, better_lost, from, to)
+      }
+    }
+  }
+
+  claim every site: SiteId {
+    if is_connected(worse, worse_lost, site) { is_connected(better, better_lost, site) }
+  }
+
+  claim reporting_count(worse, worse_lost, area) <= reporting_count(better, better_lost, area)
+}
+
+proof fn route_stays_outside(
+  diagram: Diagram,
+  lost: [Part],
+  group: [SiteId],
+  route: [SiteId],
+  site: SiteId,
+) {
+  require not group.has(center) and is_working_route(diagram, lost, route, site)
+  require every from: SiteId {
+    every to: SiteId {
+      if is_working_hop(diagram, lost, from, to) { group.has(from) == group.has(to) }
+    }
+  }
+
+  claim not group.has(site)
+
+  if route.size > 1 {
+    route_stays_outside(diagram, lost, group, route[..route.size - 1], route[route.size - 2])
+  }
+}

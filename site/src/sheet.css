@@ -29,11 +29,11 @@ g { transition: opacity 0.5s }
 /* A hairline stays a hairline, however far the sheet is zoomed. */
 .hairline { color: var(--hairline) }
 .ink { stroke: currentColor; stroke-width: calc(0.75px / var(--zoom)); vector-effect: non-scaling-stroke }
-.hairline.struck .ink { stroke-dasharray: 1 5; stroke: var(--ink) }
 .hairline:is(.selected, .on-route) { color: var(--ink) }
 .hairline:is(.selected, .on-route) .ink { stroke-width: calc(1.25px / var(--zoom)) }
 .hairline.trial { color: var(--trial) }
 .hairline.trial .ink { stroke-dasharray: 7 4; stroke-width: calc(1.25px / var(--zoom)) }
+.hairline.struck .ink { stroke-dasharray: 1 5; stroke: var(--ink) }
 .unfinished { pointer-events: none }
 .with-trial .unfinished { stroke: var(--trial); stroke-dasharray: 7 4 }
 
@@ -46,7 +46,7 @@ svg:not(.with-select, .with-strike) .hairline { pointer-events: none }
 g:focus-visible rect.target { stroke: var(--ink); stroke-width: 0.75; stroke-dasharray: 2 2 }
 .hairline:focus-visible .ink { stroke: var(--ink); stroke-width: calc(2px / var(--zoom)) }
 .selected .name, .link-start .name { text-decoration: underline; text-underline-offset: 2px }
-.selected.struck .name { text-decoration: underline line-through }
+.selected.struck .name, .link-start.struck .name { text-decoration: underline line-through }
 .with-trial .link-start { color: var(--trial) }
 .faded:focus-visible, .faded.selected, .faded.link-start { opacity: 0.6 }
 

@@ -1,0 +1,130 @@
+#!/usr/bin/env node
+// Bold and fading are the page's answer. Stet's page tests see only the classes that ask for them,
+// so this opens the built site in Chromium and checks what the style sheets make of those.
+import assert from "node:assert/strict";
+import { after, test } from "node:test";
+import { openBrowser } from "./support/chromium.mjs";
+import { readInk } from "./support/ink.mjs";
+
+const browser = await openBrowser(process.env.SITE);
+after(() => browser.close());
+
+const devices = {
+  "in daylight": {},
+  "in dark mode": { scheme: "dark" },
+  "on a phone": { width: 390 },
+  "on paper": { media: "print" },
+};
+
+// This runs in the page. It presses each button, name or hairline, and lets the page settle.
+async function press(labels) {
+  for (const label of labels) {
+    const controls = [...document.querySelectorAll("button, [role=button]")];
+    const control = controls.find((node) => (node.ariaLabel ?? node.textContent) === label);
+    if (!control) throw new Error(`Nothing is labeled "${label}".`);
+    if (control instanceof HTMLElement) control.click();
+    else control.dispatchEvent(new KeyboardEvent("keydown", { key: "Enter", bubbles: true }));
+    await new Promise((drawn) => requestAnimationFrame(() => requestAnimationFrame(drawn)));
+  }
+
+  for (const animation of document.getAnimations()) animation.finish();
+}
+
+// The check is given `inkAfter(...labels)`, which presses those and then reads the page.
+function testOn(device, title, check) {
+  test(title, async (context) => {
+    const tab = await browser.openTab(device);
+    context.after(() => tab.close());
+    await check(async (...labels) => {
+      await tab.run(press, labels);
+      return tab.run(readInk);
+    });
+  });
+}
+
+function testOnEachDevice(title, check) {
+  for (const [where, device] of Object.entries(devices)) testOn(device, `${title}, ${where}`, check);
+}
+
+// Expects that exactly the marks with these labels have a look.
+function only(marks, hasLook, labels) {
+  assert.ok(marks.length > 0, "Nothing is drawn.");
+  assert.deepEqual(marks.filter(hasLook).map((mark) => mark.label), labels);
+}
+
+const bold = (mark) => mark.isBold;
+const struck = (mark) => mark.isStruck;
+const red = (mark) => mark.hue === "red";
+const paler = (mark) => mark.strength < 1;
+const faded = (mark) => 0.15 <= mark.strength && mark.strength <= 0.4;
+
+const relays = [
+  "High Camp", "Raven Crag", "Windy Gap", "Sawmill", "Signal Peak", "Ferry Hill", "Eagle Nest", "Quarry",
+];
+const areas = ["Cinder Caldera", "Larch Fault", "Mirror Lake"];
+const behindSawmill = [
+  "High Camp", "Raven Crag", "Windy Gap", "Fumarole", "Obsidian", "North Rim", "Pumice Flat",
+];
+
+testOnEachDevice("the sheet has only legible names and hairlines", async (inkAfter) => {
+  const { names, captions, lines, otherShapes } = await inkAfter();
+  assert.deepEqual([names.length, lines.length, otherShapes], [26, 29, 0]);
+  only([...names, ...captions], (mark) => mark.contrast < 4.5 || mark.size < 11, []);
+  only(lines, (line) => !(line.contrast >= 3 && 0.4 <= line.width && line.width <= 1), []);
+  only([...names, ...captions, ...lines], (mark) => paler(mark) || mark.hue !== "gray", []);
+  only(names, (name) => !name.isItalic, [...areas, "Observatory", ...relays]);
+});
+
+testOnEachDevice("a weak relay is bold and large until a trial link mends it", async (inkAfter) => {
+  const { names, margin } = await inkAfter();
+  const usualSize = names.find((name) => name.label === "Quarry").size;
+  only(names, bold, ["Sawmill"]);
+  only(names, (name) => name.size > usualSize, ["Sawmill"]);
+  only(margin, bold, ["Sawmill"]);
+
+  const mended = await inkAfter("Trial link", "Raven Crag", "Inlet");
+  only(mended.names, bold, []);
+  only(mended.lines, (line) => line.pattern === "dashed", ["Raven Crag – Inlet"]);
+  only(mended.lines, (line) => line.hue === "blue" && line.contrast >= 3, ["Raven Crag – Inlet"]);
+});
+
+testOnEachDevice("a struck relay fades what's behind it until it's restored", async (inkAfter) => {
+  const before = await inkAfter();
+  const { names, lines, margin } = await inkAfter("Strike out Sawmill");
+  only(names, struck, ["Sawmill"]);
+  only(names, bold, ["Sawmill", "Ferry Hill"]);
+  only(names, faded, behindSawmill);
+  only(names, paler, behindSawmill);
+  assert.deepEqual([lines.filter(faded).length, lines.filter(paler).length], [12, 12]);
+  only(names, red, ["Cinder Caldera"]);
+  only(names, (name) => !faded(name) && name.contrast < 4.5, []);
+  only(margin, red, ["Too few stations are reporting from Cinder Caldera.", "Cinder Caldera"]);
+  only(margin, struck, ["Sawmill"]);
+  assert.deepEqual(await inkAfter("Restore Sawmill"), before);
+});
+
+testOnEachDevice("a name that's picked still looks struck or cut off", async (inkAfter) => {
+  await inkAfter("Strike out Sawmill");
+  for (const tool of ["Select", "Link", "Trial link"]) {
+    for (const picked of ["Sawmill", "Obsidian"]) {
+      const { names } = await inkAfter(tool, picked);
+      only(names, struck, ["Sawmill"]);
+      only(names, bold, ["Sawmill", "Ferry Hill"]);
+      only(names, (name) => name.strength <= 0.7, behindSawmill);
+    }
+  }
+});
+
+testOnEachDevice("a struck link is dotted, even if it's on trial", async (inkAfter) => {
+  const links = ["Quarry – Old Mine", "Raven Crag – Inlet"];
+  const { lines } = await inkAfter("Trial link", "Raven Crag", "Inlet", "Strike out", ...links);
+  only(lines, (line) => line.pattern === "dotted" && line.contrast >= 3, links);
+});
+
+testOn({}, "the legend is lettered as the sheet is", async (inkAfter) => {
+  const { legend } = await inkAfter();
+  only(legend, (entry) => entry.isItalic, ["Station"]);
+  only(legend, bold, ["Weak relay"]);
+  only(legend, struck, ["Failed"]);
+  only(legend, paler, ["Cut off"]);
+});

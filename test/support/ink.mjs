@@ -1,0 +1,73 @@
+// This runs in the page. It reads how each name and hairline is painted, from the styles that the
+// browser has worked out, and never from the classes that are meant to cause them.
+export function readInk() {
+  const all = (selector, within = document) => [...within.querySelectorAll(selector)];
+  const brush = new OffscreenCanvas(1, 1).getContext("2d", { willReadFrequently: true });
+
+  function channels(color) {
+    brush.clearRect(0, 0, 1, 1);
+    brush.fillStyle = color === "none" ? "transparent" : color;
+    brush.fillRect(0, 0, 1, 1);
+    return [...brush.getImageData(0, 0, 1, 1).data].map((byte) => byte / 255);
+  }
+
+  // Luminance and contrast are as WCAG defines them.
+  function luminance(color) {
+    const [r, g, b] = color.map((c) => (c <= 0.04045 ? c / 12.92 : ((c + 0.055) / 1.055) ** 2.4));
+    return 0.2126 * r + 0.7152 * g + 0.0722 * b;
+  }
+
+  const opacity = (node) => (node ? getComputedStyle(node).opacity * opacity(node.parentElement) : 1);
+
+  function paperUnder(node) {
+    if (!node) return [1, 1, 1];
+    const color = channels(getComputedStyle(node).backgroundColor);
+    return color[3] > 0 ? color : paperUnder(node.parentElement);
+  }
+
+  // `property` is "fill", "stroke" or "color". A strength runs from 0, unseen, to 1, full ink.
+  function paint(node, property) {
+    const style = getComputedStyle(node);
+    const [r, g, b, alpha] = channels(style[property]);
+    const isShown = node.checkVisibility({ visibilityProperty: true });
+    const strength = isShown ? alpha * (style[`${property}Opacity`] ?? 1) * opacity(node) : 0;
+    const paper = paperUnder(node);
+    const seen = [r, g, b].map((c, i) => c * strength + paper[i] * (1 - strength));
+    const ratio = (luminance(seen) + 0.05) / (luminance(paper) + 0.05);
+    const hue = r - Math.max(g, b) > 0.15 ? "red" : b - Math.max(r, g) > 0.15 ? "blue" : "gray";
+    return { strength, contrast: Math.max(ratio, 1 / ratio), hue };
+  }
+
+  function lettering(node, property) {
+    const style = getComputedStyle(node);
+    return {
+      ...paint(node, property),
+      label: node.textContent,
+      size: parseFloat(style.fontSize),
+      isBold: style.fontWeight >= 600,
+      isItalic: style.fontStyle === "italic",
+      isStruck: style.textDecorationLine.includes("line-through"),
+    };
+  }
+
+  function stroke(line) {
+    const style = getComputedStyle(line);
+    const dash = parseFloat(style.strokeDasharray);
+    return {
+      ...paint(line, "stroke"),
+      label: line.parentElement.ariaLabel,
+      width: parseFloat(style.strokeWidth.replace("calc(", "")),
+      pattern: Number.isNaN(dash) ? "solid" : dash <= 2 ? "dotted" : "dashed",
+    };
+  }
+
+  const isPainted = (node) => ["fill", "stroke"].some((how) => paint(node, how).strength > 0);
+  return {
+    names: all("#sheet .name").map((node) => lettering(node, "fill")),
+    captions: all("#sheet .caption").map((node) => lettering(node, "fill")),
+    lines: all("#sheet line").map(stroke).filter((line) => line.strength > 0),
+    otherShapes: all("#sheet :not(g, text, line)").filter(isPainted).length,
+    margin: all("aside :is(.headline, .area-name, .part, s)").map((node) => lettering(node, "color")),
+    legend: all(".legend > *").map((node) => lettering(node, "color")),
+  };
+}

@@ -1,6 +1,9 @@
 // Small networks for generated tests.
+import random
 import ./diagram { Area, AreaId, Diagram, Point, Role, Site }
 import ./links { Link, SiteId }
+import ./model
+import ./network { Network }
 
 // Site 0 is the center, 1 to 4 are relays, and 5 to 9 are stations, whose area is 0 if they're even
 // and 1 if they're odd.
@@ -26,4 +29,25 @@ pub fn small_diagram(pairs: [(SiteNumber, SiteNumber)], needed: SmallQuota) -> D
   }
 
   diagram
+}
+
+// Links that are drawn purely at random seldom reach the center. So this starts from a tree with a
+// few gaps, adds some loops, and often a trial link, and then strikes out up to three parts.
+pub fn random_network(seed: Int) -> Network {
+  var rng = random.new(seed), pairs = List<(SiteNumber, SiteNumber)>()
+  for n in 1..=9 {
+    if rng.chance(0.9) { pairs.push((n, rng.below(n))) }
+  }
+
+  for _ in 0..rng.below(12) { pairs.push((rng.below(10), rng.below(10))) }
+  var network = Network(small_diagram(pairs, 1))
+  if rng.chance(0.25) { network.apply(:set_needed(AreaId(0), 2)) }
+  network.apply(:set_needed(AreaId(1), 1 + rng.below(5) / 2))
+  if Link.between(SiteId(rng.below(3)), SiteId(rng.below(10))) is some(link) {
+    if not network.diagram.links.has(link) { network.apply(:try_link(link)) }
+  }
+
+  how_many = if rng.chance(0.5) { 0 } else { 1 + rng.below(3) }
+  for part in rng.sample(model.parts(network.diagram), how_many) { network.strike(part) }
+  network
 }

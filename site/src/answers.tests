@@ -1,0 +1,120 @@
+// The proofs stop where the views begin. These tests open generated networks, read back the sheet
+// and the margin, and compare them with the plain model.
+import json
+import test_tabs { BrowserTab, css, open_tab }
+import ./diagram { Diagram }
+import ./helpers { random_network }
+import ./model
+import ./network { Part }
+import ./steps { text_of }
+import ./wording { listed }
+
+with test_tabs
+
+const network_count = 120
+
+fn on_generated_networks<E>(check: fn(BrowserTab, Diagram, [Part]) fails E) {
+  tab = open_tab("/")
+  for seed in 0..network_count {
+    network = random_network(seed)
+    tab.store(:local, "network", json.encode(network))
+    check(tab, network.diagram, network.struck.keys())
+  }
+}
+
+fn classes(tab: BrowserTab, label: Str) -> List<Text> {
+  attribute = tab.attribute(steps.name(label), "class") else panic("{label} has no class")
+  attribute.words().list().map(word => "{word}")
+}
+
+// Otherwise the comparisons below could pass for want of anything to compare.
+test "each look is on show in several of the generated networks, and missing from several" {
+  set_time_limit(120s)
+  looks = [
+    ".weak", ".weak .caption", ".weak.struck", ".weak.faded", ".station.faded",
+    ".station.struck", ".hairline.struck", ".hairline.trial", ".area.short", "#weak-others",
+  ]
+
+  var seen = List.filled(looks.size, 0)
+  on_generated_networks((tab, _, _) => {
+    for at, look in looks { seen[at] += tab.count(css(".page:has({look})")) }
+  })
+
+  expect seen.all(count => 3 <= count <= network_count - 3)
+}
+
+test "each name is bold, faded or struck exactly when it should be" {
+  set_time_limit(120s)
+  on_generated_networks((tab, diagram, struck) => {
+    heard = model.heard(diagram, struck)
+    for id, site in diagram.sites {
+      is_weak_alone = site.role == :relay and model.is_weak(diagram, [], :site(id))
+      is_weak_now = site.role == :relay and model.is_weak(diagram, struck, :site(id))
+      drawn = classes(tab, site.name)
+      expect drawn.has("weak") == (is_weak_alone or is_weak_now)
+      expect drawn.has("struck") == struck.has(:site(id))
+      expect drawn.has("faded") == not (heard.has(id) or struck.has(:site(id)))
+      expect text_of(tab, "[aria-label='{site.name}'] .caption") == match site.role {
+        :center => "recording center"
+        :station(area) => "{diagram.areas[area].name}"
+        :relay => if is_weak_now and not is_weak_alone { "if it fails too" } else { "" }
+      }
+
+      spoken = [("struck", "struck out"), ("faded", "cut off"), ("weak", "weak relay")]
+      expect tab.attribute(steps.name(site.name), "aria-description")
+        == (spoken.first_where(((look, _)) => drawn.has(look))?.1 else "working")
+    }
+  })
+}
+
+test "each hairline is faded, struck or on trial exactly when it should be" {
+  set_time_limit(120s)
+  on_generated_networks((tab, diagram, struck) => {
+    heard = model.heard(diagram, struck)
+    expect tab.count(css(".hairline")) == model.all_links(diagram).size
+    for link in model.all_links(diagram) {
+      drawn = classes(tab, model.name(diagram, :link(link)))
+      is_idle = not heard.has(link.low) or not heard.has(link.high)
+      expect drawn.has("trial") == (diagram.trial == link)
+      expect drawn.has("struck") == struck.has(:link(link))
+      expect drawn.has("faded") == (is_idle and not struck.has(:link(link)))
+    }
+  })
+}
+
+test "each area shows its count and its silent stations, and whether it's short" {
+  set_time_limit(120s)
+  on_generated_networks((tab, diagram, struck) => {
+    heard = model.heard(diagram, struck)
+    short = model.short_areas(diagram, struck).map(id => "{diagram.areas[id].name}")
+    expect tab.texts(css(".area.short .name")) == short
+    expect tab.texts(css("#areas .short .area-name")) == short
+    expect tab.count(css(".headline.short")) == min(short.size, 1)
+    for row, id in diagram.areas.keys() {
+      (count, needed) = (model.reporting(diagram, struck, id), diagram.areas[id].needed)
+      figure = if count == 0 { "none" } else if count < needed { "only {count}" } else { "{count}" }
+      expect tab.texts(css(".area .caption"))[row] == "{figure} reporting, needs {needed}"
+
+      stations = diagram.sites.filter((_, site) => site.role == :station(id))
+      silent = stations.filter((site, _) => not heard.has(site)).map((_, site) => "{site.name}")
+      ending = if silent.is_empty() { "" } else { " Silent: {listed(silent)}." }
+      expect tab.texts(css("#areas .detail"))[row]
+        == "{count} of {stations.size} reporting.{ending}"
+    }
+  })
+}
+
+test "the margin lists each struck part, and each working part that's weak" {
+  set_time_limit(120s)
+  on_generated_networks((tab, diagram, struck) => {
+    expect tab.texts(css("#struck-out s")) == struck.map(part => model.name(diagram, part))
+    for part in model.parts(diagram) {
+      is_weak = model.is_weak(diagram, [], part) or model.is_weak(diagram, struck, part)
+      is_relay = part is :site(id) and diagram.sites[id].role == :relay
+      is_listed = is_weak and not struck.has(part)
+      button = "[aria-label='Strike out {model.name(diagram, part)}']"
+      expect tab.count(css("#weak-relays {button}")) == Int(is_listed and is_relay)
+      expect tab.count(css("details:has(#weak-others {button})")) == Int(is_listed and not is_relay)
+    }
+  })
+}

@@ -118,3 +118,48 @@ test "the margin lists each struck part, and each working part that's weak" {
     }
   })
 }
+
+test "the headline names the short areas, and gives the all clear only when it's true" {
+  set_time_limit(120s)
+  var all_clears = 0
+  on_generated_networks((tab, diagram, struck) => {
+    headline = text_of(tab, ".headline")
+    short = model.short_areas(diagram, struck).map(id => "{diagram.areas[id].name}")
+    is_all_clear = headline == "Every area can survive any single failure."
+    expect is_all_clear == (struck.is_empty() and model.survives_any_failure(diagram))
+    expect (headline == "Too few stations are reporting from {listed(short)}.") == (short.size > 0)
+    all_clears += Int(is_all_clear)
+  })
+
+  expect all_clears >= 3
+}
+
+test "the trial link is judged with nothing struck out, and called a cure only if it is one" {
+  set_time_limit(120s)
+  var openings = Set<Text>()
+  on_generated_networks((tab, diagram, _) => {
+    link = diagram.trial else return
+    without = [Part.link(link)]
+    revives = model.short_areas(diagram, without) != model.short_areas(diagram, [])
+    cures = model.parts(diagram).any(part => {
+      model.dropped_by(diagram, without, part)
+        .any(area => not model.short_areas(diagram, [part]).has(area))
+    })
+
+    opening = match (revives or cures, model.survives_any_failure(diagram)) {
+      (true, true) => "The weakness is gone."
+      (true, false) => "It helps."
+      (false, true) => "There's no weakness for it to mend."
+      (false, false) => "It's no help there."
+    }
+
+    verdict = text_of(tab, ".verdict")
+    expect verdict.starts_with(opening)
+    expect verdict.contains("Still short") == not model.short_areas(diagram, []).is_empty()
+    expect verdict.contains("Still weak")
+      == model.parts(diagram).any(part => model.is_weak(diagram, [], part))
+    openings.add(opening)
+  })
+
+  expect openings.size == 4
+}

@@ -5,7 +5,7 @@ import ./links { SiteId }
 import ./network { Part }
 import ./suggestions { Suggestion }
 import ./trial { Verdict }
-import ./weakness { WeakPoints, Weakness }
+import ./weakness { WeakPoints, Weakness, is_all_safe }
 import ./wording { area_names, listed, part_name, part_names, site_names }
 
 // The one thing that matters most just now.
@@ -20,7 +20,7 @@ pub fn headline(diagram: Diagram, struck: [Part], coverage: Coverage, weak: Weak
   }
 
   match weak.relays {
-    [] if weak.alone.is_empty() => "Every area can survive any single failure."
+    [] if is_all_safe(diagram, weak.alone) => "Every area can survive any single failure."
     [] => "No relay is a weak point, but a station or a link is."
     [relay] => {
       areas =
@@ -64,7 +64,7 @@ fn shortfall(diagram: Diagram, lost: [Part], part: Part, weaknesses: [Weakness])
 pub fn verdict(diagram: Diagram, trial: Verdict, remaining: [Weakness]) -> Text {
   short_areas = Coverage(diagram, []).short_areas
   helps = not (trial.revived.is_empty() and trial.cured.is_empty())
-  var text: Text = opening(helps, remaining.is_empty() and short_areas.is_empty())
+  var text: Text = opening(helps, is_all_safe(diagram, remaining))
   if not trial.revived.is_empty() {
     text += " It gives {area_names(diagram, trial.revived)} enough stations."
   }
@@ -81,7 +81,7 @@ pub fn verdict(diagram: Diagram, trial: Verdict, remaining: [Weakness]) -> Text 
   text
 }
 
-table opening(helps: Bool, is_all_safe: Bool) -> Str {
+table opening(helps: Bool, is_safe: Bool) -> Str {
   true  | true  => "The weakness is gone."
   true  | false => "It helps."
   false | true  => "There's no weakness for it to mend."

@@ -14,6 +14,44 @@ pub spec fn is_weakness(diagram: Diagram, lost: [Part], weakness: Weakness) -> B
     and is_short(diagram, lost + [weakness.part], weakness.area)
 }
 
+// Every area has enough stations, and still would after the loss of any one part.
+pub spec fn survives_any_failure(diagram: Diagram) -> Bool {
+  every area: AreaId {
+    not is_short(diagram, [], area) and every part: Part {
+      if can_fail(diagram, part) { not is_short(diagram, [part], area) }
+    }
+  }
+}
+
+// Whether the page may give the all clear. It's passed the weaknesses, since they're slow to find.
+pub fn is_all_safe(diagram: Diagram, weaknesses: [Weakness]) -> Bool {
+  spec are_right = every weakness: Weakness {
+    weaknesses.has(weakness) == is_weakness(diagram, [], weakness)
+  }
+
+  claim if are_right { result == survives_any_failure(diagram) }
+
+  short_areas = Coverage(diagram, []).short_areas
+  prove every area: AreaId {
+    every part: Part {
+      is_weakness(diagram, [], Weakness { part, area })
+        == (can_fail(diagram, part)
+          and not is_short(diagram, [], area)
+          and is_short(diagram, [part], area))
+    }
+  }
+
+  prove if are_right and weaknesses.is_empty() {
+    every area: AreaId {
+      every part: Part { not is_weakness(diagram, [], Weakness { part, area }) }
+    }
+  }
+
+  prove if are_right and weaknesses.first() is some(first) { is_weakness(diagram, [], first) }
+  prove if short_areas.first() is some(first) { is_short(diagram, [], first) }
+  weaknesses.is_empty() and short_areas.is_empty()
+}
+
 // Tries the loss of each part in turn, on top of those that are lost already.
 pub fn find_weaknesses(diagram: Diagram, lost: [Part]) -> List<Weakness> {
   claim every weakness: Weakness { result.has(weakness) == is_weakness(diagram, lost, weakness) }

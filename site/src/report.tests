@@ -1,3 +1,5 @@
+import ./helpers { random_network, small_diagram }
+import ./model
 import ./sample { sample, site_named }
 
 // What's said of one of the sample's sites, while these are struck out.
@@ -27,3 +29,81 @@ test "a station beside the center reports straight to it, and the center has no 
   expect about("Observatory", [])
     == "The recording center. A station counts only if its data gets here."
 }
+
+test "each part's loss names just the stations that the model says would change" (seed: Int) {
+  set_time_limit(120s)
+  network = random_network(seed)
+  (diagram, struck) = (network.diagram, network.struck.keys())
+  now = model.heard(diagram, struck)
+  for part in model.parts(diagram) {
+    var toggled = copy network.struck
+    if not toggled.swap_remove(part) { toggled.add(part) }
+    then = model.heard(diagram, toggled.keys())
+    changed =
+      diagram.sites.filter((id, site) => site.role is :station(_) and now.has(id) != then.has(id))
+    names = if changed.is_empty() {
+      "no station"
+    } else {
+      listed(changed.map((_, site) => "{site.name}"))
+    }
+
+    opening = if struck.has(part) {
+      "Restoring it would bring back"
+    } else {
+      "Losing it would silence"
+    }
+
+    expect about_loss(diagram, struck, part) == "{opening} {names}."
+  }
+}
+
+// The model's sentence about the areas that this part's loss would drop, if there are any.
+fn modeled_effect(
+  opening: Str,
+  diagram: Diagram,
+  lost: [Part],
+  part: Part,
+  areas: [AreaId],
+) -> Text? {
+  if areas.is_empty() { return none }
+  figures = areas.map(id => {
+    left = model.reporting(diagram, lost + [part], id)
+    "{diagram.areas[id].name} with {left} of the {diagram.areas[id].needed} it needs"
+  })
+
+  "{opening} leaves {listed(figures)}."
+}
+
+test "each weak part has one finding, with the model's figures" (seed: Int) {
+  set_time_limit(120s)
+  network = random_network(seed)
+  (diagram, struck) = (network.diagram, network.struck.keys())
+  found = findings(diagram, struck, WeakPoints(diagram, struck))
+  for part in model.parts(diagram) {
+    alone = model.dropped_by(diagram, [], part)
+    next = model.dropped_by(diagram, struck, part).filter(area => not alone.has(area))
+    effect = [
+      modeled_effect("Its loss alone", diagram, [], part, alone),
+      modeled_effect("Losing it too", diagram, struck, part, next),
+    ]
+      .filter_map(sentence => sentence)
+      .join(" ")
+
+    expected = [Finding { part, name: model.name(diagram, part), effect }]
+    expect found.filter(it => it.part == part) == expected.filter(it => it.effect != "")
+  }
+}
+
+test "the headline counts two weak relays in words" {
+  diagram = small_diagram([(0, 1), (1, 5), (0, 2), (2, 6)], 1)
+  expect headline(diagram, [], Coverage(diagram, []), WeakPoints(diagram, []))
+    == "Either of two relays could leave an area with too few stations."
+}
+
+test "the headline doesn't blame the weak relay for an area that hangs on a station" {
+  diagram = small_diagram([(0, 1), (1, 5), (0, 6)], 1)
+  expect headline(diagram, [], Coverage(diagram, []), WeakPoints(diagram, []))
+    == "Losing Site 1 would leave Area 1 with too few stations."
+}
+
+expect search(1) == "Only one link would help."

@@ -1,3 +1,4 @@
+import ./helpers { random_network }
 import ./sample { link_named, sample, site_named }
 
 test "restoring a relay keeps the edits made meanwhile, even to its own name and links" {
@@ -34,4 +35,9 @@ test "the center can't be struck out" {
   var network = sample()
   network.strike(:site(center))
   expect network == sample()
+}
+
+test "a saved network reads back, with its trial link and its failures" (seed: Int) {
+  network = random_network(seed)
+  expect json.try_decode<Network>(json.encode(network)) == network
 }

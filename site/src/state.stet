@@ -24,7 +24,16 @@ pub live struck = @current.struck.keys()
 pub live coverage = Coverage(@diagram, @struck)
 pub live weak_points = WeakPoints(@diagram, @struck)
 
+// A tab that was frozen may not have heard what another saved. So each change starts here, or it
+// would save over that work.
+fn catch_up() { @saved.read_again() }
+
 pub fn replace_with(next: Network) {
+  catch_up()
+  save_step(next)
+}
+
+fn save_step(next: Network) {
   @is_typing = false
   if next == @current { return }
   @history.record(@current)
@@ -32,25 +41,28 @@ pub fn replace_with(next: Network) {
 }
 
 pub fn toggle_strike(part: Part) {
+  was_shown_struck = @struck.has(part)
+  catch_up()
   var next = copy @current
-  if @struck.has(part) { next.restore(part) } else { next.strike(part) }
-  replace_with(next)
+  if was_shown_struck { next.restore(part) } else { next.strike(part) }
+  save_step(next)
 }
 
 // Makes all of the edits as one step, or else says why not and makes none.
-pub fn apply(edits: [Edit]) { replace_with(edited(edits)) }
+pub fn apply(edits: [Edit]) { save_step(edited(edits)) }
 
 // A run of keystrokes is one step to undo.
 pub fn apply_keystroke(change: Edit) {
   next = edited([change])
   if next == @current { return }
-  if @is_typing { @saved.set(next) } else { replace_with(next) }
+  if @is_typing { @saved.set(next) } else { save_step(next) }
   @is_typing = true
 }
 
 pub fn finish_typing() { @is_typing = false }
 
 fn edited(edits: [Edit]) -> Network {
+  catch_up()
   var next = copy @current
   for change in edits {
     next.apply(change) catch refusal {
@@ -63,12 +75,14 @@ fn edited(edits: [Edit]) -> Network {
 }
 
 pub fn step_back() {
+  catch_up()
   var earlier = copy @current
   if @history.undo(edit earlier) { @saved.set(earlier) }
   finish_typing()
 }
 
 pub fn step_forward() {
+  catch_up()
   var later = copy @current
   if @history.redo(edit later) { @saved.set(later) }
   finish_typing()

@@ -1,4 +1,4 @@
-import test_tabs { css, open_tab }
+import test_tabs { BrowserTab, css, open_tab }
 import ./steps { bold, faded, name, text_of }
 
 with test_tabs
@@ -60,4 +60,110 @@ test "a saved network that can't be read is reported" {
   expect text_of(tab, ".unreadable")
     == "The network that was saved here couldn't be read, so this is the sample."
   expect bold(tab) == ["Sawmill"]
+}
+
+test "undo goes back 200 steps and no further" {
+  set_time_limit(120s)
+  tab = open_tab("/")
+  tab.click("Need more in Larch Fault")
+  for _ in 0..100 {
+    tab.click("Need fewer in Mirror Lake")
+    tab.click("Need more in Mirror Lake")
+  }
+
+  for _ in 0..200 { tab.click("Undo") }
+  expect tab.is_disabled("Undo") and text_of(tab, "output") == "3 | 4 | 3"
+}
+
+test "an undo and a redo are each saved, and a reload starts the history afresh" {
+  tab = open_tab("/")
+  for button in ["Need more in Larch Fault", "Need fewer in Mirror Lake", "Undo"] {
+    tab.click(button)
+  }
+
+  tab.reload()
+  expect text_of(tab, "output") == "3 | 4 | 3"
+  expect tab.is_disabled("Undo") and tab.is_disabled("Redo")
+  tab.click("Need fewer in Mirror Lake")
+  for keys in ["control+z", "control+shift+z"] { tab.press(keys) }
+  tab.reload()
+  expect text_of(tab, "output") == "3 | 4 | 2"
+}
+
+test "an edit that's refused leaves nothing to undo" {
+  tab = open_tab("/")
+  tab.press_in(name("Observatory"), "enter")
+  tab.press("delete")
+  expect tab.is_visible("A network has exactly one recording center.") and tab.is_disabled("Undo")
+}
+
+test "renaming one site and then another makes two steps" {
+  tab = open_tab("/")
+  for (site, typed) in [("Sawmill", "Mill"), ("Quarry", "Pit")] {
+    tab.press_in(name(site), "enter")
+    tab.type("Name", typed)
+  }
+
+  tab.click("Undo")
+  expect bold(tab) == ["Mill"] and tab.value("Name") == "Quarry"
+}
+
+test "restoring a relay keeps what another tab did meanwhile" {
+  (first, second) = (open_tab("/"), open_tab("/"))
+  first.click("Strike out Sawmill")
+  second.press_in(name("Sawmill"), "enter")
+  second.type("Name", "Mill")
+  first.click("Restore Mill")
+  second.type("Name", "New Mill")
+  for tab in [first, second] { expect bold(tab) == ["New Mill"] and faded(tab) == [] }
+}
+
+// A tab that's frozen, or in the back/forward cache, doesn't hear what another tab saves. This one
+// has a step to undo and one to redo, and misses Larch Fault's number going up to 4.
+fn tab_that_missed_an_edit() -> BrowserTab {
+  (tab, other) = (open_tab("/"), open_tab("/", browser: "other"))
+  tab.press_in(name("Sawmill"), "enter")
+  for button in ["Need more in Mirror Lake", "Need more in Mirror Lake", "Undo"] {
+    tab.click(button)
+  }
+
+  for button in ["Need more in Mirror Lake", "Need more in Larch Fault"] { other.click(button) }
+  tab.store(:local, "network", other.stored(:local, "network"), is_heard: false)
+  tab
+}
+
+test "a tab that missed another's edit doesn't save over it" {
+  tab = tab_that_missed_an_edit()
+  control = each("Need fewer in Mirror Lake", "Strike out Sawmill", "Undo", "Redo", "Name")
+  if control == "Name" { tab.type(control, "Mill") } else { tab.click(control) }
+  tab.reload()
+  expect tab.texts(css("output"))[1] == "4"
+}
+
+test "undoing a blank sheet brings back an edit that this tab had missed" {
+  tab = tab_that_missed_an_edit()
+  for button in ["Network", "Start a blank sheet", "Undo"] { tab.click(button) }
+  expect text_of(tab, "output") == "3 | 4 | 4"
+}
+
+test "a name that another tab removes in the middle of a drag stays removed" {
+  (first, second) = (open_tab("/"), open_tab("/"))
+  first.click(each("Select", "Link"))
+  first.point_at(css("#sheet"), 405.0, 300.0)
+  first.pointer_down()
+  first.point_at(css("#sheet"), 565.0, 385.0)
+  second.press_in(name("Windy Gap"), "enter")
+  second.click("Remove")
+  first.pointer_up()
+  expect first.count(css(".relay")) == 7 and first.count(css(".hairline")) == 26
+}
+
+test "if the browser's storage is full, edits add up, and the page says that they aren't saved" {
+  tab = open_tab("/")
+  tab.click("Need more in Larch Fault")
+  tab.set_storage_full(true)
+  tab.click("Strike out Sawmill")
+  tab.click("Need fewer in Mirror Lake")
+  expect faded(tab).size == 4 and text_of(tab, "output") == "3 | 4 | 2"
+  expect tab.has_text(test_tabs.role(:alert), "Your changes couldn't be saved on this device.")
 }

@@ -52,3 +52,59 @@ test "a network can be built up from a blank sheet" {
   expect text_of(tab, ".headline") == "No relay is a weak point, but a station or a link is."
   expect text_of(tab, "#weak-others .part") == "Station 1"
 }
+
+// A file as the page writes it today, which later versions have to go on opening.
+const saved_file = `{"diagram":{"sites":[`
+  + `[0,{"name":"Base","role":"center","at":{"x":100,"y":100}}],`
+  + `[1,{"name":"Hill","role":"relay","at":{"x":300,"y":100}}],`
+  + `[2,{"name":"Pond","role":{"station":0},"at":{"x":500,"y":300}}]],`
+  + `"areas":[[0,{"name":"Vale","needed":1,"at":{"x":500,"y":500}}]],`
+  + `"links":[{"low":0,"high":1},{"low":1,"high":2}],"trial":{"low":0,"high":2}},`
+  + `"struck":[{"site":1}]}`
+
+fn open_text(tab: BrowserTab, text: Str) {
+  tab.add_file("network.json", "application/json", text.bytes)
+  tab.type("File to open", "network.json")
+}
+
+test "a file opens with its trial link and its failures, and is saved as it was" {
+  tab = open_tab("/")
+  open_text(tab, saved_file)
+  expect text_of(tab, ".headline") == "With Hill out, every area still has enough stations."
+  pick(tab, "Save to a file")
+  expect tab.downloads()[0].text() == saved_file
+}
+
+// The proofs take these rules for granted of any network, so a file mustn't get round them.
+test "a file that breaks any rule of a network is refused" {
+  (good, bad) = each(
+    (`"role":"center"`, `"role":"relay"`),
+    (`"role":"relay"`, `"role":"center"`),
+    (`{"station":0}`, `{"station":7}`),
+    (`{"low":1,"high":2}`, `{"low":1,"high":7}`),
+    (`{"low":1,"high":2}`, `{"low":2,"high":1}`),
+    (`{"low":1,"high":2}`, `{"low":2,"high":2}`),
+    (`"trial":{"low":0`, `"trial":{"low":1`),
+    (`"trial":{"low":0`, `"trial":{"low":-1`),
+    (`{"site":1}`, `{"site":0}`),
+    (`{"site":1}`, `{"site":7}`),
+    (`"needed":1`, `"needed":0`),
+    (`"needed":1`, `"needed":100`),
+    (`"Hill"`, `" "`),
+    (`"Hill"`, `"A name of twenty-nine letters"`),
+    (`"x":300`, `"x":1001`),
+  )
+
+  tab = open_tab("/")
+  open_text(tab, saved_file.replace(good, bad))
+  expect tab.is_visible("That file isn't a network that this page saved.")
+  expect bold(tab) == ["Sawmill"] and tab.is_disabled("Undo")
+}
+
+test "a name can have 28 characters, and an area can need 99 stations but no more" {
+  tab = open_tab("/")
+  longest = "震".repeat(28)
+  open_text(tab, saved_file.replace("Vale", longest).replace(`"needed":1`, `"needed":98`))
+  tab.click("Need more in {longest}")
+  expect text_of(tab, "output") == "99" and tab.is_disabled("Need more in {longest}")
+}

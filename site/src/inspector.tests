@@ -74,3 +74,22 @@ test "a link can be removed, but not an area that has stations" {
   expect tab.is_visible("Move or remove this area's stations first.")
   expect text_of(tab, ".about") == "It's watched by Inlet, Boathouse, Heron Bay and Spillway."
 }
+
+test "the trial link can be removed like any other, and the rest stay" {
+  tab = open_tab("/")
+  steps.draw(tab, "Trial link", "Windy Gap", "Signal Peak")
+  tab.click("Select")
+  tab.click(name("Windy Gap – Signal Peak"))
+  tab.click("Remove")
+  expect tab.count(css(".hairline")) == 29 and bold(tab) == ["Sawmill"]
+}
+
+test "an area that's renamed keeps its stations, and a station's field shows its own area" {
+  tab = open_tab("/")
+  tab.press_in(name("Mirror Lake"), "enter")
+  tab.type("Name", "Tarn")
+  expect text_of(tab, "#areas .area-name") == "Cinder Caldera | Larch Fault | Tarn"
+  expect tab.count(css(".station .caption", text: "Tarn")) == 4
+  tab.press_in(name("Inlet"), "enter")
+  expect tab.value("Watched area") == "2"  // That's the third area's id.
+}

@@ -112,3 +112,32 @@ test "a click in the margin beside the drawing adds a name at its edge, but zoom
   tab.pointer_up()
   expect text_of(tab, ".selected .name") == "Relay 1"
 }
+
+test "an area's name moves too, by a drag or by the keys" {
+  tab = open_wide()
+  tab.point_at(css("#sheet"), 835.0, 70.0)
+  tab.pointer_down()
+  tab.point_at(css("#sheet"), 700.0, 60.0)
+  tab.pointer_up()
+  for key in ["left", "down"] { tab.press_in(name("Larch Fault"), key) }
+  expect tab.attribute(name("Larch Fault"), "transform") == "translate(690 70)"
+}
+
+test "a shaky click strikes a relay out without moving it, and a right click does nothing" {
+  tab = open_wide()
+  tab.click(css(".strike-tool"))
+  tab.right_click(name("Sawmill"))
+  pull_windy_gap(tab, 408.0, 302.0)
+  tab.pointer_up()
+  expect text_of(tab, ".struck .name") == "Windy Gap" and windy_gap(tab) == "translate(405 300)"
+}
+
+test "a second finger calls off a move or a link" {
+  tab = open_wide()
+  tab.click(each("Select", "Link"))
+  tab.finger_down(css("#sheet"), 405.0, 300.0)
+  tab.finger_move(css("#sheet"), 565.0, 385.0)
+  tab.finger_down(css("#sheet"), 795.0, 505.0, finger: 2)
+  for finger in [1, 2] { tab.finger_up(finger: finger) }
+  expect tab.is_disabled("Undo") and tab.count(css(".link-start, .selected")) == 0
+}

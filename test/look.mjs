@@ -121,6 +121,18 @@ testOnEachDevice("a struck link is dotted, even if it's on trial", async (inkAft
   only(lines, (line) => line.pattern === "dotted" && line.contrast >= 3, links);
 });
 
+testOnEachDevice("the selected station's route stands out from the other links", async (inkAfter) => {
+  const usual = (await inkAfter()).lines[0];
+  const { lines } = await inkAfter("Old Mine");
+  only(lines, (line) => line.contrast > usual.contrast, ["Observatory – Quarry", "Quarry – Old Mine"]);
+});
+
+testOn({}, "a hairline is drawn finer as the sheet is zoomed, so that it stays one", async (inkAfter) => {
+  const usual = (await inkAfter()).lines[0];
+  const { lines } = await inkAfter("Zoom in");
+  only(lines, (line) => line.width >= usual.width, []);
+});
+
 testOn({}, "the legend is lettered as the sheet is", async (inkAfter) => {
   const { legend } = await inkAfter();
   only(legend, (entry) => entry.isItalic, ["Station"]);

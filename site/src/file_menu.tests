@@ -108,3 +108,12 @@ test "a name can have 28 characters, and an area can need 99 stations but no mor
   tab.click("Need more in {longest}")
   expect text_of(tab, "output") == "99" and tab.is_disabled("Need more in {longest}")
 }
+
+test "a link that's half drawn isn't carried over to another network" {
+  tab = open_tab("/")
+  tab.click("Link")
+  tab.press_in(steps.name("High Camp"), "enter")
+  expect text_of(tab, ".link-start .name") == "High Camp"
+  open_text(tab, saved_file)
+  expect text_of(tab, ".link-start .name") == ""
+}

@@ -93,3 +93,10 @@ test "an area that's renamed keeps its stations, and a station's field shows its
   tab.press_in(name("Inlet"), "enter")
   expect tab.value("Watched area") == "2"  // That's the third area's id.
 }
+
+test "a name's field stops at 28 characters" {
+  tab = open_tab("/")
+  tab.press_in(name("Sawmill"), "enter")
+  tab.type("Name", "A name of twenty-nine letters")
+  expect bold(tab) == ["A name of twenty-nine letter"] and tab.value("Name") == bold(tab)[0]
+}

@@ -69,6 +69,7 @@ test "the suggestions are the shortest links round Sawmill, and each can be trie
     expect tab.texts(css("#suggestions li"))[at].starts_with(link)
     tab.click("Try {link}")
     expect text_of(tab, ".trial-name") == link and bold(tab) == []
+    expect names.filter(other => tab.is_disabled("Try {other}")) == [link]
   }
 
   tab.click("Make it permanent")

@@ -1,4 +1,5 @@
 import ./helpers { random_network, small_diagram }
+import ./links { Link }
 import ./model
 import ./sample { sample, site_named }
 
@@ -94,16 +95,45 @@ test "each weak part has one finding, with the model's figures" (seed: Int) {
   }
 }
 
-test "the headline counts two weak relays in words" {
-  diagram = small_diagram([(0, 1), (1, 5), (0, 2), (2, 6)], 1)
-  expect headline(diagram, [], Coverage(diagram, []), WeakPoints(diagram, []))
+fn headline_of(diagram: Diagram, struck: [Part]) -> Text {
+  headline(diagram, struck, Coverage(diagram, struck), WeakPoints(diagram, struck))
+}
+
+test "the headline counts the weak relays" {
+  expect headline_of(small_diagram([(0, 1), (1, 5), (0, 2), (2, 6)], 1), [])
     == "Either of two relays could leave an area with too few stations."
+  expect headline_of(small_diagram([(0, 1), (1, 2), (2, 3), (3, 4), (4, 5), (4, 6)], 1), [])
+    == "Any one of 4 relays could leave an area with too few stations."
 }
 
 test "the headline doesn't blame the weak relay for an area that hangs on a station" {
-  diagram = small_diagram([(0, 1), (1, 5), (0, 6)], 1)
-  expect headline(diagram, [], Coverage(diagram, []), WeakPoints(diagram, []))
+  expect headline_of(small_diagram([(0, 1), (1, 5), (0, 6)], 1), [])
     == "Losing Site 1 would leave Area 1 with too few stations."
 }
 
+test "the headline names each failure that the network is surviving" {
+  expect headline_of(small_diagram([(0, 5), (0, 6)], 1), [:site(SiteId(1)), :site(SiteId(2))])
+    == "With Site 1 and Site 2 out, every area still has enough stations."
+}
+
+const first_hop = Link { low: SiteId(0), high: SiteId(1) }
+
+// Both areas hang on Site 1, which has no link to the center.
+fn verdict_on(link: Link) -> Text {
+  var diagram = small_diagram([(1, 5), (1, 6), (1, 7), (1, 8)], 1)
+  diagram.apply(:try_link(link))
+  verdict(diagram, Verdict(diagram), WeakPoints(diagram, []).alone)
+}
+
+test "the verdict names every area that's revived or still short, and each weak part once" {
+  expect verdict_on(first_hop)
+    == "It helps. It gives Area 0 and Area 1 enough stations."
+      + " Still weak: Site 1 and Center – Site 1."
+  expect verdict_on(Link { low: SiteId(0), high: SiteId(2) })
+    == "It's no help there. Still short: Area 0 and Area 1."
+}
+
 expect search(1) == "Only one link would help."
+
+expect gain(Suggestion { link: first_hop, revived: 2, cured: 3 })
+  == "brings back 2 areas and ends 3 weaknesses"

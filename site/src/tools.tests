@@ -85,3 +85,12 @@ test "relays and areas can be added without pointing, and get names of their own
   tab.click("Remove")
   expect tab.count(css(".area")) == 3
 }
+
+test "something new goes where the click was" {
+  kind = each("Station", "Relay", "Area")
+  tab = open_tab("/")
+  tab.resize(1448, 900)
+  tab.click("+ {kind}")
+  steps.click_at(tab, 620.0, 80.0)
+  expect tab.attribute(name("{kind} 1"), "transform") == "translate(620 80)"
+}

@@ -3,8 +3,15 @@
 import ./coverage { is_connected, is_short, is_working_hop, is_working_route, reporting_count }
 import ./diagram { AreaId, Diagram }
 import ./links { Link, Route, SiteId, center }
-import ./network { Part }
+import ./network { Part, can_fail }
 import ./weakness { Weakness, is_weakness }
+
+// A part that couldn't fail would never be tried, and its weakness would stay hidden.
+pub proof fn only_the_center_is_taken_on_trust(diagram: Diagram) {
+  claim every id, site in diagram.sites { can_fail(diagram, :site(id)) == (site.role != :center) }
+  claim every link in diagram.links { can_fail(diagram, :link(link)) }
+  claim if diagram.trial is some(link) { can_fail(diagram, :link(link)) }
+}
 
 pub proof fn a_failed_site_never_reports(diagram: Diagram, lost: [Part], site: SiteId) {
   require lost.has(:site(site)) and site != center

@@ -58,6 +58,7 @@ pub proof fn the_trial_link_never_hurts(diagram: Diagram, lost: [Part], area: Ar
 
   claim if is_short(diagram, lost, area) { is_short(diagram.without_trial(), lost, area) }
 
+  // Every hop that works without the link still works with it.
   more_hops_carry_more(diagram.without_trial(), lost, diagram, lost, area)
 }
 

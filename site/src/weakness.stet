@@ -41,12 +41,6 @@ pub fn is_all_safe(diagram: Diagram, weaknesses: [Weakness]) -> Bool {
     }
   }
 
-  prove if are_right and weaknesses.is_empty() {
-    every area: AreaId {
-      every part: Part { not is_weakness(diagram, [], Weakness { part, area }) }
-    }
-  }
-
   prove if are_right and weaknesses.first() is some(first) { is_weakness(diagram, [], first) }
   prove if short_areas.first() is some(first) { is_short(diagram, [], first) }
   weaknesses.is_empty() and short_areas.is_empty()

@@ -6,6 +6,7 @@ It's a page with no server, written in Stet. Stet's pages are experimental, and 
 
     stet run --watch    # serves it at http://127.0.0.1:8080 (needs Node 22.15 or later)
     stet test           # runs the tests, some of them in Chromium
+    stet test --scripts # also checks the built page's look, by test/look.mjs
     stet prove          # proves the claims
     stet release        # writes the site to site/dist
 
@@ -33,6 +34,7 @@ The brief leaves these open, and the page decides them as follows.
 - **What of an area that's short with everything working?** It's shown in red, and makes no relay bold.
 - **What of a weak station or link?** It's listed in the margin, but only relays are drawn in bold.
 - **What does one radio buy?** One link, so a second trial link replaces the first. The verdict and the suggestions suppose that nothing is struck out. The page knows nothing of range or line of sight, and "shortest" means as drawn.
+- **What of a second tab?** Tabs share one network, and each change is made to the newest that's saved. The browser has no lock, so of two changes within a few milliseconds, one may be lost.
 - **Are there limits?** A name has up to 28 characters, and an area needs 1 to 99 stations. Undo goes back 200 steps, and starts afresh after a reload or a change in another tab.
 
 ## What's proved
@@ -41,19 +43,29 @@ These hold for every network. The files are in site/src.
 
 - A site is found to be connected exactly when a working path joins it to the center, and the route that's given for it is such a path (links.stet, coverage.stet).
 - An area's count is the number of its stations that are connected, and it's called short exactly when that's below its number (coverage.stet).
+- The stations found to be behind a part are exactly those that report with it and not without it, while the other struck parts stay out (coverage.stet).
 - The weaknesses that are found are exactly the losses that would drop an area that has enough. The relays picked for bold are exactly those that have one. No area goes short by losing one more relay that wasn't picked (weakness.stet).
-- The trial link is said to cure a weakness exactly when the area would now survive that loss (trial.stet). Trying or discarding it changes no site, area or permanent link (diagram.stet).
-- Striking out a working part and restoring it gives back the same network. With any one edit in between, it gives what that edit alone would (network.stet).
-- There's always one center, each station's area exists, no link has a loose end, and an edit that's refused changes nothing (diagram.stet).
+- Given the weaknesses that were found, a network is judged all safe exactly when every area has enough, and still would after any one loss (weakness.stet).
+- The trial link is found to cure a weakness exactly when the area would now survive that loss (trial.stet).
+- Each edit makes its own change, and leaves every other site, area and link alone. The trial link goes only if it's discarded, replaced or made permanent, or one of its ends is removed. An edit is refused exactly when edit_rules.stet says so, and then changes nothing (diagram.stet, network.stet).
+- Striking out a working part and restoring it gives back the same network. With any run of edits and other parts' failures in between, it gives what those alone would (network.stet).
+- No edit can leave a network without its one center, a station without its area or a link with a loose end (diagram.stet).
+- Every site and link but the center can fail. A failed station never reports, and a loop that's cut off carries nothing. A failure never brings a station back, and the trial link never silences one. An area that's short with everything working blames no part (harms.stet).
+
+The proofs stop at these functions' answers. They don't cover what the page passes to them or makes of the answers, the order of a list, or that a call ends without a panic.
+
+## What's checked as it runs
+
+A network that's read from a file or from the browser's storage is refused if it breaks a limit, or a rule about its center, areas, links or struck parts. Tests try a file that breaks each rule.
 
 ## What's only tested
 
-- All that's drawn and said: the bold, the fading, the hairlines, the figures and the sentences. Tests read the markup back. The styles that make it look bold or faded were only checked by eye.
-- That each edit does what its name says, and that restoring keeps a run of several edits.
-- The suggestions, which are compared with trying every link in turn on generated networks.
-- Clicks, drags, touch, keys, undo, saving, files and a second tab.
+- **What's marked and said.** Which names and hairlines are marked bold, faded or struck, the areas' figures, the margin's lists, and when the headline and the verdict give the all clear are read back from the page on 120 generated networks, and compared with a plain model (answers.tests, model.tests). The sentences about each part's loss are compared with that model too (report.tests). Other wording, and where things are drawn, are tested by examples.
+- **How it looks.** test/look.mjs opens the sample in Chromium, in light and dark, at a phone's width and with the print styles. It checks the bold, fading, strikes, italics, red, contrast and hairlines, from the styles that the browser works out and not from pixels.
+- **The suggestions** and their order, which are compared with trying every link in turn on generated networks.
+- **The controls:** which edit each click, drag, touch or key makes, and undo, saving, files and a second tab.
 
-Printing, and the opening of the browser's file chooser, are neither proved nor tested.
+How a printout falls on its pages, and the opening of the browser's print dialog and file chooser, are neither proved nor tested.
 
 ## Stet's parts
 

@@ -140,3 +140,10 @@ testOn({}, "the legend is lettered as the sheet is", async (inkAfter) => {
   only(legend, struck, ["Failed"]);
   only(legend, paler, ["Cut off"]);
 });
+
+test("the diagram is printed, at a size that can be read", async (context) => {
+  const tab = await browser.openTab({ media: "print" });
+  context.after(() => tab.close());
+  const width = await tab.run(() => document.querySelector("#sheet").getBoundingClientRect().width);
+  assert.ok(width >= 600, `The diagram is ${width} pixels wide.`);
+});

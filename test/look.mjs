@@ -4,7 +4,7 @@
 import assert from "node:assert/strict";
 import { after, test } from "node:test";
 import { openBrowser } from "./support/chromium.mjs";
-import { readInk } from "./support/ink.mjs";
+import { findLostWords, readInk } from "./support/ink.mjs";
 
 const browser = await openBrowser(process.env.SITE);
 after(() => browser.close());
@@ -147,3 +147,26 @@ test("the diagram is printed, at a size that can be read", async (context) => {
   const width = await tab.run(() => document.querySelector("#sheet").getBoundingClientRect().width);
   assert.ok(width >= 600, `The diagram is ${width} pixels wide.`);
 });
+
+// Each is a way that the page may have been left when it's printed.
+const beforePrinting = [
+  [],
+  ["Zoom in", "Zoom in"],
+  ["Need more in Mirror Lake"],
+  ["Strike out Sawmill", "Suggestions", "Try Raven Crag – Inlet", "Quarry"],
+];
+
+for (const [where, screen] of Object.entries({ "a desk": {}, "a phone": { width: 390 } })) {
+  test(`every word of the sheet and the margin is printed from ${where}`, async (context) => {
+    for (const labels of beforePrinting) {
+      const tab = await browser.openTab(screen);
+      context.after(() => tab.close());
+      await tab.run(press, labels);
+      for (const width of [720, 1050]) { // A4, upright and on its side
+        await tab.showOn({ media: "print", width });
+        const lost = await tab.run(findLostWords);
+        assert.deepEqual(lost, [], `After [${labels}], ${lost.length} are lost, such as "${lost[0]}".`);
+      }
+    }
+  });
+}

@@ -67,7 +67,7 @@ export async function openBrowser(site) {
 
   return {
     // Each tab starts with empty storage.
-    async openTab({ width = 1280, media = "screen", scheme = "light" }) {
+    async openTab(device) {
       const { browserContextId } = await call("Target.createBrowserContext");
       const { targetId } = await call("Target.createTarget", { url: "about:blank", browserContextId });
       const { sessionId } = await call("Target.attachToTarget", { targetId, flatten: true });
@@ -84,13 +84,17 @@ export async function openBrowser(site) {
         return result.value;
       }
 
-      const size = { width, height: 800, deviceScaleFactor: 1, mobile: false };
-      const features = [{ name: "prefers-color-scheme", value: scheme }];
-      await send("Emulation.setDeviceMetricsOverride", size);
-      await send("Emulation.setEmulatedMedia", { media, features });
+      async function showOn({ width = 1280, media = "screen", scheme = "light" }) {
+        const size = { width, height: 800, deviceScaleFactor: 1, mobile: false };
+        const features = [{ name: "prefers-color-scheme", value: scheme }];
+        await send("Emulation.setDeviceMetricsOverride", size);
+        await send("Emulation.setEmulatedMedia", { media, features });
+      }
+
+      await showOn(device);
       await send("Page.navigate", { url: `http://127.0.0.1:${server.address().port}/` });
       while (!(await run(() => document.querySelector("main") !== null))) await sleep(20);
-      return { run, close: () => call("Target.disposeBrowserContext", { browserContextId }) };
+      return { run, showOn, close: () => call("Target.disposeBrowserContext", { browserContextId }) };
     },
 
     async close() {

@@ -71,3 +71,21 @@ export function readInk() {
     legend: all(".legend > *").map((node) => lettering(node, "color")),
   };
 }
+
+// This runs in the page too. It lists the words of the sheet and the margin, apart from buttons,
+// that are hidden, cut off or too small to read, where the browser has laid them out.
+export async function findLostWords() {
+  const hasWords = (node) => [...node.childNodes].some((it) => it instanceof Text && it.data.trim());
+  const nodes = [...document.querySelectorAll("#sheet text, aside :not(button)")].filter(hasWords);
+  if (nodes.length === 0) throw new Error("Nothing is drawn.");
+  const entries = await new Promise((measured) => {
+    const observer = new IntersectionObserver(measured, { root: document.querySelector(".page") });
+    for (const node of nodes) observer.observe(node);
+  });
+
+  const isLegible = ({ target, intersectionRatio, intersectionRect }) =>
+    target.checkVisibility({ visibilityProperty: true, opacityProperty: true }) &&
+    intersectionRatio > 0.99 &&
+    intersectionRect.height >= 7;
+  return entries.filter((entry) => !isLegible(entry)).map((entry) => entry.target.textContent);
+}

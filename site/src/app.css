@@ -35,6 +35,6 @@ aside {
 }
 
 @media print {
-  main { grid-template-rows: auto 12cm }
+  main { grid-template-rows: auto auto 12cm }
   .commands, footer { display: none }
 }

@@ -57,3 +57,9 @@ g:focus-visible rect.target { stroke: var(--ink); stroke-width: 0.75; stroke-das
 @media (prefers-reduced-motion) {
   g { transition: none }
 }
+
+/* Paper can't be panned, so it gets the whole sheet. The zoom is in inline styles. */
+@media print {
+  svg { --zoom: 1 }
+  .desk :global(div) { scale: none !important; translate: none !important; transition: none !important }
+}

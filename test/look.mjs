@@ -5,6 +5,7 @@ import assert from "node:assert/strict";
 import { after, test } from "node:test";
 import { openBrowser } from "./support/chromium.mjs";
 import { findLostWords, readInk } from "./support/ink.mjs";
+import { press } from "./support/press.mjs";
 
 const browser = await openBrowser(process.env.SITE);
 after(() => browser.close());
@@ -15,20 +16,6 @@ const devices = {
   "on a phone": { width: 390 },
   "on paper": { media: "print" },
 };
-
-// This runs in the page. It presses each button, name or hairline, and lets the page settle.
-async function press(labels) {
-  for (const label of labels) {
-    const controls = [...document.querySelectorAll("button, [role=button]")];
-    const control = controls.find((node) => (node.ariaLabel ?? node.textContent) === label);
-    if (!control) throw new Error(`Nothing is labeled "${label}".`);
-    if (control instanceof HTMLElement) control.click();
-    else control.dispatchEvent(new KeyboardEvent("keydown", { key: "Enter", bubbles: true }));
-    await new Promise((drawn) => requestAnimationFrame(() => requestAnimationFrame(drawn)));
-  }
-
-  for (const animation of document.getAnimations()) animation.finish();
-}
 
 // The check is given `inkAfter(...labels)`, which presses those and then reads the page.
 function testOn(device, title, check) {

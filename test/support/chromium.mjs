@@ -52,23 +52,35 @@ function connect(chromium) {
   };
 }
 
-export async function openBrowser(site) {
-  const program = findChromium();
-  const server = await serve(site);
-  const profile = await mkdtemp(join(tmpdir(), "look-"));
+function launch(program, profile) {
   const flags = ["--headless", "--remote-debugging-pipe", "--disable-background-networking"];
   if (process.getuid?.() === 0) flags.push("--no-sandbox"); // Chromium has no sandbox for root.
   const chromium = spawn(program, [...flags, `--user-data-dir=${profile}`], {
     stdio: ["ignore", "ignore", "ignore", "pipe", "pipe"],
     timeout: 300_000,
+    detached: true, // Its processes get a group of their own, so that they can be killed together.
   });
-  const stopped = once(chromium, "exit").finally(() => server.close());
-  const call = connect(chromium);
+  const stopped = once(chromium, "exit");
 
   return {
-    // Each tab starts with empty storage.
-    async openTab(device) {
-      const { browserContextId } = await call("Target.createBrowserContext");
+    call: connect(chromium),
+    async kill() {
+      if ((chromium.exitCode ?? chromium.signalCode) === null) process.kill(-chromium.pid, "SIGKILL");
+      await stopped;
+    },
+  };
+}
+
+export async function openBrowser(site) {
+  const program = findChromium();
+  const server = await serve(site);
+  const profile = await mkdtemp(join(tmpdir(), "chromium-"));
+  let { call, kill } = launch(program, profile);
+
+  return {
+    // A private tab starts with empty storage, and keeps nothing on disk.
+    async openTab({ isPrivate = true, ...device }) {
+      const { browserContextId } = isPrivate ? await call("Target.createBrowserContext") : {};
       const { targetId } = await call("Target.createTarget", { url: "about:blank", browserContextId });
       const { sessionId } = await call("Target.attachToTarget", { targetId, flatten: true });
       const send = (method, params) => call(method, params, sessionId);
@@ -94,12 +106,17 @@ export async function openBrowser(site) {
       await showOn(device);
       await send("Page.navigate", { url: `http://127.0.0.1:${server.address().port}/` });
       while (!(await run(() => document.querySelector("main") !== null))) await sleep(20);
-      return { run, showOn, close: () => call("Target.disposeBrowserContext", { browserContextId }) };
+      return { run, showOn, close: () => call("Target.closeTarget", { targetId }) };
+    },
+
+    async crashAndRestart() {
+      await kill();
+      ({ call, kill } = launch(program, profile));
     },
 
     async close() {
-      chromium.kill();
-      await stopped;
+      await kill();
+      server.close();
       await rm(profile, { recursive: true, force: true, maxRetries: 10 });
     },
   };

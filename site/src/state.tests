@@ -167,3 +167,25 @@ test "if the browser's storage is full, edits add up, and the page says that the
   expect faded(tab).size == 4 and text_of(tab, "output") == "3 | 4 | 2"
   expect tab.has_text(test_tabs.role(:alert), "Your changes couldn't be saved on this device.")
 }
+
+// Only the area :unsent is put on disk at once. test/crash.mjs kills a real browser.
+test "each kind of change is kept where it outlasts a crash" {
+  tab = open_tab("/")
+  tab.press_in(name("Quarry"), "enter")
+  for controls in [
+    "Need more in Larch Fault",
+    "Strike out Sawmill",
+    "Name",
+    "Undo",
+    "Redo",
+    "Remove",
+    "Network/Start a blank sheet",
+  ] {
+    for control in controls.split('/') {
+      if control == "Name" { tab.type(control, "Pit") } else { tab.click(control) }
+    }
+
+    for button in ["Network", "Save to a file"] { tab.click(button) }
+    expect tab.stored(:unsent, "network") == tab.downloads().last()?.text()
+  }
+}

@@ -17,7 +17,7 @@ fn on_generated_networks<E>(check: fn(BrowserTab, Diagram, [Part]) fails E) {
   tab = open_tab("/")
   for seed in 0..network_count {
     network = random_network(seed)
-    tab.store(:local, "network", json.encode(network))
+    tab.store(:unsent, "network", json.encode(network))
     check(tab, network.diagram, network.struck.keys())
   }
 }

@@ -52,7 +52,7 @@ fn long_valley() -> Diagram {
 test "a sheet that's full of names still gets the right answers" {
   set_time_limit(120s)
   tab = open_tab("/")
-  tab.store(:local, "network", json.encode(Network(long_valley())))
+  tab.store(:unsent, "network", json.encode(Network(long_valley())))
   expect bold(tab) == List.filled_by(40, n => "Site {n + 1}")
   tab.click("Suggestions")
   tab.click(css("#suggestions li:first-child button"))

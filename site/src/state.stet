@@ -10,12 +10,24 @@ import ./weakness { WeakPoints }
 
 // If another tab saves, the history is dropped, or Undo here would erase the work that was done
 // there.
-live saved = storage.slot("network", sample(), on.outside_change: forget_history())
+live saved = storage.slot("network", sample(), area: :unsent, on.outside_change: forget_history())
+
+// Earlier versions of the page saved here, where a crash could lose a minute of work. It's only
+// read, and only until the first change is saved.
+live saved_earlier = storage.slot("network", sample())
+live has_saved = @saved.found is not none or @saved.is_unreadable
+
 var history = undo.History<Network>.new(200)
 var is_typing = false
 
-pub live current = @saved.value
-pub live is_unreadable = @saved.is_unreadable
+pub live current = if @has_saved { @saved.value } else { @saved_earlier.value }
+
+pub live is_unreadable = if @has_saved {
+  @saved.is_unreadable
+} else {
+  @saved_earlier.is_unreadable
+}
+
 pub live can_undo = @history.can_undo()
 pub live can_redo = @history.can_redo()
 

@@ -55,7 +55,7 @@ test "two tabs build on each other's work, and neither can undo the other's" {
 
 test "a saved network that can't be read is reported" {
   tab = open_tab("/")
-  tab.store(:local, "network", "nonsense")
+  tab.store(each(test_tabs.TabStorageArea.unsent, :local), "network", "nonsense")
   tab.reload()
   expect text_of(tab, ".unreadable")
     == "The network that was saved here couldn't be read, so this is the sample."
@@ -128,7 +128,7 @@ fn tab_that_missed_an_edit() -> BrowserTab {
   }
 
   for button in ["Need more in Mirror Lake", "Need more in Larch Fault"] { other.click(button) }
-  tab.store(:local, "network", other.stored(:local, "network"), is_heard: false)
+  tab.store(:unsent, "network", other.stored(:unsent, "network"), is_heard: false)
   tab
 }
 
@@ -188,4 +188,15 @@ test "each kind of change is kept where it outlasts a crash" {
     for button in ["Network", "Save to a file"] { tab.click(button) }
     expect tab.stored(:unsent, "network") == tab.downloads().last()?.text()
   }
+}
+
+test "a network that an earlier version saved opens, and can be edited" {
+  (tab, earlier) = (test_tabs.open_blank_tab(), open_tab("/", browser: "earlier"))
+  earlier.click("Need more in Larch Fault")
+  tab.store(:local, "network", earlier.stored(:unsent, "network"))
+  tab.visit("/")
+  expect text_of(tab, "output") == "3 | 4 | 3"
+  tab.click("Need fewer in Mirror Lake")
+  tab.reload()
+  expect text_of(tab, "output") == "3 | 4 | 2"
 }

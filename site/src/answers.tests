@@ -114,7 +114,7 @@ test "the margin lists each struck part, and each working part that's weak" {
       is_listed = is_weak and not struck.has(part)
       button = "[aria-label='Strike out {model.name(diagram, part)}']"
       expect tab.count(css("#weak-relays {button}")) == Int(is_listed and is_relay)
-      expect tab.count(css("details:has(#weak-others {button})")) == Int(is_listed and not is_relay)
+      expect tab.count(css("section:has(#weak-others {button})")) == Int(is_listed and not is_relay)
     }
   })
 }

@@ -43,6 +43,7 @@ test "a relay that two areas depend on is listed once, with both" {
   expect text_of(tab, "#weak-relays .detail")
     == "Its loss alone leaves Cinder Caldera with 1 of the 3 it needs"
       + " and Mirror Lake with 2 of the 3 it needs."
+  expect text_of(tab, "#weak-others .part") == ""
   tab.click("2 stations or links")
   expect text_of(tab, "#weak-others .part") == "Inlet | Sawmill – Inlet"
 }

@@ -39,9 +39,11 @@ pub view WeakPoints() {
     if not @relays.is_empty() { <FindingList id="weak-relays" findings={@relays}/> }
     if not @others.is_empty() {
       <details open={@relays.is_empty()}>
-        <summary>{@others.size.with_noun("station or link", "stations or links")}</summary>
-        <FindingList id="weak-others" findings={@others}/>
+        <summary aria-controls="weak-others">
+          {@others.size.with_noun("station or link", "stations or links")}
+        </summary>
       </details>
+      <FindingList id="weak-others" findings={@others}/>
     }
   </section>
 }

@@ -117,3 +117,11 @@ test "a link that's half drawn isn't carried over to another network" {
   open_text(tab, saved_file)
   expect text_of(tab, ".link-start .name") == ""
 }
+
+test "a slip in the menu and a reload don't cost the network that was drawn" {
+  tab = open_tab("/")
+  open_text(tab, saved_file)
+  pick(tab, "Start a blank sheet")
+  tab.reload()
+  expect text_of(tab, ".station .name") == "Pond"
+}

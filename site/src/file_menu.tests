@@ -125,3 +125,24 @@ test "a slip in the menu and a reload don't cost the network that was drawn" {
   tab.reload()
   expect text_of(tab, ".station .name") == "Pond"
 }
+
+fn replace_by(tab: BrowserTab, way: Str) {
+  if way == "a file" { open_text(tab, saved_file) } else { pick(tab, way) }
+}
+
+test "work of any kind is replaced only after a yes" {
+  way = each("Start a blank sheet", "Go back to the sample", "a file")
+  tab = open_tab("/")
+  tab.click("Suggestions")
+  tab.click(each("Need more in Larch Fault", "Strike out Sawmill", "Try Raven Crag – Inlet"))
+  work = tab.stored(:unsent, "network")
+  for answer in ["escape", "Keep it", "Replace it"] {
+    replace_by(tab, way)
+    expect tab.stored(:unsent, "network") == work
+    if answer == "escape" { tab.press(answer) } else { tab.click(answer) }
+    expect (tab.stored(:unsent, "network") == work) == (answer != "Replace it")
+  }
+
+  tab.click("Undo")
+  expect tab.stored(:unsent, "network") == work
+}

@@ -1,3 +1,4 @@
+import widgets/dialog
 import widgets/toasts
 import ./file_menu { FileMenu }
 import ./state
@@ -50,6 +51,7 @@ view Page() {
       <StruckOut/>
       <WeakPoints/>
     </aside>
+    <dialog.ConfirmDialog/>
     <toasts.ToastList/>
   </div>
 }

@@ -1,7 +1,7 @@
-// The menu that saves the network to a file, or puts another in its place. Undo reverses each of
-// those, so none asks first.
+// The menu that saves the network to a file, or puts another in its place.
 import browser
 import json
+import widgets/dialog
 import widgets/menus
 import widgets/toasts
 import ./diagram { Diagram, Point }
@@ -36,13 +36,28 @@ pub view FileMenu() {
 
 fn blank() -> Network { Network(Diagram("Center", Point { x: 500, y: 400 })) }
 
-fn open(next: Network) {
+action open(next: Network) {
+  queue if running
+
+  state.catch_up()
+  would_lose_work = not [next, sample(), blank()].has(state.current)
+  if would_lose_work and not await ask_to_replace() { return }
   if next != state.current {
     toasts.show("The network was replaced. Undo brings the last one back.")
   }
 
   state.replace_with(next)
   tools.choose(:select)
+}
+
+fn ask_to_replace() -> Bool {
+  await dialog.confirm(
+    "Replace this network?",
+    detail: "Undo can't bring it back after a reload, so save it to a file if you may need it.",
+    accept: "Replace it",
+    decline: "Keep it",
+    is_destructive: true,
+  )
 }
 
 fn download() {

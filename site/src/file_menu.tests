@@ -13,6 +13,7 @@ test "a network that's saved to a file opens again" {
   tab.click("Strike out Sawmill")
   pick(tab, "Save to a file")
   pick(tab, "Go back to the sample")
+  tab.click("Replace it")
   expect faded(tab) == []
   tab.add_file("saved.json", "application/json", tab.downloads()[0].body)
   tab.type("File to open", "saved.json")

@@ -38,7 +38,7 @@ pub live weak_points = WeakPoints(@diagram, @struck)
 
 // A tab that was frozen may not have heard what another saved. So each change starts here, or it
 // would save over that work.
-fn catch_up() { @saved.read_again() }
+pub fn catch_up() { @saved.read_again() }
 
 pub fn replace_with(next: Network) {
   catch_up()

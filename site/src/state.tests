@@ -142,8 +142,16 @@ test "a tab that missed another's edit doesn't save over it" {
 
 test "undoing a blank sheet brings back an edit that this tab had missed" {
   tab = tab_that_missed_an_edit()
-  for button in ["Network", "Start a blank sheet", "Undo"] { tab.click(button) }
+  for button in ["Network", "Start a blank sheet", "Replace it", "Undo"] { tab.click(button) }
   expect text_of(tab, "output") == "3 | 4 | 4"
+}
+
+test "a tab that still shows the sample asks before it replaces work that it missed" {
+  (tab, other) = (open_tab("/"), open_tab("/", browser: "other"))
+  other.click("Need more in Larch Fault")
+  tab.store(:unsent, "network", other.stored(:unsent, "network"), is_heard: false)
+  for button in ["Network", "Start a blank sheet", "Keep it"] { tab.click(button) }
+  expect text_of(tab, "output") == "3 | 4 | 3"
 }
 
 test "a name that another tab removes in the middle of a drag stays removed" {
@@ -179,7 +187,7 @@ test "each kind of change is kept where it outlasts a crash" {
     "Undo",
     "Redo",
     "Remove",
-    "Network/Start a blank sheet",
+    "Network/Start a blank sheet/Replace it",
   ] {
     for control in controls.split('/') {
       if control == "Name" { tab.type(control, "Pit") } else { tab.click(control) }

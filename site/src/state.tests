@@ -208,3 +208,15 @@ test "a network that an earlier version saved opens, and can be edited" {
   tab.reload()
   expect text_of(tab, "output") == "3 | 4 | 2"
 }
+
+test "a rename that ends with Enter isn't undone along with the next" {
+  tab = open_tab("/")
+  for (site, typed) in [("Sawmill", "Mill"), ("Quarry", "Pit")] {
+    tab.press_in(name(site), "enter")
+    tab.type("Name", typed)
+    tab.press("enter")
+  }
+
+  tab.click("Undo")
+  expect bold(tab) == ["Mill"] and tab.count(name("Quarry")) == 1
+}

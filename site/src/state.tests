@@ -220,3 +220,27 @@ test "a rename that ends with Enter isn't undone along with the next" {
   tab.click("Undo")
   expect bold(tab) == ["Mill"] and tab.count(name("Quarry")) == 1
 }
+
+test "undo retraces each change, however the name's field was left in between" {
+  set_time_limit(120s)
+  exit = each(steps.FieldExit.all)
+  tab = open_tab("/")
+  tab.click("Need more in Larch Fault")
+  var earlier = List<Text?>()
+  for at, thing in ["Sawmill", "Name 0", "Mirror Lake", "Observatory", "Inlet"] {
+    if thing == "Inlet" {
+      earlier.push(tab.stored(:unsent, "network"))
+      tab.press_in(name(thing), "left")
+    }
+
+    earlier.push(tab.stored(:unsent, "network"))
+    tab.press_in(name(thing), "enter")
+    tab.type("Name", "Name {at}")
+    steps.leave_field(tab, exit)
+  }
+
+  for network in reverse earlier {
+    tab.click("Undo")
+    expect tab.stored(:unsent, "network") == network
+  }
+}

@@ -27,3 +27,13 @@ pub fn click_at(tab: BrowserTab, x: F64, y: F64) {
 
 // All that shows, apart from whether there's anything to undo.
 pub fn showing(tab: BrowserTab) -> Text { tab.screen().replace("[Undo, disabled]", "[Undo]") }
+
+pub type FieldExit = enter | escape | tab | other_name | tool
+
+pub fn leave_field(tab: BrowserTab, exit: FieldExit) {
+  match exit {
+    :enter | :escape | :tab => tab.press(exit.name)
+    :other_name => tab.press_in(name("Scarp"), "enter")
+    :tool => tab.click("Select")
+  }
+}

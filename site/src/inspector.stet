@@ -67,14 +67,13 @@ view NameField(name: Str, on.rename: Name) {
     autocomplete="off"
     maxlength={longest_name}
     value={@typed else name}
+    // Any earlier typing ends here, since a field that's removed hears no blur.
+    on.focus={state.finish_typing()}
     on.input={
       @typed = value
       if Name.of(unicode.trim(value)) is some(new_name) { on.rename(new_name) }
     }
-    on.blur={
-      @typed = none
-      state.finish_typing()
-    }
+    on.blur={@typed = none}
     on.keydown.enter={tools.let_go()}
   />
 }

@@ -100,3 +100,12 @@ test "a name's field stops at 28 characters" {
   tab.type("Name", "A name of twenty-nine letters")
   expect bold(tab) == ["A name of twenty-nine letter"] and tab.value("Name") == bold(tab)[0]
 }
+
+test "a name that's erased a letter at a time isn't left as its first letter" {
+  tab = open_tab("/")
+  tab.press_in(name("Sawmill"), "enter")
+  tab.press_in("Name", "end")
+  for _ in "Sawmill".chars { tab.press("backspace") }
+  tab.press("escape")
+  expect bold(tab) == ["Sawmill"]
+}

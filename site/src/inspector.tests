@@ -109,3 +109,18 @@ test "a name that's erased a letter at a time isn't left as its first letter" {
   tab.press("escape")
   expect bold(tab) == ["Sawmill"]
 }
+
+test "a field that's left blank keeps the name it began with, whatever was typed on the way" {
+  set_time_limit(120s)
+  thing = each("Observatory", "Quarry", "Inlet", "Mirror Lake")
+  tab = open_tab("/")
+  before = text_of(tab, "#sheet .name")
+  for exit in steps.FieldExit.all {
+    for blank in ["", " "] {
+      tab.press_in(name(thing), "enter")
+      for typed in ["Tarn", blank] { tab.type("Name", typed) }
+      steps.leave_field(tab, exit)
+      expect text_of(tab, "#sheet .name") == before
+    }
+  }
+}

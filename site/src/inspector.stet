@@ -55,10 +55,11 @@ view LinkFields(link: Link) {
   <p class="about">{report.about_loss(state.diagram, state.struck, :link(link))}</p>
 }
 
-// The name changes as it's typed. A field that's left blank goes back to the last name that it
-// held.
-view NameField(name: Str, on.rename: Name) {
+// The name changes as it's typed. A field that's left blank goes back to the name that it had
+// when it took the focus.
+view NameField(name: Name, on.rename: Name) {
   var typed: Text? = none
+  var name_at_focus = name
 
   <input
     id="name"
@@ -68,10 +69,13 @@ view NameField(name: Str, on.rename: Name) {
     maxlength={longest_name}
     value={@typed else name}
     // Any earlier typing ends here, since a field that's removed hears no blur.
-    on.focus={state.finish_typing()}
+    on.focus={
+      state.finish_typing()
+      @name_at_focus = name
+    }
     on.input={
       @typed = value
-      if Name.of(unicode.trim(value)) is some(new_name) { on.rename(new_name) }
+      on.rename(Name.of(unicode.trim(value)) else @name_at_focus)
     }
     on.blur={@typed = none}
     on.keydown.enter={tools.let_go()}

@@ -41,6 +41,7 @@ test "a name changes as it's typed, and a blank one is ignored" {
   tab.click(name("Sawmill"))
   tab.type("Name", " New Mill ")
   expect bold(tab) == ["New Mill"]
+  tab.press("tab")
   tab.type("Name", "  ")
   tab.click(name("Quarry"))
   expect bold(tab) == ["New Mill"] and tab.value("Name") == "Quarry"

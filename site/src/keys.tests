@@ -41,3 +41,11 @@ test "the help lists the keys" {
   tab.click("Close")
   expect not tab.is_visible("Remove selection")
 }
+
+test "Backspace in the open menu doesn't remove the selected relay" {
+  tab = open_tab("/")
+  tab.press_in(name("Sawmill"), "enter")
+  tab.click("Network")
+  for key in ["s", "backspace"] { tab.press(key) }
+  expect bold(tab) == ["Sawmill"]
+}

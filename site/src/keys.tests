@@ -49,3 +49,25 @@ test "Backspace in the open menu doesn't remove the selected relay" {
   for key in ["s", "backspace"] { tab.press(key) }
   expect bold(tab) == ["Sawmill"]
 }
+
+test "no shortcut reaches the sheet through a menu or a dialog, and they work once it's closed" {
+  tab = open_tab("/")
+  for button in ["Need more in Larch Fault", "Need more in Mirror Lake", "Undo"] {
+    tab.click(button)
+  }
+
+  tab.press_in(name("Sawmill"), "enter")
+  before = tab.stored(:unsent, "network")
+  for button in each("Network", "Help", "Network/Start a blank sheet").split('/') {
+    tab.click(button)
+  }
+
+  for key in ["delete", "backspace", "control+z", "control+shift+z", "x", "t", "escape"] {
+    tab.press(key)
+    expect tab.stored(:unsent, "network") == before
+  }
+
+  expect text_of(tab, ".selected .name") == "Sawmill"
+  tab.press("delete")
+  expect tab.count(name("Sawmill")) == 0
+}

@@ -1,4 +1,5 @@
 // The keyboard's shortcuts.
+import page
 import widgets/shortcuts { Command }
 import ./pointer
 import ./state
@@ -24,6 +25,8 @@ const backspace = Command { id: Action.remove, label: "", keys: "backspace" }
 var listener = shortcuts.Listener()
 
 pub fn press(event: KeyEvent) {
+  // A dialog keeps its keys to itself, but a menu doesn't.
+  if page.rect("[role=menu]") is not none { return }
   wanted = @listener.press(event, @commands + [backspace]) else return
   pointer.cancel()
   match wanted {

@@ -244,3 +244,16 @@ test "undo retraces each change, however the name's field was left in between" {
     expect tab.stored(:unsent, "network") == network
   }
 }
+
+fn add(tab: BrowserTab, tool: Str, typed: Str) {
+  for button in [tool, "Put it anywhere"] { tab.click(button) }
+  tab.type("Name", typed)
+}
+
+test "adding a relay doesn't rename one that this tab had missed" {
+  (tab, other) = (open_tab("/"), open_tab("/", browser: "other"))
+  add(other, "+ Relay", "Theirs")
+  tab.store(:unsent, "network", other.stored(:unsent, "network"), is_heard: false)
+  add(tab, "+ Relay", "Mine")
+  expect text_of(tab, ".relay.faded .name") == "Theirs | Mine"
+}

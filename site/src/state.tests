@@ -257,3 +257,19 @@ test "adding a relay doesn't rename one that this tab had missed" {
   add(tab, "+ Relay", "Mine")
   expect text_of(tab, ".relay.faded .name") == "Theirs | Mine"
 }
+
+test "an addition comes out the same, whether or not the tab heard the change before it" {
+  set_time_limit(120s)
+  missed = each("+ Station", "+ Relay", "+ Area", "Start a blank sheet")
+  tool = each("+ Station", "+ Relay", "+ Area")
+  (tab, other) = (open_tab("/"), open_tab("/", browser: "other"))
+  if missed.starts_with("+") {
+    add(other, missed, "Theirs")
+  } else {
+    for button in ["Network", missed] { other.click(button) }
+  }
+
+  tab.store(:unsent, "network", other.stored(:unsent, "network"), is_heard: false)
+  for either in [tab, other] { add(either, tool, "Mine") }
+  expect tab.stored(:unsent, "network") == other.stored(:unsent, "network")
+}

@@ -1,5 +1,4 @@
 // The row of tools above the sheet.
-import ./additions { emptiest_point }
 import ./tools { Tool }
 import ./state
 
@@ -25,9 +24,7 @@ pub view Hint() {
       {tools.tool.hint}
     }
     if tools.is_adding {
-      <button class="link" on.click={tools.click_white_space(emptiest_point(state.diagram))}>
-        "Put it anywhere"
-      </button>
+      <button class="link" on.click={tools.click_emptiest_point()}>"Put it anywhere"</button>
     }
   </p>
   <p class="legend">

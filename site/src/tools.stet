@@ -72,7 +72,13 @@ pub fn click(thing: Thing) {
   }
 }
 
+pub fn click_emptiest_point() {
+  state.catch_up()
+  click_white_space(additions.emptiest_point(state.diagram))
+}
+
 pub fn click_white_space(at: Point) {
+  state.catch_up()  // Another tab may have taken the id that looks unused here.
   (site, area) = (state.diagram.unused_site_id(), state.diagram.unused_area_id())
   match @tool {
     :station => add(:site(site), additions.new_station(state.diagram, site, at))

@@ -141,3 +141,11 @@ test "a second finger calls off a move or a link" {
   for finger in [1, 2] { tab.finger_up(finger: finger) }
   expect tab.is_disabled("Undo") and tab.count(css(".link-start, .selected")) == 0
 }
+
+test "a name that's been pushed against the edge comes back at the first arrow" {
+  tab = open_tab("/")
+  for _ in 0..20 { tab.press_in(name("Larch Fault"), "right") }
+  at_edge = tab.attribute(name("Larch Fault"), "transform")
+  tab.press("left")
+  expect tab.attribute(name("Larch Fault"), "transform") != at_edge
+}

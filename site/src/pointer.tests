@@ -149,3 +149,37 @@ test "a name that's been pushed against the edge comes back at the first arrow" 
   tab.press("left")
   expect tab.attribute(name("Larch Fault"), "transform") != at_edge
 }
+
+fn drawn_at(tab: BrowserTab, label: Str) -> (F64, F64) {
+  transform = tab.attribute(name(label), "transform") else panic("{label} isn't drawn")
+  numbers = transform.replace("translate(", "").replace(")", "")
+  [x, y] = numbers.split(' ').list().filter_map(it => it.to_float()) else panic("no place")
+  (x.round(), y.round())
+}
+
+fn drag_name(tab: BrowserTab, label: Str, x: F64, y: F64) {
+  from = drawn_at(tab, label)
+  tab.point_at(css("#sheet"), from.0, from.1)
+  tab.pointer_down()
+  tab.point_at(css("#sheet"), x, y)
+  tab.pointer_up()
+}
+
+test "a name moves from where it's drawn, by as much as it's moved, even from a corner" {
+  set_time_limit(120s)
+  label = each("Observatory", "Windy Gap", "Inlet", "Larch Fault")
+  tab = open_wide()
+  for (corner_x, corner_y, inward, keys) in [
+    (0.0, 0.0, 1.0, ["right", "down"]),
+    (1000.0, 700.0, -1.0, ["left", "up"]),
+  ] {
+    drag_name(tab, label, corner_x, corner_y)
+    (x, y) = drawn_at(tab, label)
+    for key in keys { tab.press_in(name(label), key) }
+    expect drawn_at(tab, label) == (x + 10.0 * inward, y + 10.0 * inward)
+
+    drag_name(tab, label, corner_x, corner_y)
+    drag_name(tab, label, 620.0, 80.0)
+    expect drawn_at(tab, label) == (620.0, 80.0)
+  }
+}

@@ -62,6 +62,13 @@ pub fn Label.covers(self, point: Point) -> Bool {
   (F64(point.x) - @x).abs() <= @half_width and @y - @above <= F64(point.y) <= @y + @below
 }
 
+pub fn Label.middle(self) -> Point {
+  Point {
+    x: @x.round().to_int_clamped(0, sheet_width),
+    y: @y.round().to_int_clamped(0, sheet_height),
+  }
+}
+
 pub fn nearest_point(x: Int, y: Int) -> Point {
   Point { x: x.clamp(0, sheet_width), y: y.clamp(0, sheet_height) }
 }

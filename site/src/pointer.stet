@@ -11,7 +11,16 @@ import ./tools { Thing }
 // How many screen pixels a press may wander and still be a click.
 const slack = 6.0
 
-type Press { id: Int, x: F64, y: F64, thing: Thing?, from: Point, is_drag: Bool = false }
+// `name_at` is where the pressed name was drawn. Near an edge, that isn't its stored point.
+type Press {
+  id: Int,
+  x: F64,
+  y: F64,
+  thing: Thing?,
+  name_at: Point?,
+  from: Point,
+  is_drag: Bool = false,
+}
 
 var press: Press? = none
 
@@ -22,8 +31,9 @@ pub var position: Point? = none
 pub fn shown_at(thing: Thing, at: Point) -> Point {
   held = @press else return at
   now = @position else return at
+  start = held.name_at else return at
   if not held.is_drag or held.thing != thing or draws_link(thing) { return at }
-  nearest_point(at.x + now.x - held.from.x, at.y + now.y - held.from.y)
+  nearest_point(start.x + now.x - held.from.x, start.y + now.y - held.from.y)
 }
 
 fn draws_link(thing: Thing) -> Bool { tools.is_linking and thing is :site(_) }
@@ -35,11 +45,11 @@ pub fn is_on_white_space(event: PointerEvent) -> Bool {
 }
 
 // `thing` is none for a press on white space.
-pub fn down(thing: Thing?, event: PointerEvent) {
+pub fn down(thing: Thing?, event: PointerEvent, name_at: Point? = none) {
   if event.button != 0 { return }
   if @press is some(held) and held.id != event.id { return cancel() }
   from = point_of(event) else return
-  @press = Press { id: event.id, x: event.client_x, y: event.client_y, thing, from }
+  @press = Press { id: event.id, x: event.client_x, y: event.client_y, thing, name_at, from }
   @position = from
 }
 
@@ -61,7 +71,7 @@ pub fn up(event: PointerEvent, labels: Map<SiteId, Label>) {
     some(thing) if not held.is_drag => tools.click(thing)
     some(:site(start)) if tools.is_linking =>
       tools.finish_link(site_under_pointer(labels) else start)
-    some(thing) => if tools.place_of(thing) is some(at) { tools.move(thing, shown_at(thing, at)) }
+    some(thing) => if held.name_at is some(at) { tools.move(thing, shown_at(thing, at)) }
   }
 
   @press = none

@@ -1,7 +1,7 @@
 // Draws the diagram, with nothing but names, hairlines and white space.
 import extra/zoomable { Zoom, Zoomable }
-import ./diagram { Area, AreaId, Site, sheet_height, sheet_width }
-import ./layout { Label, Lettering, hairline }
+import ./diagram { Area, AreaId, Point, Site, sheet_height, sheet_width }
+import ./layout { Label, Lettering, hairline, nearest_point }
 import ./links { Link, Route, SiteId }
 import ./pointer
 import ./state
@@ -163,10 +163,10 @@ view Lettered(thing: Thing, label: Label, name: Str, caption: Str, ...g) {
     class.selected={tools.selection == thing}
     on.pointerdown={
       event.stop_propagation()  // Otherwise the frame would pan.
-      pointer.down(thing, event)
+      pointer.down(thing, event, name_at: label.middle())
     }
     on.pointermove={}
-    on.keydown={press_key(thing, event)}
+    on.keydown={press_key(thing, event, name_at: label.middle())}
     ...
   >
     <rect
@@ -181,16 +181,20 @@ view Lettered(thing: Thing, label: Label, name: Str, caption: Str, ...g) {
   </g>
 }
 
-fn press_key(thing: Thing, event: KeyEvent) {
+fn press_key(thing: Thing, event: KeyEvent, name_at: Point? = none) {
   match event.key {
     "Enter" | " " => tools.click(thing)
-    "ArrowLeft" => tools.nudge(thing, -10, 0)
-    "ArrowRight" => tools.nudge(thing, 10, 0)
-    "ArrowUp" => tools.nudge(thing, 0, -10)
-    "ArrowDown" => tools.nudge(thing, 0, 10)
+    "ArrowLeft" => nudge(thing, name_at, -10, 0)
+    "ArrowRight" => nudge(thing, name_at, 10, 0)
+    "ArrowUp" => nudge(thing, name_at, 0, -10)
+    "ArrowDown" => nudge(thing, name_at, 0, 10)
     else => return
   }
 
   event.prevent_default()
   event.stop_propagation()
+}
+
+fn nudge(thing: Thing, from: Point?, dx: Int, dy: Int) {
+  if from is some(at) { tools.move(thing, nearest_point(at.x + dx, at.y + dy)) }
 }

@@ -3,7 +3,6 @@ import browser
 import widgets/toasts
 import ./additions
 import ./diagram { AreaId, Edit, Point }
-import ./layout { nearest_point }
 import ./links { Link, SiteId }
 import ./network { Part, can_fail }
 import ./state
@@ -134,22 +133,10 @@ pub fn remove_selection() {
 }
 
 // A link has no place of its own, since it follows its ends.
-pub fn place_of(thing: Thing) -> Point? {
-  match thing {
-    :site(id) => state.diagram.sites.get(id)?.at
-    :area(id) => state.diagram.areas.get(id)?.at
-    :link(_) => none
-  }
-}
-
 pub fn move(thing: Thing, to: Point) {
   match thing {
     :site(id) => state.apply([:move_site(id, to)])
     :area(id) => state.apply([:move_area(id, to)])
     :link(_) => {}
   }
-}
-
-pub fn nudge(thing: Thing, dx: Int, dy: Int) {
-  if place_of(thing) is some(at) { move(thing, nearest_point(at.x + dx, at.y + dy)) }
 }

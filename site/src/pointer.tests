@@ -183,3 +183,11 @@ test "a name moves from where it's drawn, by as much as it's moved, even from a 
     expect drawn_at(tab, label) == (620.0, 80.0)
   }
 }
+
+test "a relay that's dropped in the bottom right corner can be clicked" {
+  tab = open_wide()
+  drag_name(tab, "Sawmill", 1000.0, 700.0)
+  (x, y) = drawn_at(tab, "Sawmill")
+  steps.click_at(tab, x, y)
+  expect tab.value("Name") == "Sawmill"
+}

@@ -50,3 +50,14 @@ test "clicking and typing at random breaks nothing" {
   set_time_limit(120s)
   open_tab("/").run_random_steps(80)
 }
+
+test "no control lies over the sheet when all of it is shown, whatever the window's shape" {
+  tab = open_tab("/")
+  for width in [320, 390, 800, 1000, 1366, 1920] {
+    for height in [400, 768, 1200] {
+      tab.resize(width, height)
+      sheet = tab.bounding_box(css("#sheet"))
+      expect tab.bounding_boxes(css("button")).filter(button => button.overlaps(sheet)) == []
+    }
+  }
+}

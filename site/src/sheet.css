@@ -1,4 +1,6 @@
-.desk { min-height: 0 }
+/* The zoom buttons get a strip below the sheet, where they can't hide a name. */
+.desk { min-height: 0; margin-bottom: 2.25rem }
+.desk :global(.zoomable-buttons) { top: calc(100% + 2px); bottom: auto }
 .desk :global(button) { border: 0; color: var(--quiet); background: var(--background) }
 
 svg {
@@ -60,6 +62,7 @@ g:focus-visible rect.target { stroke: var(--ink); stroke-width: 0.75; stroke-das
 
 /* Paper can't be panned, so it gets the whole sheet. The zoom is in inline styles. */
 @media print {
+  .desk { margin-bottom: 0 }
   svg { --zoom: 1 }
   .desk :global(div) { scale: none !important; translate: none !important; transition: none !important }
 }

@@ -273,3 +273,10 @@ test "an addition comes out the same, whether or not the tab heard the change be
   for either in [tab, other] { add(either, tool, "Mine") }
   expect tab.stored(:unsent, "network") == other.stored(:unsent, "network")
 }
+
+test "edits add up even if the very first can't be saved" {
+  tab = open_tab("/")
+  tab.set_storage_full(true)
+  for button in ["Need more in Larch Fault", "Need fewer in Mirror Lake"] { tab.click(button) }
+  expect text_of(tab, "output") == "3 | 4 | 2"
+}

@@ -5,7 +5,6 @@
 #weak-relays .part { font-weight: 700 }
 details { margin: 0; padding: 0; border: 0 }
 summary { padding: 0; color: var(--quiet); font: 0.8125rem var(--font-sans) }
-details[open] summary { margin-bottom: 0.6rem }
 
 /* The list is outside its <details>, so that it's never folded on paper. */
 @media screen {

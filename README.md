@@ -6,9 +6,20 @@ It's a page with no server, written in Stet. Stet's pages are experimental, and 
 
     stet run --watch    # serves it at http://127.0.0.1:8080 (needs Node 22.15 or later)
     stet test           # runs the tests, some of them in Chromium
-    stet test --scripts # also checks the built page's look, by test/look.mjs
+    stet test --scripts # also checks the built page's look, its printout and a crash
     stet prove          # proves the claims
     stet release        # writes the site to site/dist
+
+## Questions for the owner
+
+The brief doesn't settle these. The first four could change where the radio goes, and the proofs take today's answers for granted.
+
+1. **Does a station pass on its neighbors' data?** Here it does. The first suggestion, Pumice Flat – Ash Creek, cures nothing unless it does, and Ferry Hill would be weak too. The alternative is that only relays pass data on.
+2. **Should the all clear say what it rests on?** "Every area can survive any single failure" counts a trial link that isn't built yet, and supposes that the center never fails.
+3. **Should an area that's short already make relays bold?** Here it doesn't, so raising Cinder Caldera's number to 6 takes the bold off Sawmill, which still carries four of its stations.
+4. **Is a struck part a what-if, or a real outage?** The verdict takes it as a what-if. With Windy Gap and Raven Crag out, High Camp – Sawmill brings the caldera back, and is called "no help". Bold allows for both, so with Sawmill out, a link that cures it can turn four other relays bold.
+5. **Should a saved network that can't be read be offered as a file?** The page says that it couldn't read it, and keeps the text in the browser's storage, where only a developer can get it.
+6. **How large is a real network?** An edit takes about 0.1 s with 100 sites, 0.5 s with 200 and 3 s with 400. Open suggestions make that two to ten times longer. Nothing limits the size.
 
 ## Using it
 
@@ -18,7 +29,7 @@ The page opens on an invented network that has one weakness. *Stations* are in i
 2. Draw a **trial link**, by clicking two names or dragging from one to the other. The margin says whether the weakness is gone. **Suggestions** searches every pair for you.
 3. Draw your own. Add stations, relays, areas and links, drag names about, and select one to rename it, change its area or remove it. The − and + beside an area set how many stations it needs.
 
-Every change can be undone, and is kept in the browser. The Network menu saves and opens files, prints, and starts a blank sheet. Help lists the keys.
+Every change can be undone, and is kept in the browser, even through a crash. The Network menu saves and opens files, prints the whole sheet, and starts a blank one. It asks before it replaces a network that has any work in it. Help lists the keys.
 
 ## The rules
 
@@ -34,7 +45,7 @@ The brief leaves these open, and the page decides them as follows.
 - **What of an area that's short with everything working?** It's shown in red, and makes no relay bold.
 - **What of a weak station or link?** It's listed in the margin, but only relays are drawn in bold.
 - **What does one radio buy?** One link, so a second trial link replaces the first. The verdict and the suggestions suppose that nothing is struck out. The page knows nothing of range or line of sight, and "shortest" means as drawn.
-- **What of a second tab?** Tabs share one network, and each change is made to the newest that's saved. The browser has no lock, so of two changes within a few milliseconds, one may be lost.
+- **What of a second tab?** Tabs share one network, and each change is made to the newest that's saved. If two set the same name, number or place, the later wins. The browser has no lock, so of two changes within a few milliseconds, one may be lost.
 - **Are there limits?** A name has up to 28 characters, and an area needs 1 to 99 stations. Undo goes back 200 steps, and starts afresh after a reload or a change in another tab.
 
 ## What's proved
@@ -52,7 +63,7 @@ These hold for every network. The files are in site/src.
 - No edit can leave a network without its one center, a station without its area or a link with a loose end (diagram.stet).
 - Every site and link but the center can fail. A failed station never reports, and a loop that's cut off carries nothing. A failure never brings a station back, and the trial link never silences one. An area that's short with everything working blames no part (harms.stet).
 
-The proofs stop at these functions' answers. They don't cover what the page passes to them or makes of the answers, the order of a list, or that a call ends without a panic.
+The proofs stop at these functions' answers. They don't cover what the page passes to them or makes of the answers, the order of a list or repeats in it, or that a call ends without a panic.
 
 ## What's checked as it runs
 
@@ -61,9 +72,10 @@ A network that's read from a file or from the browser's storage is refused if it
 ## What's only tested
 
 - **What's marked and said.** Which names and hairlines are marked bold, faded or struck, the areas' figures, the margin's lists, and when the headline and the verdict give the all clear are read back from the page on 120 generated networks, and compared with a plain model (answers.tests, model.tests). The sentences about each part's loss are compared with that model too (report.tests). Other wording, and where things are drawn, are tested by examples.
-- **How it looks.** test/look.mjs opens the sample in Chromium, in light and dark, at a phone's width and with the print styles. It checks the bold, fading, strikes, italics, red, contrast and hairlines, from the styles that the browser works out and not from pixels.
+- **How it looks.** test/look.mjs opens the sample in Chromium, in light and dark, at a phone's width and with the print styles. It checks the bold, fading, strikes, italics, red, contrast and hairlines, from the styles that the browser works out and not from pixels. It also checks that no word of the sheet or the margin is hidden, cropped or tiny on paper.
 - **The suggestions** and their order, which are compared with trying every link in turn on generated networks.
 - **The controls:** which edit each click, drag, touch or key makes, and undo, saving, files and a second tab.
+- **A crash.** test/crash.mjs kills Chromium three seconds after an edit, and looks for the edit afterwards.
 
 How a printout falls on its pages, and the opening of the browser's print dialog and file chooser, are neither proved nor tested.
 

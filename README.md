@@ -10,17 +10,6 @@ It's a page with no server, written in Stet. Stet's pages are experimental, and 
     stet prove          # proves the claims
     stet release        # writes the site to site/dist
 
-## Questions for the owner
-
-The brief doesn't settle these. The first four could change where the radio goes, and the proofs take today's answers for granted.
-
-1. **Does a station pass on its neighbors' data?** Here it does. The first suggestion, Pumice Flat – Ash Creek, cures nothing unless it does, and Ferry Hill would be weak too. The alternative is that only relays pass data on.
-2. **Should the all clear say what it rests on?** "Every area can survive any single failure" counts a trial link that isn't built yet, and supposes that the center never fails.
-3. **Should an area that's short already make relays bold?** Here it doesn't, so raising Cinder Caldera's number to 6 takes the bold off Sawmill, which still carries four of its stations.
-4. **Is a struck part a what-if, or a real outage?** The verdict takes it as a what-if. With Windy Gap and Raven Crag out, High Camp – Sawmill brings the caldera back, and is called "no help". Bold allows for both, so with Sawmill out, a link that cures it can turn four other relays bold.
-5. **Should a saved network that can't be read be offered as a file?** The page says that it couldn't read it, and keeps the text in the browser's storage, where only a developer can get it.
-6. **How large is a real network?** An edit takes about 0.1 s with 100 sites, 0.5 s with 200 and 3 s with 400. Open suggestions make that two to ten times longer. Nothing limits the size.
-
 ## Using it
 
 The page opens on an invented network that has one weakness. *Stations* are in italics, relays are upright, and a **weak relay** is in bold.
@@ -37,15 +26,22 @@ Every change can be undone, and is kept in the browser, even through a crash. Th
 - A relay is in bold if its loss alone would drop an area below its number.
 - Restoring a part brings back exactly what was there, and keeps the edits made meanwhile.
 - There's one center, which can't fail or be removed. Each station belongs to one area, so an area that has stations can't be removed.
+- Links work both ways, and a station passes on its neighbors' data as a relay does.
+- The headline gives the plain all clear only if the links that are already built earn it. If it needs the trial link, it begins "Once the trial link is built". Under either, the page says that it supposes the center keeps working.
+- The headline names up to three weak relays, in the order of their list, and counts four or more.
+- An area that's short with everything working, the trial link included, is shown in red and makes no relay bold. Its entry in the margin says that its weak points aren't shown.
+- A struck part is a what-if. While there is one, the verdict on the trial link has two parts, and the suggestions say that they suppose nothing is struck out.
+  - **As struck out** names the areas that the link brings back, and then those that are still short. An area is brought back exactly when, with the struck parts out, it's short without the link and has enough with it. A trial link that's struck out carries nothing here.
+  - **With nothing struck out** is the verdict that's given alone at other times.
+- If the saved network can't be read, the page says so and shows the sample. "Save its text" downloads exactly what was saved, and changes nothing. The notice goes at the first change, so it says to use the button before that.
+- A real network has up to about 100 sites, where an edit takes about 0.1 s. Nothing limits the size.
 
 The brief leaves these open, and the page decides them as follows.
 
-- **Who passes data on?** Links work both ways, and a station passes on its neighbors' data as a relay does.
 - **What's bold while something is struck out?** A relay that's weak alone stays bold. One whose loss would now drop an area turns bold too, and is captioned "if it fails too".
-- **What of an area that's short with everything working?** It's shown in red, and makes no relay bold.
 - **What of a weak station or link?** It's listed in the margin, but only relays are drawn in bold.
-- **What does one radio buy?** One link, so a second trial link replaces the first. The verdict and the suggestions suppose that nothing is struck out. The page knows nothing of range or line of sight, and "shortest" means as drawn.
-- **What of a second tab?** Tabs share one network, and each change is made to the newest that's saved. If two set the same name, number or place, the later wins. The browser has no lock, so of two changes within a few milliseconds, one may be lost.
+- **What does one radio buy?** One link, so a second trial link replaces the first. The page knows nothing of range or line of sight, and "shortest" means as drawn.
+- **What of a second tab?** Tabs share one network, and each change is made to the newest that's saved. If two set the same name, number or place, the later wins. The browser has no lock, so of two changes within a few milliseconds, one may be lost. The owner accepts that limit.
 - **Are there limits?** A name has up to 28 characters, and an area needs 1 to 99 stations. Undo goes back 200 steps, and starts afresh after a reload or a change in another tab.
 
 ## What's proved

@@ -1,5 +1,7 @@
 // What a zoomed sheet shows in its frame, as the focus moves.
+import json
 import test_tabs { BoundingBox, BrowserTab, css, open_tab, wait }
+import ./helpers { random_network }
 import ./steps { name }
 
 with test_tabs
@@ -22,9 +24,75 @@ fn is_inside(inner: BoundingBox, outer: BoundingBox) -> Bool {
 
 test "Tab from Quarry brings Fumarole into the frame, at the same zoom" {
   tab = zoomed_tab(1366, 768, 2)
+  width = sheet_box(tab).width
   tab.press_in(name("Quarry"), "tab")
   wait(1s)
   expect tab.is_focused(name("Fumarole"))
   expect is_inside(tab.bounding_box(name("Fumarole")), frame_box(tab))
-  expect sheet_box(tab).width.round() == 4.0 * frame_box(tab).width
+  expect sheet_box(tab).width.round() == width.round()
+}
+
+// How much of a name or a link is in the frame, as a share of the most that could be.
+fn share_in_view(tab: BrowserTab, selector: Str) -> F64 {
+  (box, frame) = (tab.bounding_box(css(selector)), frame_box(tab))
+  if tab.count(css("{selector} .ink")) == 0 { return F64(Int(is_inside(box, frame))) }
+  [x1, y1, x2, y2] = ["x1", "y1", "x2", "y2"].filter_map(
+    end => tab.attribute(css("{selector} .ink"), end)?.to_float()
+  ) else panic("{selector} isn't drawn")
+  rises = (x2 - x1) * (y2 - y1) < 0.0
+  seen = List.filled_by(1000, step => F64(step) / 1000.0).count(across => {
+    down = if rises { 1.0 - across } else { across }
+    (x, y) = (box.x + box.width * across, box.y + box.height * down)
+    is_inside(BoundingBox { x, y, width: 0.0, height: 0.0 }, frame)
+  })
+
+  F64(seen) / 1000.0 * max(1.0, max(box.width / frame.width, box.height / frame.height))
+}
+
+test "whatever takes the focus comes into view, and the sheet moves only if it has to" {
+  set_time_limit(120s)
+  (width, height, presses, seed) = each((1366, 768, 1, 1), (1366, 768, 2, 2), (390, 600, 2, 3))
+  tab = zoomed_tab(width, height, presses)
+  tab.set_frame_rate(4)
+  tab.store(:unsent, "network", json.encode(random_network(seed)))
+  window = BoundingBox { x: 0.0, y: 0.0, width: F64(width), height: F64(height) }
+  tab.focus(css(".zoomable-frame"))
+  for at in 1..=tab.count(css("#sheet [role=button]")) {
+    next = "#sheet > :nth-child({at} of [role=button])"
+    (before, was_in_view) = (sheet_box(tab), share_in_view(tab, next) > 0.99)
+    tab.press("tab")
+    wait(1s)
+    expect tab.is_focused(css(next))
+    expect share_in_view(tab, next) > 0.99 and is_inside(frame_box(tab), window)
+    after = sheet_box(tab)
+    expect after.width.round() == before.width.round()
+    expect ((after.x - before.x).hypot(after.y - before.y) < 1.0) == was_in_view
+  }
+}
+
+test "a name stays in view as the arrow keys move it" {
+  tab = zoomed_tab(1366, 768, 2)
+  tab.focus(name("Signal Peak"))
+  key = each("left", "right", "up", "down")
+  for _ in 0..22 { tab.press(key) }
+  wait(1s)
+  expect is_inside(tab.bounding_box(name("Signal Peak")), frame_box(tab))
+}
+
+test "a click or a tap on something that's only partly in view doesn't move the sheet" {
+  (label, x, y) = each(("Sawmill", 359.0, 405.0), ("Observatory – Signal Peak", 571.0, 420.0))
+  tab = zoomed_tab(1366, 768, 2)
+  tab.press_in(name("Windy Gap"), "escape")
+  wait(1s)
+  before = sheet_box(tab)
+  expect not is_inside(tab.bounding_box(name(label)), frame_box(tab))
+  if each("click", "tap") == "click" {
+    steps.click_at(tab, x, y)
+  } else {
+    tab.finger_down(css("#sheet"), x, y)
+    tab.finger_up()
+  }
+
+  wait(1s)
+  expect tab.is_focused(name(label)) and sheet_box(tab) == before
 }

@@ -34,6 +34,7 @@ Every change can be undone, and is kept in the browser, even through a crash. Th
   - **As struck out** names the areas that the link brings back, and then those that are still short. An area is brought back exactly when, with the struck parts out, it's short without the link and has enough with it. A trial link that's struck out carries nothing here.
   - **With nothing struck out** is the verdict that's given alone at other times.
 - If the saved network can't be read, the page says so and shows the sample. "Save its text" downloads exactly what was saved, and changes nothing. The notice goes at the first change, so it says to use the button before that.
+- A name or a link that takes the keyboard's focus comes into view, at the same zoom, and a name stays there as the arrows move it. Of a link that's too long for the frame, that's the nearest stretch that fits. One that's in view already, or is clicked, doesn't move the sheet.
 - A real network has up to about 100 sites, where an edit takes about 0.1 s. Nothing limits the size.
 
 The brief leaves these open, and the page decides them as follows.

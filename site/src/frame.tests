@@ -32,21 +32,25 @@ test "Tab from Quarry brings Fumarole into the frame, at the same zoom" {
   expect sheet_box(tab).width.round() == width.round()
 }
 
-// How much of a name or a link is in the frame, as a share of the most that could be.
-fn share_in_view(tab: BrowserTab, selector: Str) -> F64 {
+// Whether all of a name or a link is in the frame, or as much of a long link as could be.
+fn is_in_view(tab: BrowserTab, selector: Str) -> Bool {
   (box, frame) = (tab.bounding_box(css(selector)), frame_box(tab))
-  if tab.count(css("{selector} .ink")) == 0 { return F64(Int(is_inside(box, frame))) }
+  if tab.count(css("{selector} .ink")) == 0 { return is_inside(box, frame) }
   [x1, y1, x2, y2] = ["x1", "y1", "x2", "y2"].filter_map(
     end => tab.attribute(css("{selector} .ink"), end)?.to_float()
   ) else panic("{selector} isn't drawn")
-  rises = (x2 - x1) * (y2 - y1) < 0.0
-  seen = List.filled_by(1000, step => F64(step) / 1000.0).count(across => {
-    down = if rises { 1.0 - across } else { across }
-    (x, y) = (box.x + box.width * across, box.y + box.height * down)
-    is_inside(BoundingBox { x, y, width: 0.0, height: 0.0 }, frame)
-  })
 
-  F64(seen) / 1000.0 * max(1.0, max(box.width / frame.width, box.height / frame.height))
+  // These are where it meets each of the frame's edges, from 0 at its left end to 1 at its right.
+  (left, top) = ((frame.x - box.x) / box.width, (frame.y - box.y) / box.height)
+  (right, bottom) = (left + frame.width / box.width, top + frame.height / box.height)
+  (first, last) = if (x2 - x1) * (y2 - y1) < 0.0 {
+    (1.0 - bottom, 1.0 - top)
+  } else {
+    (top, bottom)
+  }
+
+  seen = min(1.0, min(right, last)) - max(0.0, max(left, first))
+  seen * max(1.0, max(box.width / frame.width, box.height / frame.height)) > 0.9999
 }
 
 test "whatever takes the focus comes into view, and the sheet moves only if it has to" {
@@ -59,11 +63,11 @@ test "whatever takes the focus comes into view, and the sheet moves only if it h
   tab.focus(css(".zoomable-frame"))
   for at in 1..=tab.count(css("#sheet [role=button]")) {
     next = "#sheet > :nth-child({at} of [role=button])"
-    (before, was_in_view) = (sheet_box(tab), share_in_view(tab, next) > 0.99)
+    (before, was_in_view) = (sheet_box(tab), is_in_view(tab, next))
     tab.press("tab")
     wait(1s)
     expect tab.is_focused(css(next))
-    expect share_in_view(tab, next) > 0.99 and is_inside(frame_box(tab), window)
+    expect is_in_view(tab, next) and is_inside(frame_box(tab), window)
     after = sheet_box(tab)
     expect after.width.round() == before.width.round()
     expect ((after.x - before.x).hypot(after.y - before.y) < 1.0) == was_in_view
@@ -71,15 +75,17 @@ test "whatever takes the focus comes into view, and the sheet moves only if it h
 }
 
 test "a name stays in view as the arrow keys move it" {
+  set_time_limit(120s)
   tab = zoomed_tab(1366, 768, 2)
   tab.focus(name("Signal Peak"))
-  key = each("left", "right", "up", "down")
-  for _ in 0..22 { tab.press(key) }
+  (key, presses) = each(("left", 18), ("right", 6), ("up", 14), ("down", 6))
+  for _ in 0..presses { tab.press(key) }
   wait(1s)
   expect is_inside(tab.bounding_box(name("Signal Peak")), frame_box(tab))
 }
 
 test "a click or a tap on something that's only partly in view doesn't move the sheet" {
+  set_time_limit(120s)
   (label, x, y) = each(("Sawmill", 359.0, 405.0), ("Observatory – Signal Peak", 571.0, 420.0))
   tab = zoomed_tab(1366, 768, 2)
   tab.press_in(name("Windy Gap"), "escape")

@@ -52,6 +52,9 @@ pub fn hairline(from: Label, to: Label) -> Line {
   }
 }
 
+// Whether it goes up from left to right.
+pub fn Line.rises(self) -> Bool { (@x2 > @x1) != (@y2 > @y1) }
+
 // The fraction of a step from the middle that's inside the label.
 fn Label.exit(self, dx: F64, dy: F64) -> F64 {
   height = if dy < 0.0 { @above } else { @below }

@@ -1,6 +1,6 @@
 // Draws the diagram, with nothing but names, hairlines and white space.
-import extra/zoomable { Zoom, Zoomable }
 import ./diagram { Area, AreaId, Point, Site, sheet_height, sheet_width }
+import ./frame { Frame }
 import ./layout { Label, Lettering, hairline, nearest_point }
 import ./links { Link, Route, SiteId }
 import ./pointer
@@ -36,18 +36,15 @@ fn caption_of(id: SiteId, site: Site) -> Text {
 
 // The frame takes the pointer while it's panned, so moves are heard from outside it.
 pub view Sheet() {
-  // The whole sheet is too small to read on a phone, so there it starts out zoomed in.
-  var zoom = if Window.size().0 < 600 { Zoom(scale: 1.6, x: 0.33) } else { Zoom() }
-
   <div
     class="desk"
-    style.--zoom="{@zoom.scale}"
+    style.--zoom="{frame.zoom.scale}"
     on.pointerdown={if pointer.is_on_white_space(event) { pointer.down(none, event) }}
     on.pointermove={pointer.move(event)}
     on.pointerup={pointer.up(event, @labels)}
     on.pointercancel={pointer.cancel()}
   >
-    <Zoomable label="Sheet" fills={true} most={4.0} zoom={edit @zoom}><Drawing/></Zoomable>
+    <Frame><Drawing/></Frame>
   </div>
 }
 
@@ -90,6 +87,7 @@ view Hairline(link: Link) {
     role="button"
     tabindex="0"
     on.pointerdown={pointer.down(:link(link), event)}
+    on.focus={frame.follow_focus(line: @line)}
     on.keydown={press_key(:link(link), event)}
   >
     <line class="target" x1={@line.x1} y1={@line.y1} x2={@line.x2} y2={@line.y2}/>
@@ -166,6 +164,7 @@ view Lettered(thing: Thing, label: Label, name: Str, caption: Str, ...g) {
       pointer.down(thing, event, name_at: label.middle())
     }
     on.pointermove={}
+    on.focus={frame.follow_focus()}
     on.keydown={press_key(thing, event, name_at: label.middle())}
     ...
   >
@@ -196,5 +195,7 @@ fn press_key(thing: Thing, event: KeyEvent, name_at: Point? = none) {
 }
 
 fn nudge(thing: Thing, from: Point?, dx: Int, dy: Int) {
-  if from is some(at) { tools.move(thing, nearest_point(at.x + dx, at.y + dy)) }
+  at = from else return
+  tools.move(thing, nearest_point(at.x + dx, at.y + dy))
+  frame.follow_focus()
 }

@@ -102,3 +102,9 @@ test "a click or a tap on something that's only partly in view doesn't move the 
   wait(1s)
   expect tab.is_focused(name(label)) and sheet_box(tab) == before
 }
+
+test "the caption of an area in the sheet's corner isn't cut off" {
+  tab = open_tab("/")
+  tab.store(:unsent, "network", json.encode(random_network(3)))
+  expect is_inside(tab.bounding_box(css("[aria-label='Area 0'] .caption")), sheet_box(tab))
+}

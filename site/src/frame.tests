@@ -108,3 +108,13 @@ test "the caption of an area in the sheet's corner isn't cut off" {
   tab.store(:unsent, "network", json.encode(random_network(3)))
   expect is_inside(tab.bounding_box(css("[aria-label='Area 0'] .caption")), sheet_box(tab))
 }
+
+// That room is what keeps a name on the sheet, and a hairline's end away from it.
+test "every kind of name and caption fits the room that's kept for it" {
+  tab = open_tab("/")
+  for seed in 0..4 {
+    tab.store(:unsent, "network", json.encode(random_network(seed)))
+    expect tab.bounding_boxes(css("#sheet g:has(> .name)")).map(box => box.width.round())
+      == tab.bounding_boxes(css("#sheet rect.target")).map(box => box.width.round())
+  }
+}

@@ -10,11 +10,12 @@ pub table Lettering | letter_width: F64 {
   plain             | 10.0
   capitals          | 15.0
   caption           | 6.4
+  tally             | 8.0
 }
 
 // A name near an edge is nudged inward, so that none of it is cut off.
-pub fn Label.new(at: Point, name: Str, lettering: Lettering, caption: Str) -> Label {
-  half_width = max(width(name, lettering), width(caption, :caption)) / 2.0 + 7.0
+pub fn Label.new(at: Point, name: Str, lettering: Lettering, caption: Str, caption_lettering: Lettering = :caption) -> Label {
+  half_width = max(width(name, lettering), width(caption, caption_lettering)) / 2.0 + 7.0
   above = 15.0
   below = if caption.is_empty() { 15.0 } else { 29.0 }
   x = F64(at.x).clamp(half_width, F64(sheet_width) - half_width)

@@ -144,7 +144,7 @@ view AreaName(id: AreaId, area: Area) {
 
   <Lettered
     thing={:area(id)}
-    label={Label(pointer.shown_at(:area(id), area.at), area.name, :capitals, @caption)}
+    label={Label(pointer.shown_at(:area(id), area.at), area.name, :capitals, @caption, caption_lettering: :tally)}
     name={area.name}
     caption={@caption}
     class="area"

@@ -1,6 +1,9 @@
 // What's selected, or half linked, when things are removed and others are added.
-import test_tabs { css, open_tab }
-import ./steps { name }
+import json
+import test_tabs { BrowserTab, css, open_tab }
+import ./helpers { small_diagram }
+import ./network { Network }
+import ./steps { name, text_of }
 
 with test_tabs
 
@@ -12,4 +15,96 @@ test "a relay that another tab adds isn't selected in place of a station that wa
   expect first.count(name("Relay 1")) == 1 and first.count(css(".selected")) == 0
   first.press("backspace")
   expect first.count(name("Relay 1")) == 1
+}
+
+// Takes steps such as "Link/Scarp/Inlet", each of which is a button or something on the sheet.
+fn run(tab: BrowserTab, controls: Str) {
+  for control in controls.split('/') {
+    if control == "a file" {
+      text = json.encode(Network(small_diagram([(1, 2)], 1)))
+      tab.add_file("other.json", "application/json", text.bytes)
+      tab.type("File to open", "other.json")
+    } else if control == "Name" {
+      tab.type(control, "Renamed")
+    } else if tab.count(name(control)) == 1 {
+      tab.press_in(name(control), "enter")
+    } else {
+      tab.click(control)
+    }
+  }
+}
+
+// Takes the steps in another tab. One that's frozen hears none of them, and sees only the outcome.
+fn run_elsewhere(tab: BrowserTab, controls: Str, is_heard: Bool) {
+  if is_heard { return run(open_tab("/"), controls) }
+  other = open_tab("/", browser: "other")
+  for key in tab.stored_keys(:unsent) { other.store(:unsent, key, tab.stored(:unsent, key)) }
+  run(other, controls)
+  for key in other.stored_keys(:unsent) {
+    tab.store(:unsent, key, other.stored(:unsent, key), is_heard: false)
+  }
+}
+
+const new_relay = "+ Relay/Put it anywhere"
+const new_area = "+ Area/Put it anywhere"
+
+test "nothing new is selected, linked or changed in place of something that has gone" {
+  set_time_limit(120s)
+  (here, elsewhere, then) = each(
+    ("Spillway", "Spillway/Remove/{new_relay}", "Remove"),
+    ("Quarry", "Quarry/Remove/{new_relay}", "Name"),
+    ("Quarry", "Quarry/Remove/{new_relay}", "Strike it out"),
+    ("Link/Quarry", "Quarry/Remove/{new_relay}", "Scarp"),
+    (new_relay, "Relay 1/Remove/{new_relay}", "Remove"),
+    (new_area, "Area 1/Remove/{new_area}", "Remove"),
+    ("Quarry – Old Mine", "Quarry – Old Mine/Remove/Trial link/Quarry/Old Mine", "Remove"),
+    ("Trial link/Scarp/Inlet/Select/Scarp – Inlet", "Trial link/Quarry/Inlet", "Remove"),
+    ("High Camp – Raven Crag", "a file", "Remove"),
+    ("Trial link/Observatory", "a file", "Sawmill"),
+  )
+
+  is_heard = each(true, false)
+  tab = open_tab("/")
+  run(tab, here)
+  expect tab.count(css(".selected, .link-start")) == 1
+  run_elsewhere(tab, elsewhere, is_heard)
+  saved = tab.stored(:unsent, "network")
+  if not is_heard { run(tab, then) }
+  expect tab.count(css(".selected, .link-start")) == 0 and tab.stored(:unsent, "network") == saved
+}
+
+test "nor does anything take a removed thing's place within one tab" {
+  tab = open_tab("/")
+  run(
+    tab,
+    each(
+      "Spillway/Remove/{new_relay}/Undo/Undo",
+      "Spillway/Remove/{new_relay}/Undo/Undo/Link/Spillway/Redo/Redo",
+      "Suggestions/Try Raven Crag – Inlet/Raven Crag – Inlet/Remove/Try Raven Crag – Inlet",
+    ),
+  )
+
+  expect tab.count(css(".selected, .link-start")) == 0
+}
+
+test "nor does a new relay take the place of one that's being pressed or dragged" {
+  tab = open_tab("/")
+  tab.click(each("Select", "Link"))
+  tab.point_at(css("#sheet"), 405.0, 300.0)
+  tab.pointer_down()
+  run_elsewhere(tab, "Windy Gap/Remove/{new_relay}", true)
+  saved = tab.stored(:unsent, "network")
+  if each(true, false) { tab.point_at(css("#sheet"), 565.0, 385.0) }
+  tab.pointer_up()
+  expect tab.count(css(".selected, .link-start")) == 0 and tab.stored(:unsent, "network") == saved
+}
+
+test "a selection outlasts another tab's changes to it, and comes back if its removal is undone" {
+  tab = open_tab("/")
+  run(tab, "Quarry")
+  run_elsewhere(tab, "Quarry/Name/Strike it out/Spillway/Remove/{new_relay}", each(true, false))
+  run(tab, "Remove")
+  expect tab.count(name("Renamed")) == 0
+  run(tab, "Undo")
+  expect text_of(tab, ".selected .name") == "Renamed"
 }

@@ -5,7 +5,8 @@ import ./links { Link, SiteId, center }
 import ./network { Part }
 import ./report
 import ./state
-import ./tools { Thing }
+import ./things { Thing }
+import ./tools
 import ./wording
 
 pub view Inspector(thing: Thing) {

@@ -14,7 +14,13 @@ pub table Lettering | letter_width: F64 {
 }
 
 // A name near an edge is nudged inward, so that none of it is cut off.
-pub fn Label.new(at: Point, name: Str, lettering: Lettering, caption: Str, caption_lettering: Lettering = :caption) -> Label {
+pub fn Label.new(
+  at: Point,
+  name: Str,
+  lettering: Lettering,
+  caption: Str,
+  caption_lettering: Lettering = :caption,
+) -> Label {
   half_width = max(width(name, lettering), width(caption, caption_lettering)) / 2.0 + 7.0
   above = 15.0
   below = if caption.is_empty() { 15.0 } else { 29.0 }

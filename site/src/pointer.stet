@@ -6,7 +6,8 @@ import ./diagram { Point, sheet_height, sheet_width }
 import ./layout { Label, nearest_point }
 import ./links { SiteId }
 import ./state
-import ./tools { Thing }
+import ./things { Held, Thing }
+import ./tools
 
 // How many screen pixels a press may wander and still be a click.
 const slack = 6.0
@@ -16,7 +17,7 @@ type Press {
   id: Int,
   x: F64,
   y: F64,
-  thing: Thing?,
+  target: Held?,
   name_at: Point?,
   from: Point,
   is_drag: Bool = false,
@@ -27,12 +28,18 @@ var press: Press? = none
 // Where the pointer last was on the sheet.
 pub var position: Point? = none
 
+task let_go_of_what_is_removed {
+  run while @press?.target is some(target) and not state.is_there(target)
+
+  cancel()
+}
+
 // Where to draw a name, allowing for a drag that's under way.
 pub fn shown_at(thing: Thing, at: Point) -> Point {
   held = @press else return at
   now = @position else return at
   start = held.name_at else return at
-  if not held.is_drag or held.thing != thing or draws_link(thing) { return at }
+  if not held.is_drag or held.target?.thing != thing or draws_link(thing) { return at }
   nearest_point(start.x + now.x - held.from.x, start.y + now.y - held.from.y)
 }
 
@@ -49,7 +56,8 @@ pub fn down(thing: Thing?, event: PointerEvent, name_at: Point? = none) {
   if event.button != 0 { return }
   if @press is some(held) and held.id != event.id { return cancel() }
   from = point_of(event) else return
-  @press = Press { id: event.id, x: event.client_x, y: event.client_y, thing, name_at, from }
+  target = thing.map(it => state.hold(it))
+  @press = Press { id: event.id, x: event.client_x, y: event.client_y, target, name_at, from }
   @position = from
 }
 
@@ -59,14 +67,14 @@ pub fn move(event: PointerEvent) {
   held = @press else return
   if held.is_drag or (event.client_x - held.x).hypot(event.client_y - held.y) <= slack { return }
   @press = Press { ..held, is_drag: true }
-  if tools.is_linking and held.thing is some(:site(id)) { tools.start_link(id) }
+  if tools.is_linking and held.target?.thing is some(:site(id)) { tools.start_link(id) }
 }
 
 pub fn up(event: PointerEvent, labels: Map<SiteId, Label>) {
   move(event)
   held = @press else return
   if held.id != event.id { return }
-  match held.thing {
+  match held.target?.thing {
     none => if not held.is_drag { tools.click_white_space(held.from) }
     some(thing) if not held.is_drag => tools.click(thing)
     some(:site(start)) if tools.is_linking =>

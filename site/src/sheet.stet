@@ -5,7 +5,8 @@ import ./layout { Label, Lettering, hairline, nearest_point }
 import ./links { Link, Route, SiteId }
 import ./pointer
 import ./state
-import ./tools { Thing }
+import ./things { Thing }
+import ./tools
 import ./wording
 
 live labels = Map.of(state.diagram.sites.keys(), id => (id, site_label(id)))
@@ -144,7 +145,13 @@ view AreaName(id: AreaId, area: Area) {
 
   <Lettered
     thing={:area(id)}
-    label={Label(pointer.shown_at(:area(id), area.at), area.name, :capitals, @caption, caption_lettering: :tally)}
+    label={Label(
+      pointer.shown_at(:area(id), area.at),
+      area.name,
+      :capitals,
+      @caption,
+      caption_lettering: :tally,
+    )}
     name={area.name}
     caption={@caption}
     class="area"

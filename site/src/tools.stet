@@ -6,6 +6,7 @@ import ./diagram { AreaId, Edit, Point }
 import ./links { Link, SiteId }
 import ./network { Part, can_fail }
 import ./state
+import ./things { Held, Thing }
 
 pub table Tool | label: Str   | shortcut: Str | hint: Str {
   select       | "Select"     | "v"           | "Click a name or a link to edit it. Drag to move."
@@ -17,30 +18,19 @@ pub table Tool | label: Str   | shortcut: Str | hint: Str {
   area         | "+ Area"     | "a"           | "Click where the area's name should go."
 }
 
-// Anything on the sheet that can be clicked.
-pub type Thing = site(SiteId) | link(Link) | area(AreaId)
-
 pub var tool = Tool.select
-var last_selected: Thing? = none
-var first_end: SiteId? = none
+var last_selected: Held? = none
+var first_end: Held? = none
 
-// An edit can remove what these refer to, so they're only given out while it's there.
-pub live selection: Thing? = if @last_selected is some(thing) and exists(thing) {
-  thing
-} else {
-  none
-}
+// An edit can remove what these hold, so it's only given out while it's there.
+pub live selection = if_there(@last_selected)
+pub live link_start: SiteId? = if if_there(@first_end) is some(:site(id)) { id } else { none }
 
-pub live link_start: SiteId? = if @first_end is some(id) and exists(:site(id)) { id } else { none }
 pub live is_linking = @tool is :trial | :link
 pub live is_adding = @tool is :station | :relay | :area
 
-fn exists(thing: Thing) -> Bool {
-  match thing {
-    :site(id) => state.diagram.sites.has(id)
-    :link(link) => state.diagram.links_and_trial().has(link)
-    :area(id) => state.diagram.areas.has(id)
-  }
+fn if_there(held: Held?) -> Thing? {
+  if held is some(it) and state.is_there(it) { it.thing } else { none }
 }
 
 pub fn choose(chosen: Tool) {
@@ -55,7 +45,7 @@ pub fn let_go() {
 
 pub fn select(thing: Thing) {
   choose(:select)
-  @last_selected = thing
+  @last_selected = state.hold(thing)
 }
 
 pub fn click(thing: Thing) {
@@ -111,7 +101,7 @@ fn strike(part: Part) {
   }
 }
 
-pub fn start_link(id: SiteId) { @first_end = id }
+pub fn start_link(id: SiteId) { @first_end = state.hold(:site(id)) }
 
 // A link that ends where it began is called off.
 pub fn finish_link(end: SiteId) {
@@ -122,6 +112,7 @@ pub fn finish_link(end: SiteId) {
 }
 
 pub fn remove_selection() {
+  state.catch_up()  // Another tab may have put a different link on trial.
   thing = @selection else return
   change: Edit = match thing {
     :site(id) => :remove_site(id)

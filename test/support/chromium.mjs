@@ -103,10 +103,13 @@ export async function openBrowser(site) {
         await send("Emulation.setEmulatedMedia", { media, features });
       }
 
+      // A PNG of the window, in base64.
+      const photograph = async () => (await send("Page.captureScreenshot", { optimizeForSpeed: true })).data;
+
       await showOn(device);
       await send("Page.navigate", { url: `http://127.0.0.1:${server.address().port}/` });
       while (!(await run(() => document.querySelector("main") !== null))) await sleep(20);
-      return { run, showOn, close: () => call("Target.closeTarget", { targetId }) };
+      return { run, showOn, photograph, close: () => call("Target.closeTarget", { targetId }) };
     },
 
     async crashAndRestart() {

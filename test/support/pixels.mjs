@@ -1,0 +1,48 @@
+// These run in the page. They find a hairline's ink by comparing pictures with and without it.
+
+export function showOnlyHairline(label) {
+  for (const hairline of document.querySelectorAll(".hairline")) {
+    hairline.style.visibility = hairline.ariaLabel === label ? "visible" : "hidden";
+  }
+}
+
+// Of the words that the hairline doesn't join, `met` are those in its way and `crossed` are those
+// that have its ink on them. `gaps` counts the pixels of its length, away from those, that have none.
+export async function traceHairline(label, ...pictures) {
+  const [shown, hidden] = await Promise.all(pictures.map(async (png) => {
+    const bitmap = await createImageBitmap(new Blob([Uint8Array.from(atob(png), (c) => c.charCodeAt(0))]));
+    const brush = new OffscreenCanvas(bitmap.width, bitmap.height).getContext("2d");
+    brush.drawImage(bitmap, 0, 0);
+    return brush.getImageData(0, 0, bitmap.width, bitmap.height);
+  }));
+
+  function hasInk({ left, right, top, bottom }) {
+    for (let y = Math.ceil(top); y < Math.floor(bottom); y++) {
+      for (let x = Math.ceil(left); x < Math.floor(right); x++) {
+        const red = 4 * (y * shown.width + x);
+        if (Math.abs(shown.data[red] - hidden.data[red]) > 2) return true;
+      }
+    }
+    return false;
+  }
+
+  const ends = label.split(" – ");
+  const words = [...document.querySelectorAll("#sheet [role=button] text")]
+    .filter((node) => !ends.includes(node.closest("[role=button]").ariaLabel))
+    .map((node) => ({ text: node.textContent, box: node.getBoundingClientRect() }));
+
+  const line = document.querySelector(`[aria-label="${label}"] .ink`);
+  const toScreen = line.getScreenCTM();
+  const points = Array.from({ length: line.getTotalLength() }, (_, at) =>
+    line.getPointAtLength(at).matrixTransform(toScreen));
+  const isNear = ({ x, y }, box, reach) =>
+    Math.max(box.left - x, x - box.right, box.top - y, y - box.bottom) <= reach;
+
+  return {
+    met: words.filter(({ box }) => points.some((point) => isNear(point, box, 0))).map(({ text }) => text),
+    crossed: words.filter(({ box }) => hasInk(box)).map(({ text }) => text),
+    gaps: points
+      .filter((point) => !words.some(({ box }) => isNear(point, box, 4)))
+      .filter(({ x, y }) => !hasInk({ left: x - 2, right: x + 2, top: y - 2, bottom: y + 2 })).length,
+  };
+}

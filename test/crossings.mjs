@@ -37,3 +37,54 @@ for (const [where, device] of Object.entries(devices)) {
     assert.deepEqual(names.filter((name) => name.isStruck).map((name) => name.label), ["Windy Gap"]);
   });
 }
+
+// A network's file, with its names strewn at random. Every fourth site lies on the one before it,
+// so that their link has no room of its own.
+function strewnNetwork(seed) {
+  const below = (limit) => (seed = (seed * 48271) % 2147483647) % limit;
+  const anywhere = () => ({ x: 150 + below(700), y: 100 + below(500) });
+  const sites = [[0, { name: "Base", role: "center", at: anywhere() }]], links = [];
+  for (let id = 1; id <= 12; id++) {
+    const low = id % 4 === 0 ? id - 1 : below(id);
+    const beside = { x: sites[low][1].at.x + 20, y: sites[low][1].at.y + 15 };
+    const [name, role] = id % 2 ? [`Big Top ${id}`, "relay"] : [`Ñandú ${id}`, { station: below(2) }];
+    sites.push([id, { name, role, at: id % 4 === 0 ? beside : anywhere() }]);
+    links.push({ low, high: id });
+  }
+
+  const areas = ["Long Vale", "Tarn"].map((name, id) => [id, { name, needed: 3, at: anywhere() }]);
+  return { diagram: { sites, areas, links }, struck: [{ site: 3 }] };
+}
+
+async function openFile(network) {
+  const [field, chosen] = [document.querySelector("#file"), new DataTransfer()];
+  chosen.items.add(new File([JSON.stringify(network)], "network.json"));
+  field.files = chosen.files;
+  field.dispatchEvent(new Event("change", { bubbles: true }));
+  while (field.isConnected) await new Promise(requestAnimationFrame);
+}
+
+// The words that are lettered in each way.
+const readKinds = () =>
+  [".center", ".relay", ".weak", ".station", ".area", ".faded", ".struck"]
+    .map((kind) => `${kind} .name`)
+    .concat(".station .caption", ".area .caption")
+    .map((kind) => [kind, [...document.querySelectorAll(kind)].map((node) => node.textContent)]);
+
+test("any hairline is hidden behind the words that it doesn't join, and nowhere else", async (context) => {
+  const kindsMet = new Set();
+  for (let seed = 1; seed <= 6; seed++) {
+    const tab = await browser.openTab(Object.values(devices)[seed % 3]);
+    context.after(() => tab.close());
+    await tab.run(openFile, strewnNetwork(seed));
+    await tab.run(press, ["Select"]);
+    const kinds = await tab.run(readKinds);
+    const links = (await tab.run(readInk)).lines.map((line) => line.label);
+    for (const { link, met, crossed, gaps } of await trace(tab, links)) {
+      assert.deepEqual({ seed, link, crossed, gaps }, { seed, link, crossed: [], gaps: 0 });
+      for (const [kind, words] of kinds) if (words.some((it) => met.includes(it))) kindsMet.add(kind);
+    }
+  }
+
+  assert.equal(kindsMet.size, 9, `Hairlines met only ${[...kindsMet]}.`);
+});

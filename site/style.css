@@ -17,6 +17,11 @@
   --radius: 2px;
 }
 
+/* There the page's own background isn't painted, and the clearings behind names have to match. */
+@media print, (forced-colors: active) {
+  :root { --background: Canvas }
+}
+
 body { color: var(--ink) }
 
 h2 {

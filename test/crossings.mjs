@@ -13,12 +13,10 @@ after(() => browser.close());
 const devices = { "in daylight": {}, "in dark mode": { scheme: "dark" }, "on paper": { media: "print" } };
 
 async function trace(tab, links) {
-  await tab.run(showOnlyHairline, null);
-  const bare = await tab.photograph();
   const found = [];
   for (const link of links) {
     await tab.run(showOnlyHairline, link);
-    found.push({ link, ...(await tab.run(traceHairline, link, await tab.photograph(), bare)) });
+    found.push({ link, ...(await tab.run(traceHairline, link, await tab.photograph())) });
   }
   return found;
 }

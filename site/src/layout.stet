@@ -48,15 +48,22 @@ fn relative_width(letter: Char) -> F64 {
 // runs from middle to middle, so that a link is never invisible.
 pub fn hairline(from: Label, to: Label) -> Line {
   (dx, dy) = (to.x - from.x, to.y - from.y)
-  (leaves, arrives) = (from.exit(dx, dy), 1.0 - to.exit(-dx, -dy))
-  has_room = (arrives - leaves) * dx.hypot(dy) >= 4.0
-  (start, end) = if has_room { (leaves, arrives) } else { (0.0, 1.0) }
+  (start, end) = open_stretch(from, to) else (0.0, 1.0)
   Line {
     x1: from.x + dx * start,
     y1: from.y + dy * start,
     x2: from.x + dx * end,
     y2: from.y + dy * end,
   }
+}
+
+pub fn has_room(from: Label, to: Label) -> Bool { open_stretch(from, to) is not none }
+
+// The fractions of the way at which a hairline leaves one label and arrives at the other.
+fn open_stretch(from: Label, to: Label) -> (F64, F64)? {
+  (dx, dy) = (to.x - from.x, to.y - from.y)
+  (leaves, arrives) = (from.exit(dx, dy), 1.0 - to.exit(-dx, -dy))
+  if (arrives - leaves) * dx.hypot(dy) >= 4.0 { (leaves, arrives) } else { none }
 }
 
 // Whether it goes up from left to right.
@@ -70,6 +77,12 @@ fn Label.exit(self, dx: F64, dy: F64) -> F64 {
 
 pub fn Label.covers(self, point: Point) -> Bool {
   (F64(point.x) - @x).abs() <= @half_width and @y - @above <= F64(point.y) <= @y + @below
+}
+
+// Whether it overlaps the box that has these two labels' middles for corners.
+pub fn Label.reaches_between(self, a: Label, b: Label) -> Bool {
+  min(a.x, b.x) - @half_width <= @x <= max(a.x, b.x) + @half_width
+    and min(a.y, b.y) - @below <= @y <= max(a.y, b.y) + @above
 }
 
 pub fn Label.middle(self) -> Point {

@@ -16,17 +16,21 @@ svg {
 g { transition: opacity 0.5s }
 .faded { opacity: 0.28 }
 
+/* The type is set by the words' own classes, since their copies in a clearing have no parents. */
 .name { fill: currentColor; font: 19px var(--serif) }
 .caption { fill: var(--quiet); font: 11.5px var(--font-sans); letter-spacing: 0.03em }
-.station .name { font-style: italic }
-.center .name { font-size: 17px; letter-spacing: 0.1em; text-transform: uppercase }
-.weak .name { font-weight: 700; font-size: 21px }
+.name.italic { font-style: italic }
+.name.capitals { font-size: 17px; letter-spacing: 0.1em; text-transform: uppercase }
+.name.bold { font-weight: 700; font-size: 21px }
 .struck .name { text-decoration: line-through }
 
 .area { color: var(--quiet) }
-.area .name { font: 14px var(--font-sans); letter-spacing: 0.38em; text-transform: uppercase }
-.area .caption { fill: currentColor; font: italic 16px var(--serif); translate: 0 3px }
+.name.spaced { font: 14px var(--font-sans); letter-spacing: 0.38em; text-transform: uppercase }
+.caption.spaced { fill: currentColor; font: italic 16px var(--serif); translate: 0 3px }
 .area.short { color: var(--alarm) }
+
+.clearings { pointer-events: none }
+.paper { flood-color: var(--background) }
 
 /* A hairline stays a hairline, however far the sheet is zoomed. */
 .hairline { color: var(--hairline) }

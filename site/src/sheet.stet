@@ -1,7 +1,7 @@
 // Draws the diagram, with nothing but names, hairlines and white space.
-import ./diagram { Area, AreaId, Point, Site, sheet_height, sheet_width }
+import ./diagram { Area, AreaId, Point, Role, Site, sheet_height, sheet_width }
 import ./frame { Frame }
-import ./layout { Label, Lettering, hairline, nearest_point }
+import ./layout { Label, Lettering, hairline, has_room, nearest_point }
 import ./links { Link, Route, SiteId }
 import ./pointer
 import ./state
@@ -10,6 +10,10 @@ import ./tools
 import ./wording
 
 live labels = Map.of(state.diagram.sites.keys(), id => (id, site_label(id)))
+live area_labels = Map.of(state.diagram.areas.keys(), id => (id, area_label(id)))
+
+live all_labels = @area_labels.map((id, label) => (Thing.area(id), label))
+  + @labels.map((id, label) => (Thing.site(id), label))
 
 // The selected site's way to the center, whose hairlines are darkened.
 live route: Route = if tools.selection is some(:site(id)) {
@@ -35,6 +39,16 @@ fn caption_of(id: SiteId, site: Site) -> Text {
   }
 }
 
+fn area_label(id: AreaId) -> Label {
+  area = state.diagram.areas[id]
+  at = pointer.shown_at(:area(id), area.at)
+  Label(at, area.name, :capitals, tally_of(id), caption_lettering: :tally)
+}
+
+fn tally_of(id: AreaId) -> Text {
+  wording.tally(state.coverage.reporting[id], state.diagram.areas[id].needed)
+}
+
 // The frame takes the pointer while it's panned, so moves are heard from outside it.
 pub view Sheet() {
   <div
@@ -50,6 +64,8 @@ pub view Sheet() {
 }
 
 view Drawing() {
+  live links = state.diagram.links_and_trial()
+
   <svg
     id="sheet"
     viewBox="0 0 {sheet_width} {sheet_height}"
@@ -57,9 +73,25 @@ view Drawing() {
     aria-label="Diagram"
     class="with-{tools.tool.name}"
   >
+    <filter
+      id="paper"
+      x="-3%"
+      y="-4%"
+      width="106%"
+      height="108%"
+      color-interpolation-filters="sRGB"
+    >
+      <feFlood class="paper"/>
+    </filter>
     <UnfinishedLink/>
-    for link in state.diagram.links_and_trial() key link {
+    for link in @links.filter(it => not is_cramped(it)) key link {
       <Hairline link={link}/>
+    }
+    <Clearings behind={@all_labels}/>
+    // These would vanish behind their own names, so they go over those, and behind only the others.
+    for link in @links.filter(it => is_cramped(it)) key link {
+      <Hairline link={link}/>
+      <Clearings behind={names_beside(link)}/>
     }
     for id, area in state.diagram.areas key id {
       <AreaName id={id} area={area}/>
@@ -68,6 +100,37 @@ view Drawing() {
       <SiteName id={id} site={site}/>
     }
   </svg>
+}
+
+fn is_cramped(link: Link) -> Bool { not has_room(@labels[link.low], @labels[link.high]) }
+
+fn names_beside(link: Link) -> List<(Thing, Label)> {
+  (from, to) = (@labels[link.low], @labels[link.high])
+  @all_labels.filter(((thing, label)) => {
+    label.reaches_between(from, to) and not (thing is :site(id) and link.touches(id))
+  })
+}
+
+// Blank paper, to hide the hairlines that pass behind these names. The filter fills the box of a
+// copy of the words, so a hairline comes right up to them, where one that ends there stops well
+// short.
+view Clearings(behind: [(Thing, Label)]) {
+  <g class="clearings" aria-hidden="true">
+    for (thing, label) in behind key thing {
+      <g transform="translate({label.x} {label.y})">
+        <use href="#name-{key_of(thing)}" filter="url(#paper)"/>
+        <use href="#caption-{key_of(thing)}" filter="url(#paper)"/>
+      </g>
+    }
+  </g>
+}
+
+fn key_of(thing: Thing) -> Text {
+  match thing {
+    :site(id) => "site{Int(id)}"
+    :area(id) => "area{Int(id)}"
+    :link(_) => panic("a link has no words")
+  }
 }
 
 view Hairline(link: Link) {
@@ -121,6 +184,7 @@ view SiteName(id: SiteId, site: Site) {
     label={@labels[id]}
     name={site.name}
     caption={caption_of(id, site)}
+    face={face_of(site.role, @is_weak)}
     aria-description={@description}
     class.link-start={tools.link_start == id}
     class.center={site.role == :center}
@@ -132,6 +196,13 @@ view SiteName(id: SiteId, site: Site) {
   />
 }
 
+table face_of(role: Role, is_weak: Bool) -> Literal {
+  :center     | _     => "capitals"
+  :station(_) | _     => "italic"
+  :relay      | true  => "bold"
+  :relay      | false => "upright"
+}
+
 // What a screen reader says in place of the lettering.
 table spoken_state(is_struck: Bool, is_cut_off: Bool, is_weak: Bool) -> Str {
   true | _    | _    => "struck out"
@@ -141,25 +212,18 @@ table spoken_state(is_struck: Bool, is_cut_off: Bool, is_weak: Bool) -> Str {
 }
 
 view AreaName(id: AreaId, area: Area) {
-  live caption = wording.tally(state.coverage.reporting[id], area.needed)
-
   <Lettered
     thing={:area(id)}
-    label={Label(
-      pointer.shown_at(:area(id), area.at),
-      area.name,
-      :capitals,
-      @caption,
-      caption_lettering: :tally,
-    )}
+    label={@area_labels[id]}
     name={area.name}
-    caption={@caption}
+    caption={tally_of(id)}
+    face="spaced"
     class="area"
     class.short={state.coverage.short_areas.has(id)}
   />
 }
 
-view Lettered(thing: Thing, label: Label, name: Str, caption: Str, ...g) {
+view Lettered(thing: Thing, label: Label, name: Str, caption: Str, face: Literal, ...g) {
   <g
     transform="translate({label.x} {label.y})"
     role="button"
@@ -182,8 +246,10 @@ view Lettered(thing: Thing, label: Label, name: Str, caption: Str, ...g) {
       width={label.half_width * 2.0}
       height={label.above + label.below}
     />
-    <text class="name" y="6">{name}</text>
-    if not caption.is_empty() { <text class="caption" y="21">{caption}</text> }
+    <text id="name-{key_of(thing)}" class="name {face}" y="6">{name}</text>
+    if not caption.is_empty() {
+      <text id="caption-{key_of(thing)}" class="caption {face}" y="21">{caption}</text>
+    }
   </g>
 }
 

@@ -66,7 +66,8 @@ export function readInk() {
     names: all("#sheet .name").map((node) => lettering(node, "fill")),
     captions: all("#sheet .caption").map((node) => lettering(node, "fill")),
     lines: all("#sheet line").map(stroke).filter((line) => line.strength > 0),
-    otherShapes: all("#sheet :not(g, text, line)").filter(isPainted).length,
+    // A filter paints the clearings, whatever their fill. crossings.mjs checks that they're blank.
+    otherShapes: all("#sheet :not(g, text, line, filter, filter *, .clearings use)").filter(isPainted).length,
     margin: all("aside :is(.headline, .area-name, .part, s)").map((node) => lettering(node, "color")),
     legend: all(".legend > *").map((node) => lettering(node, "color")),
   };

@@ -1,26 +1,27 @@
-// These run in the page. They find a hairline's ink by comparing pictures with and without it.
+// These run in the page. They find a hairline's ink in a picture of the sheet that has nothing else.
 
+// The letters go too, since their own ink could cover a hairline's.
 export function showOnlyHairline(label) {
+  document.querySelector("#sheet").style.fillOpacity = 0;
   for (const hairline of document.querySelectorAll(".hairline")) {
     hairline.style.visibility = hairline.ariaLabel === label ? "visible" : "hidden";
   }
 }
 
 // Of the words that the hairline doesn't join, `met` are those in its way and `crossed` are those
-// that have its ink on them. `gaps` counts the pixels of its length, away from those, that have none.
-export async function traceHairline(label, ...pictures) {
-  const [shown, hidden] = await Promise.all(pictures.map(async (png) => {
-    const bitmap = await createImageBitmap(new Blob([Uint8Array.from(atob(png), (c) => c.charCodeAt(0))]));
-    const brush = new OffscreenCanvas(bitmap.width, bitmap.height).getContext("2d");
-    brush.drawImage(bitmap, 0, 0);
-    return brush.getImageData(0, 0, bitmap.width, bitmap.height);
-  }));
+// that aren't on blank paper. `gaps` counts the points along it, away from those, that have no ink.
+export async function traceHairline(label, png) {
+  const bitmap = await createImageBitmap(new Blob([Uint8Array.from(atob(png), (c) => c.charCodeAt(0))]));
+  const brush = new OffscreenCanvas(bitmap.width, bitmap.height).getContext("2d");
+  brush.drawImage(bitmap, 0, 0);
+  const shown = brush.getImageData(0, 0, bitmap.width, bitmap.height);
+  const paper = shown.data[0];
 
   function hasInk({ left, right, top, bottom }) {
     for (let y = Math.ceil(top); y < Math.floor(bottom); y++) {
       for (let x = Math.ceil(left); x < Math.floor(right); x++) {
         const red = 4 * (y * shown.width + x);
-        if (Math.abs(shown.data[red] - hidden.data[red]) > 2) return true;
+        if (Math.abs(shown.data[red] - paper) > 1) return true;
       }
     }
     return false;

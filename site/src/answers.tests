@@ -134,6 +134,21 @@ test "the headline names the short areas, and gives the all clear only when it's
   expect all_clears >= 3
 }
 
+test "the headline names two or three weak relays, in the order of their list" {
+  set_time_limit(120s)
+  var counts = Set<Int>()
+  on_generated_networks((tab, diagram, struck) => {
+    names = tab.texts(css("#weak-relays .part"))
+    if names.size < 2 or names.size > 3 { return }
+    if not struck.is_empty() or not model.short_areas(diagram, []).is_empty() { return }
+    expect text_of(tab, ".headline")
+      == "Losing {listed(names, "or")} would leave an area with too few stations."
+    counts.add(names.size)
+  })
+
+  expect counts.size == 2
+}
+
 test "the trial link is judged with nothing struck out, and called a cure only if it is one" {
   set_time_limit(120s)
   var openings = Set<Text>()

@@ -22,7 +22,7 @@ test "asking more of an area makes more relays weak, until it's short outright" 
   tab.click("Need more in Larch Fault")
   expect bold(tab) == ["Sawmill", "Eagle Nest", "Quarry"]
   expect text_of(tab, ".headline")
-    == "Any one of 3 relays could leave an area with too few stations."
+    == "Losing Sawmill, Eagle Nest or Quarry would leave an area with too few stations."
   tab.click("Need more in Larch Fault")
   expect text_of(tab, "output") == "3 | 6 | 3"
   expect text_of(tab, ".headline") == "Too few stations are reporting from Larch Fault."

@@ -27,7 +27,10 @@ pub fn headline(diagram: Diagram, struck: [Part], coverage: Coverage, weak: Weak
         weak.alone.filter(weakness => weakness.part == :site(relay)).map(weakness => weakness.area)
       "Losing {diagram.sites[relay].name} would leave {area_names(diagram, areas)} with too few stations."
     }
-    [_, _] => "Either of two relays could leave an area with too few stations."
+    [_, _] | [_, _, _] => {
+      names = part_names(diagram, weak.relays.map(id => Part.site(id)), "or")
+      "Losing {names} would leave an area with too few stations."
+    }
     else => "Any one of {weak.relays.size} relays could leave an area with too few stations."
   }
 }

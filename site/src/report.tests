@@ -99,9 +99,11 @@ fn headline_of(diagram: Diagram, struck: [Part]) -> Text {
   headline(diagram, struck, Coverage(diagram, struck), WeakPoints(diagram, struck))
 }
 
-test "the headline counts the weak relays" {
+test "the headline names two or three weak relays, and counts more" {
   expect headline_of(small_diagram([(0, 1), (1, 5), (0, 2), (2, 6)], 1), [])
-    == "Either of two relays could leave an area with too few stations."
+    == "Losing Site 1 or Site 2 would leave an area with too few stations."
+  expect headline_of(small_diagram([(0, 3), (3, 2), (2, 1), (1, 5), (1, 6)], 1), [])
+    == "Losing Site 1, Site 2 or Site 3 would leave an area with too few stations."
   expect headline_of(small_diagram([(0, 1), (1, 2), (2, 3), (3, 4), (4, 5), (4, 6)], 1), [])
     == "Any one of 4 relays could leave an area with too few stations."
 }

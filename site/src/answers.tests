@@ -121,17 +121,23 @@ test "the margin lists each struck part, and each working part that's weak" {
 
 test "the headline names the short areas, and gives the all clear only when it's true" {
   set_time_limit(120s)
-  var all_clears = 0
+  var plain = 0, on_trial = 0
   on_generated_networks((tab, diagram, struck) => {
     headline = text_of(tab, ".headline")
     short = model.short_areas(diagram, struck).map(id => "{diagram.areas[id].name}")
-    is_all_clear = headline == "Every area can survive any single failure."
-    expect is_all_clear == (struck.is_empty() and model.survives_any_failure(diagram))
+    is_safe = struck.is_empty() and model.survives_any_failure(diagram)
+    is_safe_as_built = struck.is_empty() and model.survives_as_built(diagram)
+    needs_trial = is_safe and not is_safe_as_built
+    expect (headline == "Every area can survive any single failure.") == is_safe_as_built
+    expect (headline == "Once the trial link is built, every area can survive any single failure.")
+      == needs_trial
+    expect tab.is_visible("This supposes that the recording center keeps working.") == is_safe
     expect (headline == "Too few stations are reporting from {listed(short)}.") == (short.size > 0)
-    all_clears += Int(is_all_clear)
+    plain += Int(is_safe_as_built)
+    on_trial += Int(needs_trial)
   })
 
-  expect all_clears >= 3
+  expect plain >= 3 and on_trial >= 1
 }
 
 test "the headline names two or three weak relays, in the order of their list" {

@@ -1,5 +1,7 @@
-/* It keeps room for three lines, so that the notes below it stay put. */
-.headline { min-height: 3lh; font-size: 1.7rem; line-height: 1.18; text-wrap: pretty }
+/* It keeps room for three lines and a proviso, so that the notes below it stay put. */
+.lead { display: grid; align-content: start; gap: 0.3rem; min-height: 8.7rem }
+.proviso { font-size: 0.9375rem; line-height: 1.25 }
+.headline { font-size: 1.7rem; line-height: 1.18; text-wrap: pretty }
 .headline.short { color: var(--alarm) }
 
 #weak-relays .part { font-weight: 700 }

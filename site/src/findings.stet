@@ -4,9 +4,12 @@ import ./state
 import ./wording { part_name }
 
 pub view Headline() {
-  <p class="headline" class.short={not state.coverage.short_areas.is_empty()} role="status">
-    {report.headline(state.diagram, state.struck, state.coverage, state.weak_points)}
-  </p>
+  live headline = report.headline(state.diagram, state.struck, state.coverage, state.weak_points)
+
+  <div class="lead" role="status">
+    <p class="headline" class.short={not state.coverage.short_areas.is_empty()}>{@headline.text}</p>
+    if @headline.proviso is some(proviso) { <p class="proviso">{proviso}</p> }
+  </div>
 }
 
 pub view StruckOut() {

@@ -52,6 +52,16 @@ pub fn survives_any_failure(diagram: Diagram) -> Bool {
     and parts(diagram).all(part => short_areas(diagram, [part]).is_empty())
 }
 
+// To do without the trial link is to lose it.
+pub fn unbuilt(diagram: Diagram) -> List<Part> {
+  [diagram.trial].filter_map(link => link).map(link => Part.link(link))
+}
+
+pub fn survives_as_built(diagram: Diagram) -> Bool {
+  short_areas(diagram, unbuilt(diagram)).is_empty()
+    and parts(diagram).all(part => short_areas(diagram, unbuilt(diagram) + [part]).is_empty())
+}
+
 pub fn name(diagram: Diagram, part: Part) -> Text {
   match part {
     :site(id) => diagram.sites[id].name

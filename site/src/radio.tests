@@ -83,3 +83,16 @@ test "when an area is short already, the suggestions bring it back first" {
   tab.click("Suggestions")
   expect tab.texts(css("#suggestions small")) == List.filled(3, "brings back 1 area")
 }
+
+test "the all clear says whether it needs the trial link, and that it trusts the center" {
+  proviso = "This supposes that the recording center keeps working."
+  tab = open_tab("/")
+  expect not tab.is_visible(proviso)
+  draw(tab, "Trial link", "Windy Gap", "Signal Peak")
+  expect tab.texts(css(".lead p"))
+    == ["Once the trial link is built, every area can survive any single failure.", proviso]
+  tab.click("Make it permanent")
+  expect tab.texts(css(".lead p")) == ["Every area can survive any single failure.", proviso]
+  draw(tab, "Trial link", "Scarp", "Tamarack")
+  expect tab.texts(css(".lead p")) == ["Every area can survive any single failure.", proviso]
+}

@@ -4,13 +4,36 @@ import ./diagram { AreaId, Diagram }
 import ./links { SiteId }
 import ./network { Part }
 import ./suggestions { Suggestion }
-import ./trial { Verdict }
+import ./trial { AllClear, Verdict, find_all_clear }
 import ./weakness { WeakPoints, Weakness, is_all_safe }
 import ./wording { area_names, listed, part_name, part_names, site_names }
 
+pub data Headline { text: Text, proviso: Text? = none }
+
 // The one thing that matters most just now.
-pub fn headline(diagram: Diagram, struck: [Part], coverage: Coverage, weak: WeakPoints) -> Text {
-  if diagram.areas.is_empty() { return "No area is being watched yet." }
+pub fn headline(
+  diagram: Diagram,
+  struck: [Part],
+  coverage: Coverage,
+  weak: WeakPoints,
+) -> Headline {
+  if diagram.areas.is_empty() { return Headline { text: "No area is being watched yet." } }
+  if struck.is_empty() and find_all_clear(diagram, weak.alone) is some(kind) {
+    return Headline {
+      text: all_clear(kind),
+      proviso: "This supposes that the recording center keeps working.",
+    }
+  }
+
+  Headline { text: chief_concern(diagram, struck, coverage, weak) }
+}
+
+table all_clear(kind: AllClear) -> Str {
+  :as_built            => "Every area can survive any single failure."
+  :once_trial_is_built => "Once the trial link is built, every area can survive any single failure."
+}
+
+fn chief_concern(diagram: Diagram, struck: [Part], coverage: Coverage, weak: WeakPoints) -> Text {
   if not coverage.short_areas.is_empty() {
     return "Too few stations are reporting from {area_names(diagram, coverage.short_areas)}."
   }
@@ -20,7 +43,6 @@ pub fn headline(diagram: Diagram, struck: [Part], coverage: Coverage, weak: Weak
   }
 
   match weak.relays {
-    [] if is_all_safe(diagram, weak.alone) => "Every area can survive any single failure."
     [] => "No relay is a weak point, but a station or a link is."
     [relay] => {
       areas =

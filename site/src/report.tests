@@ -96,7 +96,7 @@ test "each weak part has one finding, with the model's figures" (seed: Int) {
 }
 
 fn headline_of(diagram: Diagram, struck: [Part]) -> Text {
-  headline(diagram, struck, Coverage(diagram, struck), WeakPoints(diagram, struck))
+  headline(diagram, struck, Coverage(diagram, struck), WeakPoints(diagram, struck)).text
 }
 
 test "the headline names two or three weak relays, and counts more" {

@@ -56,5 +56,6 @@ test "a sheet that's full of names still gets the right answers" {
   expect bold(tab) == List.filled_by(40, n => "Site {n + 1}")
   tab.click("Suggestions")
   tab.click(css("#suggestions li:first-child button"))
-  expect text_of(tab, ".headline") == "Every area can survive any single failure."
+  expect text_of(tab, ".headline")
+    == "Once the trial link is built, every area can survive any single failure."
 }

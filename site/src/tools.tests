@@ -27,7 +27,8 @@ test "a trial link round the weak relay ends the weakness, until the radio is tr
   tab = open_tab("/")
   draw(tab, "Trial link", "Windy Gap", "Signal Peak")
   expect bold(tab) == []
-  expect text_of(tab, ".headline") == "Every area can survive any single failure."
+  expect text_of(tab, ".headline")
+    == "Once the trial link is built, every area can survive any single failure."
   draw(tab, "Trial link", "Windy Gap", "Raven Crag")
   expect bold(tab) == ["Sawmill"]
   expect tab.attribute(css(".hairline.trial"), "aria-label") == "Raven Crag – Windy Gap"

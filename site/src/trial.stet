@@ -2,7 +2,7 @@
 // doesn't depend on which failure happens to be on show.
 import ./coverage { Coverage, is_short }
 import ./diagram { AreaId, Diagram }
-import ./weakness { Weakness, find_weaknesses, is_weakness }
+import ./weakness { Weakness, find_weaknesses, is_all_safe, is_weakness, survives_any_failure }
 
 pub data Verdict {
   // The areas that are short without the link, and have enough with it.
@@ -35,4 +35,24 @@ fn survives(diagram: Diagram, weakness: Weakness) -> Bool {
   claim result == not is_short(diagram, [weakness.part], weakness.area)
 
   not Coverage(diagram, [weakness.part]).short_areas.has(weakness.area)
+}
+
+pub type AllClear = as_built | once_trial_is_built
+
+// Returns none if some area wouldn't survive some failure, even with the trial link.
+pub fn find_all_clear(diagram: Diagram, weaknesses: [Weakness]) -> AllClear? {
+  spec are_right = every weakness: Weakness {
+    weaknesses.has(weakness) == is_weakness(diagram, [], weakness)
+  }
+
+  claim if are_right { (result is not none) == survives_any_failure(diagram) }
+
+  // The harm would be a printed all clear that rests on a radio which is still in the truck.
+  claim if are_right and result == :as_built { survives_any_failure(diagram.without_trial()) }
+  claim if result == :once_trial_is_built { not survives_any_failure(diagram.without_trial()) }
+
+  if not is_all_safe(diagram, weaknesses) { return none }
+  if diagram.trial is none { return :as_built }
+  built = diagram.without_trial()
+  if is_all_safe(built, find_weaknesses(built, [])) { :as_built } else { :once_trial_is_built }
 }

@@ -33,6 +33,7 @@ test "each look is on show in several of the generated networks, and missing fro
   looks = [
     ".weak", ".weak .caption", ".weak.struck", ".weak.faded", ".station.faded",
     ".station.struck", ".hairline.struck", ".hairline.trial", ".area.short", "#weak-others",
+    ".caveat",
   ]
 
   var seen = List.filled(looks.size, 0)
@@ -89,6 +90,8 @@ test "each area shows its count and its silent stations, and whether it's short"
     short = model.short_areas(diagram, struck).map(id => "{diagram.areas[id].name}")
     expect tab.texts(css(".area.short .name")) == short
     expect tab.texts(css("#areas .short .area-name")) == short
+    expect tab.texts(css("#areas li:has(.caveat) .area-name"))
+      == model.short_areas(diagram, []).map(id => "{diagram.areas[id].name}")
     expect tab.count(css(".headline.short")) == min(short.size, 1)
     for row, id in diagram.areas.keys() {
       (count, needed) = (model.reporting(diagram, struck, id), diagram.areas[id].needed)

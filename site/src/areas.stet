@@ -35,6 +35,9 @@ view AreaRow(id: AreaId, area: Area) {
         " Silent: " <i>{site_names(state.diagram, @silent)}</i> "."
       }
     </p>
+    if state.short_at_best.has(id) {
+      <p class="caveat">"It's short with everything working, so its weak points aren't shown."</p>
+    }
   </li>
 }
 

@@ -56,3 +56,13 @@ test "what a relay's loss alone would do doesn't depend on what's struck out" {
   strike(tab, "Sawmill")
   expect text_of(tab, ".area.short .caption") == "none reporting, needs 3"
 }
+
+test "an area that's short with everything working says that its weak points aren't shown" {
+  tab = open_tab("/")
+  for _ in 0..2 { tab.click("Need more in Larch Fault") }
+  for _ in 0..3 { tab.click("Need more in Cinder Caldera") }
+  expect bold(tab) == ["Eagle Nest", "Quarry"]
+  expect text_of(tab, "li:has(.caveat) .area-name") == "Cinder Caldera"
+  expect text_of(tab, ".caveat")
+    == "It's short with everything working, so its weak points aren't shown."
+}

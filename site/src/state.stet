@@ -39,6 +39,7 @@ pub live diagram = @current.diagram
 live on_sheet = things_in(@diagram)
 pub live struck = @current.struck.keys()
 pub live coverage = Coverage(@diagram, @struck)
+pub live short_at_best = Coverage(@diagram, []).short_areas
 pub live weak_points = WeakPoints(@diagram, @struck)
 
 // A tab that was frozen may not have heard what another saved. So each change starts here, or it

@@ -187,3 +187,45 @@ test "the trial link is judged with nothing struck out, and called a cure only i
 
   expect openings.size == 4
 }
+
+// Failures that are drawn at random seldom leave the link anything to bring back.
+fn strike_what_the_trial_link_bypasses(
+  tab: BrowserTab,
+  diagram: Diagram,
+  struck: [Part],
+) -> List<Part> {
+  part = model.parts(diagram).first_where(it => {
+    not struck.has(it)
+      and model.short_areas(diagram, struck + [it])
+        != model.short_areas(diagram, struck + [it] + model.unbuilt(diagram))
+  }) else return []
+
+  tab.click(css(".strike-tool"))
+  tab.press_in(steps.name(model.name(diagram, part)), "enter")
+  [part]
+}
+
+test "an area is said to be brought back exactly when it has enough only with the trial link" {
+  set_time_limit(120s)
+  var first_words = Set<Text>()
+  on_generated_networks((tab, diagram, struck_at_random) => {
+    struck = struck_at_random + strike_what_the_trial_link_bypasses(tab, diagram, struck_at_random)
+    short = model.short_areas(diagram, struck)
+    back =
+      model.short_areas(diagram, struck + model.unbuilt(diagram)).filter(id => not short.has(id))
+    brings = "It brings back {listed(back.map(id => "{diagram.areas[id].name}"))}."
+    still = "Still short: {listed(short.map(id => "{diagram.areas[id].name}"))}."
+    said = text_of(tab, ".as-struck")
+    expect said == match (back.is_empty(), short.is_empty()) {
+      _ if diagram.trial is none or struck.is_empty() => ""
+      (true, true) => "Every area has enough without it."
+      (true, false) => still
+      (false, true) => brings
+      (false, false) => "{brings} {still}"
+    }
+
+    first_words.add(said.cut(' ').0)
+  })
+
+  expect first_words.size == 4
+}

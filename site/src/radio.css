@@ -1,3 +1,4 @@
 .choices { display: flex; flex-wrap: wrap; gap: 0.5rem 1.25rem }
 .trial-name { color: var(--trial) }
-small { display: block; color: var(--quiet); font: 0.75rem var(--font-sans) }
+h3 { margin: 0.5rem 0 0.1rem; letter-spacing: 0 }
+h3, small { display: block; color: var(--quiet); font: 0.75rem var(--font-sans) }

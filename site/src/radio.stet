@@ -4,7 +4,7 @@ import ./report
 import ./state
 import ./suggestions { suggest }
 import ./tools
-import ./trial { Verdict }
+import ./trial { AsStruck, Verdict }
 import ./wording { link_name }
 
 pub view SpareRadio() {
@@ -41,9 +41,18 @@ pub view SpareRadio() {
 view Trial(link: Link) {
   <div>
     <p class="trial-name">{link_name(state.diagram, link)}</p>
-    <p class="verdict" role="status">
-      {report.verdict(state.diagram, Verdict(state.diagram), state.weak_points.alone)}
-    </p>
+    <div role="status">
+      if not state.struck.is_empty() {
+        <h3>"As struck out"</h3>
+        <p class="as-struck">
+          {report.verdict_as_struck(state.diagram, AsStruck(state.diagram, state.struck))}
+        </p>
+        <h3>"With nothing struck out"</h3>
+      }
+      <p class="verdict">
+        {report.verdict(state.diagram, Verdict(state.diagram), state.weak_points.alone)}
+      </p>
+    </div>
   </div>
 }
 

@@ -1,5 +1,5 @@
-import test_tabs { css, open_tab }
-import ./steps { bold, draw, faded, text_of }
+import test_tabs { BrowserTab, css, open_tab }
+import ./steps { bold, draw, faded, strike, text_of }
 
 with test_tabs
 
@@ -95,4 +95,33 @@ test "the all clear says whether it needs the trial link, and that it trusts the
   expect tab.texts(css(".lead p")) == ["Every area can survive any single failure.", proviso]
   draw(tab, "Trial link", "Scarp", "Tamarack")
   expect tab.texts(css(".lead p")) == ["Every area can survive any single failure.", proviso]
+}
+
+fn whole_verdict(tab: BrowserTab) -> Text { text_of(tab, "#radio [role=status] > *") }
+
+test "while parts are struck out, the verdict has two labeled parts" {
+  tab = open_tab("/")
+  for relay in ["Windy Gap", "Raven Crag"] { strike(tab, relay) }
+  draw(tab, "Trial link", "High Camp", "Sawmill")
+  expect whole_verdict(tab)
+    == "As struck out | It brings back Cinder Caldera."
+      + " | With nothing struck out | It's no help there. Still weak: Sawmill."
+  for relay in ["Windy Gap", "Raven Crag"] { tab.click("Restore {relay}") }
+  expect whole_verdict(tab) == "It's no help there. Still weak: Sawmill."
+}
+
+test "the verdict's first part follows what's struck out, and its second doesn't" {
+  tab = open_tab("/")
+  draw(tab, "Trial link", "Windy Gap", "Signal Peak")
+  for (parts, as_struck) in [
+    ("Old Mine", "Every area has enough without it."),
+    ("Sawmill/Ferry Hill", "It brings back Cinder Caldera. Still short: Mirror Lake."),
+    ("Windy Gap – Signal Peak", "Still short: Cinder Caldera and Mirror Lake."),
+  ] {
+    for part in parts.split('/') { strike(tab, part) }
+    expect whole_verdict(tab)
+      == "As struck out | {as_struck} | With nothing struck out"
+        + " | The weakness is gone. Cinder Caldera no longer depends on Sawmill."
+    expect tab.count(css("#areas .caveat")) == 0
+  }
 }

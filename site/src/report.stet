@@ -4,7 +4,7 @@ import ./diagram { AreaId, Diagram }
 import ./links { SiteId }
 import ./network { Part }
 import ./suggestions { Suggestion }
-import ./trial { AllClear, Verdict, find_all_clear }
+import ./trial { AllClear, AsStruck, Verdict, find_all_clear }
 import ./weakness { WeakPoints, Weakness, is_all_safe }
 import ./wording { area_names, listed, part_name, part_names, site_names }
 
@@ -111,6 +111,19 @@ table opening(helps: Bool, is_safe: Bool) -> Str {
   true  | false => "It helps."
   false | true  => "There's no weakness for it to mend."
   false | false => "It's no help there."
+}
+
+pub fn verdict_as_struck(diagram: Diagram, trial: AsStruck) -> Text {
+  var sentences = List<Text>()
+  if not trial.brought_back.is_empty() {
+    sentences.push("It brings back {area_names(diagram, trial.brought_back)}.")
+  }
+
+  if not trial.still_short.is_empty() {
+    sentences.push("Still short: {area_names(diagram, trial.still_short)}.")
+  }
+
+  if sentences.is_empty() { "Every area has enough without it." } else { sentences.join(" ") }
 }
 
 pub fn search(found: Int) -> Text {

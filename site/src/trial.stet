@@ -1,9 +1,10 @@
-// What difference the trial link makes. It's judged with nothing struck out, so that the answer
-// doesn't depend on which failure happens to be on show.
+// What difference the trial link makes.
 import ./coverage { Coverage, is_short }
 import ./diagram { AreaId, Diagram }
+import ./network { Part }
 import ./weakness { Weakness, find_weaknesses, is_all_safe, is_weakness, survives_any_failure }
 
+// This is judged with nothing struck out, so it doesn't depend on which failure is on show.
 pub data Verdict {
   // The areas that are short without the link, and have enough with it.
   revived: List<AreaId>,
@@ -35,6 +36,29 @@ fn survives(diagram: Diagram, weakness: Weakness) -> Bool {
   claim result == not is_short(diagram, [weakness.part], weakness.area)
 
   not Coverage(diagram, [weakness.part]).short_areas.has(weakness.area)
+}
+
+// What the link does for the sheet as it stands, with the struck parts out.
+pub data AsStruck { brought_back: List<AreaId>, still_short: List<AreaId> }
+
+pub fn AsStruck.new(diagram: Diagram, struck: [Part]) -> AsStruck {
+  claim every area: AreaId {
+    result.brought_back.has(area)
+      == (is_short(diagram.without_trial(), struck, area) and not is_short(diagram, struck, area))
+  }
+
+  claim every area: AreaId {
+    result.still_short.has(area) == is_short(diagram, struck, area)
+  }
+
+  // The harm would be to leave the radio behind, on being told that every area can do without it.
+  claim if result.brought_back.is_empty() and result.still_short.is_empty() {
+    every area: AreaId { not is_short(diagram.without_trial(), struck, area) }
+  }
+
+  short_without = Coverage(diagram.without_trial(), struck).short_areas
+  still_short = Coverage(diagram, struck).short_areas
+  AsStruck { brought_back: short_without.filter(area => not still_short.has(area)), still_short }
 }
 
 pub type AllClear = as_built | once_trial_is_built

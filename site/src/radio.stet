@@ -60,6 +60,9 @@ view Suggestions() {
   live all = suggest(state.diagram)
 
   <p class="detail" id="search">{report.search(@all.size)}</p>
+  if not state.struck.is_empty() {
+    <p class="detail">"These suppose that nothing is struck out."</p>
+  }
   <ul id="suggestions">
     for suggestion in @all[..min(3, @all.size)] {
       name = link_name(state.diagram, suggestion.link)

@@ -125,3 +125,15 @@ test "the verdict's first part follows what's struck out, and its second doesn't
     expect tab.count(css("#areas .caveat")) == 0
   }
 }
+
+test "open suggestions say that they ignore what's struck out, and they do" {
+  caveat = "These suppose that nothing is struck out."
+  tab = open_tab("/")
+  tab.click("Suggestions")
+  suggested = text_of(tab, "#suggestions li")
+  expect not tab.is_visible(caveat)
+  tab.click("Strike out Sawmill")
+  expect tab.is_visible(caveat) and text_of(tab, "#suggestions li") == suggested
+  tab.click("Suggestions")
+  expect not tab.is_visible(caveat)
+}

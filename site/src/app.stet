@@ -1,3 +1,4 @@
+import browser
 import widgets/dialog
 import widgets/toasts
 import ./file_menu { FileMenu }
@@ -39,11 +40,7 @@ view Page() {
       </footer>
     </main>
     <aside class="notes" aria-label="Findings" tabindex="-1">
-      if state.is_unreadable {
-        <p class="unreadable" role="alert">
-          "The network that was saved here couldn't be read, so this is the sample."
-        </p>
-      }
+      if state.unreadable_text is some(text) { <Unreadable text={text}/> }
       <Headline/>
       // The lists that grow and shrink come last, so that buttons don't move between clicks.
       <Areas/>
@@ -53,5 +50,17 @@ view Page() {
     </aside>
     <dialog.ConfirmDialog/>
     <toasts.ToastList/>
+  </div>
+}
+
+view Unreadable(text: Str) {
+  <div role="alert">
+    <p class="unreadable">
+      "The network that was saved here couldn't be read, so this is the sample. "
+      "Use “Save its text” before making a change."
+    </p>
+    <button class="link" on.click={Files.download(File([text], "unreadable-network.txt"))}>
+      "Save its text"
+    </button>
   </div>
 }

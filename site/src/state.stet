@@ -18,6 +18,10 @@ live saved = storage.slot("network", sample(), area: :unsent, on.outside_change:
 live saved_earlier = storage.slot("network", sample())
 live has_saved = @saved.found is not none or @saved.is_unreadable
 
+// The same two as plain text, which can be offered as a file if it isn't a network.
+live saved_text = storage.slot("network", Text(), from_text: verbatim, area: :unsent)
+live earlier_text = storage.slot("network", Text(), from_text: verbatim)
+
 // Only open tabs need these, so they're kept apart from the network, and out of its files.
 live stamps = storage.slot("stamps", Stamps(), area: :unsent, shows_notice: false)
 
@@ -26,10 +30,12 @@ var is_typing = false
 
 pub live current = if @has_saved { @saved.value } else { @saved_earlier.value }
 
-pub live is_unreadable = if @has_saved {
-  @saved.is_unreadable
+pub live unreadable_text: Text? = if @saved.is_unreadable {
+  @saved_text.value
+} else if not @has_saved and @saved_earlier.is_unreadable {
+  @earlier_text.value
 } else {
-  @saved_earlier.is_unreadable
+  none
 }
 
 pub live can_undo = @history.can_undo()
@@ -46,6 +52,7 @@ pub live weak_points = WeakPoints(@diagram, @struck)
 // would save over that work.
 pub fn catch_up() {
   @saved.read_again()
+  @saved_text.read_again()
   @stamps.read_again()
 }
 
@@ -145,3 +152,5 @@ fn forget_history() {
   @history.clear()
   finish_typing()
 }
+
+fn verbatim(text: Str) -> Text? { text }

@@ -59,7 +59,41 @@ test "a saved network that can't be read is reported" {
   tab.reload()
   expect text_of(tab, ".unreadable")
     == "The network that was saved here couldn't be read, so this is the sample."
+      + " Use “Save its text” before making a change."
   expect bold(tab) == ["Sawmill"]
+}
+
+fn all_stored(tab: BrowserTab) -> List<(Text, Text?)> {
+  [test_tabs.TabStorageArea.unsent, :local].flat_map(area => {
+    tab.stored_keys(area).map(key => (key, tab.stored(area, key)))
+  })
+}
+
+test "an unreadable save's text can be downloaded exactly, which changes nothing" {
+  text = each(`{"diagram": Ñandú`, "", "\u{feff} a\r\nb\n")
+  tab = open_tab("/")
+  tab.store(:local, "network", "an older save")
+  tab.store(each(test_tabs.TabStorageArea.unsent, :local), "network", text)
+  before = all_stored(tab)
+  tab.reload()
+  for _ in 0..2 {
+    tab.click("Save its text")
+    expect tab.downloads().last()?.body == text.bytes
+    expect all_stored(tab) == before and tab.is_disabled("Undo")
+    tab.reload()
+  }
+
+  tab.click("Need more in Larch Fault")
+  expect not tab.is_visible("Save its text")
+}
+
+test "a tab that missed another's save still downloads the text that its notice is about" {
+  (tab, other) = (open_tab("/"), open_tab("/", browser: "other"))
+  tab.store(:unsent, "network", "nonsense")
+  other.click("Need more in Larch Fault")
+  tab.store(:unsent, "network", other.stored(:unsent, "network"), is_heard: false)
+  tab.click("Save its text")
+  expect tab.downloads()[0].text() == "nonsense"
 }
 
 test "undo goes back 200 steps and no further" {

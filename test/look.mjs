@@ -128,6 +128,21 @@ testOn({}, "the legend is lettered as the sheet is", async (inkAfter) => {
   only(legend, paler, ["Cut off"]);
 });
 
+// Stet's page tests skip the glide.
+test("a name that takes the focus while the sheet is gliding ends up in the window", async (context) => {
+  const tab = await browser.openTab({ width: 800 });
+  context.after(() => tab.close());
+  await tab.run(press, ["Zoom in", "Zoom in"]);
+  for (const step of ["focus", "blur", "focus"]) {
+    await tab.run((it) => document.querySelector("[aria-label=Spillway]")[it](), step);
+    await tab.run(() => new Promise(requestAnimationFrame));
+  }
+
+  await tab.run(press, []);
+  const box = await tab.run(() => document.activeElement.getBoundingClientRect().toJSON());
+  assert.ok(0 <= box.top && box.bottom <= 800, `Spillway is ${box.top} pixels from the top.`);
+});
+
 test("the diagram is printed, at a size that can be read", async (context) => {
   const tab = await browser.openTab({ media: "print" });
   context.after(() => tab.close());

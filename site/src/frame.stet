@@ -18,13 +18,14 @@ pub action follow_focus(line: Line? = none) {
   if @zoom.scale == 1.0 { return }
   await next_draw()
   box = page.rect("#sheet :focus-visible") else return
-  (across, down) = axes_of(box)
+  frame = page.rect("#frame") else panic("the sheet has no frame")
+  (across, down) = axes_of(box, frame)
   (x, y) = match line {
     some(link) => showing_link(across, if link.rises() { down.reversed() } else { down })
     none => showing_name(across, down)
   }
 
-  if (x, y) == (@zoom.x, @zoom.y) { return }
+  if (x, y) == (@zoom.x, @zoom.y) and box.overlaps(frame) { return }
   @zoom = Zoom(scale: @zoom.scale, x: x, y: y)
 
   // In a narrow window, the browser has just scrolled the page to where the name used to be.
@@ -33,8 +34,7 @@ pub action follow_focus(line: Line? = none) {
 
 // The picture may still be gliding to its place, so this relies only on its proportions. At a scale
 // of 1 it's as wide as the frame, but may be less tall.
-fn axes_of(box: page.Rect) -> (Axis, Axis) {
-  frame = page.rect("#frame") else panic("the sheet has no frame")
+fn axes_of(box: page.Rect, frame: page.Rect) -> (Axis, Axis) {
   picture = page.rect(".zoomable-picture") else panic("the frame has no picture")
   (left, top) = ((box.x - picture.x) / picture.width, (box.y - picture.y) / picture.height)
   (right, bottom) = (left + box.width / picture.width, top + box.height / picture.height)

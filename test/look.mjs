@@ -155,6 +155,8 @@ const beforePrinting = [
   [],
   ["Zoom in", "Zoom in"],
   ["Need more in Mirror Lake"],
+  ["Need more in Mirror Lake", "Need more in Mirror Lake"],
+  ["Trial link", "Windy Gap", "Signal Peak"],
   ["Strike out Sawmill", "Suggestions", "Try Raven Crag – Inlet", "Quarry"],
 ];
 

@@ -6,7 +6,7 @@ It's a page with no server, written in Stet. Stet's pages are experimental, and 
 
     stet run --watch    # serves it at http://127.0.0.1:8080 (needs Node 22.15 or later)
     stet test           # runs the tests, some of them in Chromium
-    stet test --scripts # also checks the built page's look, its printout and a crash
+    stet test --scripts # also checks the built page's look, crossings, printout and a crash
     stet prove          # proves the claims
     stet release        # writes the site to site/dist
 
@@ -57,6 +57,8 @@ These hold for every network. The files are in site/src.
 - The weaknesses that are found are exactly the losses that would drop an area that has enough. The relays picked for bold are exactly those that have one. No area goes short by losing one more relay that wasn't picked (weakness.stet).
 - Given the weaknesses that were found, a network is judged all safe exactly when every area has enough, and still would after any one loss (weakness.stet).
 - The trial link is found to cure a weakness exactly when the area would now survive that loss (trial.stet).
+- Given the weaknesses that were found, an all clear is chosen exactly when the network is all safe. It's the plain one only if that's so without the trial link, and "once the trial link is built" only if it isn't (trial.stet).
+- With the struck parts out, an area is found to be brought back exactly when it's short without the trial link and has enough with it, and to be still short exactly when it's short with it. If there's none of either, every area has enough without the link (trial.stet).
 - Each edit makes its own change, and leaves every other site, area and link alone. The trial link goes only if it's discarded, replaced or made permanent, or one of its ends is removed. An edit is refused exactly when edit_rules.stet says so, and then changes nothing (diagram.stet, network.stet).
 - Striking out a working part and restoring it gives back the same network. With any run of edits and other parts' failures in between, it gives what those alone would (network.stet).
 - No edit can leave a network without its one center, a station without its area or a link with a loose end (diagram.stet).
@@ -70,10 +72,13 @@ A network that's read from a file or from the browser's storage is refused if it
 
 ## What's only tested
 
-- **What's marked and said.** Which names and hairlines are marked bold, faded or struck, the areas' figures, the margin's lists, and when the headline and the verdict give the all clear are read back from the page on 120 generated networks, and compared with a plain model (answers.tests, model.tests). The sentences about each part's loss are compared with that model too (report.tests). Other wording, and where things are drawn, are tested by examples.
+- **What's marked and said.** Which names and hairlines are marked bold, faded or struck, the areas' figures, the margin's lists, which all clear the headline gives, when the verdict gives one, and what it says as struck out are read back from the page on 120 generated networks, and compared with a plain model (answers.tests, model.tests). The sentences about each part's loss are compared with that model too (report.tests). Other wording, and where things are drawn, are tested by examples.
 - **How it looks.** test/look.mjs opens the sample in Chromium, in light and dark, at a phone's width and with the print styles. It checks the bold, fading, strikes, italics, red, contrast and hairlines, from the styles that the browser works out and not from pixels. It also checks that no word of the sheet or the margin is hidden, cropped or tiny on paper.
+- **Crossings.** test/crossings.mjs looks at the pixels of each hairline in six crowded networks, for blank paper under the words that it doesn't join, and ink everywhere else.
+- **Following the focus.** frame.tests tabs through generated networks on a zoomed sheet, at a desk and on a phone.
+- **Telling a new thing from a removed one.** Ids are reused, so whatever comes or goes gets a random stamp, which is kept in the browser beside the network (things.stet). Tests replace each kind of thing from a second tab, whether or not the first hears it. A tab that still runs an earlier version of the page makes no stamps.
 - **The suggestions** and their order, which are compared with trying every link in turn on generated networks.
-- **The controls:** which edit each click, drag, touch or key makes, and undo, saving, files and a second tab.
+- **The controls:** which edit each click, drag, touch or key makes, and undo, saving, files, an unreadable save's text and a second tab.
 - **A crash.** test/crash.mjs kills Chromium three seconds after an edit, and looks for the edit afterwards.
 
 How a printout falls on its pages, and the opening of the browser's print dialog and file chooser, are neither proved nor tested.

@@ -22,11 +22,21 @@ Every change can be undone, and is kept in the browser, even through a crash. Th
 
 ## The rules
 
-- A station counts only if an unbroken path of working links joins it to the center, and it counts once. So a loop that's cut off carries nothing.
+- A station counts exactly when it has a working path to the center that goes through no other station that's end only, and it counts once. So a loop that's cut off carries nothing.
 - A relay is in bold if its loss alone would drop an area below its number.
 - Restoring a part brings back exactly what was there, and keeps the edits made meanwhile.
 - There's one center, which can't fail or be removed. Each station belongs to one area, so an area that has stations can't be removed.
-- Links work both ways, and a station passes on its neighbors' data as a relay does.
+- Links work both ways, and a station passes on its neighbors' data as a relay does, unless "Passes data on" is unticked. Then it's captioned "end only", and still reports its own data over any of its links.
+- A new link is ruled out if its pair is, or if either end has "Can take the spare radio" unticked. The two are kept apart, so ticking the box again leaves the pairs as they were. Links that are already built go on working.
+  - A link that's ruled out is never suggested, and is never the trial link. Trying one is refused, and ruling out the trial link takes it away in the same step.
+  - The Link tool can still join such a pair. That ends the pair's own ruling, and leaves the checkboxes alone.
+  - "Ruled out" lists the sites and then the pairs, each group alphabetically.
+- These marks are edits like any other. They go only when they're taken back or their site is removed, and a new site has none. A file is refused if it marks a site that isn't there, calls a relay or the center end only, has a trial link that's ruled out, or rules out a pair that's linked.
+- Every allowed link that would help is among the suggestions, and trying it does what its suggestion says. They also say how many more would help but are ruled out.
+  - They're in order of areas brought back, weaknesses ended, length as drawn, and then name.
+  - Three show at first, "Show more" adds ten, and closing them goes back to three.
+- At a desk, the headline stays put while the rest of the margin scrolls. At 1366 by 768, the sample's margin has room for both parts of a verdict, three suggestions and a struck relay.
+- The trial link's two names are ringed, so that even a short one is easy to find, on paper too.
 - The headline gives the plain all clear only if the links that are already built earn it. If it needs the trial link, it begins "Once the trial link is built". Under either, the page says that it supposes the center keeps working.
 - The headline names up to three weak relays, in the order of their list, and counts four or more.
 - An area that's short with everything working, the trial link included, is shown in red and makes no relay bold. Its entry in the margin says that its weak points aren't shown.
@@ -44,6 +54,9 @@ The brief leaves these open, and the page decides them as follows.
 - **What's bold while something is struck out?** A relay that's weak alone stays bold. One whose loss would now drop an area turns bold too, and is captioned "if it fails too".
 - **What of a weak station or link?** It's listed in the margin, but only relays are drawn in bold.
 - **What does one radio buy?** One link, so a second trial link replaces the first. The page knows nothing of range or line of sight, and "shortest" means as drawn.
+- **What's alphabetical?** The browser's order for names, in which case and accents only break ties, and "Relay 2" comes before "Relay 10".
+- **What if every link that would help is ruled out while something is struck out?** That sentence takes the place of the count, and the note that nothing is supposed to be struck out stays.
+- **Does a link between two end-only stations fade?** Only if one of them is silent, as with any link, though it carries nothing.
 - **What of a second tab?** Tabs share one network, and each change is made to the newest that's saved. If two set the same name, number or place, the later wins. The browser has no lock, so of two changes within a few milliseconds, one may be lost. The owner accepts that limit.
 - **Are there limits?** A name has up to 28 characters, and an area needs 1 to 99 stations. Undo goes back 200 steps, and starts afresh after a reload or a change in another tab.
 

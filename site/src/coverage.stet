@@ -3,7 +3,8 @@ import ./diagram { AreaId, Diagram }
 import ./links { Link, Route, SiteId, center, find_routes, is_route }
 import ./network { Part }
 
-// Whether an unbroken path of working links carries the site's data to the center.
+// Whether an unbroken path of working links carries the site's data to the center, through no other
+// station that's end only.
 pub spec fn is_connected(diagram: Diagram, lost: [Part], site: SiteId) -> Bool {
   any route: Route { is_working_route(diagram, lost, route, site) }
 }
@@ -17,7 +18,12 @@ pub spec fn is_working_route(
   route.size > 0
     and route[0] == center
     and route[route.size - 1] == site
-    and every i in 1..route.size { is_working_hop(diagram, lost, route[i - 1], route[i]) }
+    and every i in 1..route.size { can_pass_on(diagram, lost, route[i - 1], route[i]) }
+}
+
+// Whether `near` can take the data of `far` a step toward the center.
+pub spec fn can_pass_on(diagram: Diagram, lost: [Part], near: SiteId, far: SiteId) -> Bool {
+  not diagram.end_only.has(near) and is_working_hop(diagram, lost, near, far)
 }
 
 pub spec fn is_working_hop(diagram: Diagram, lost: [Part], from: SiteId, to: SiteId) -> Bool {
@@ -102,11 +108,12 @@ fn working_routes(diagram: Diagram, lost: [Part]) -> Map<SiteId, Route> {
   // A working route is just a route along the links that still work.
   prove every site: SiteId {
     every route: Route {
-      is_route(working, route, site) == is_working_route(diagram, lost, route, site)
+      is_route(working, diagram.end_only, route, site)
+        == is_working_route(diagram, lost, route, site)
     }
   }
 
-  find_routes(working)
+  find_routes(working, diagram.end_only)
 }
 
 pub fn working_links(diagram: Diagram, lost: [Part]) -> List<Link> {

@@ -25,6 +25,8 @@ pub type Diagram {
   pub readonly links: Set<Link>,
   // There's one spare radio, so there's at most one trial link.
   pub readonly trial: Link?,
+  // The stations that report their own data, and pass on nobody else's.
+  pub readonly end_only: Set<SiteId> = Set(),
 }
   claim @sites.has(center)
   claim every id, site in @sites { (site.role == :center) == (id == center) }
@@ -37,14 +39,17 @@ pub type Diagram {
   claim if @trial is some(link) {
     @sites.has(link.low) and @sites.has(link.high) and not @links.has(link)
   }
+  // Relays always pass data on.
+  claim every id in @end_only { @sites.get(id)?.role is some(:station(_)) }
 
-pub Diagram is Json
+pub Diagram is Json { omits_defaults = true }
 
 pub type Edit =
   | add_site(SiteId, Site)
   | rename_site(SiteId, Name)
   | move_site(SiteId, Point)
   | assign(SiteId, AreaId)
+  | set_passes_on(SiteId, Bool)
   | remove_site(SiteId)
   | add_link(Link)
   | remove_link(Link)
@@ -61,6 +66,7 @@ pub table Refusal | reason: Str {
   taken           | "That's already in the diagram."
   one_center      | "A network has exactly one recording center."
   not_a_station   | "Only a station belongs to an area."
+  always_passes   | "Only a station can be end only."
   already_linked  | "Those two are already linked."
   area_in_use     | "Move or remove this area's stations first."
 }
@@ -90,6 +96,7 @@ pub fn Diagram.apply(edit self, change: Edit) {
     :rename_site(id, name) => @sites[id] = Site { ..@site(id), name }
     :move_site(id, at) => @sites[id] = Site { ..@site(id), at }
     :assign(id, area) => @assign(id, area)
+    :set_passes_on(id, passes_on) => @set_passes_on(id, passes_on)
     :remove_site(id) => @remove_site(id)
     :add_link(link) => @add_link(link)
     :remove_link(link) => @links.retain(other => other != link)
@@ -120,10 +127,16 @@ fn Diagram.assign(edit self, id: SiteId, area: AreaId) {
   @sites[id] = Site { ..site, role: :station(area) }
 }
 
+fn Diagram.set_passes_on(edit self, id: SiteId, passes_on: Bool) {
+  if @site(id).role is not :station(_) { fail Refusal.always_passes }
+  if passes_on { @end_only.retain(other => other != id) } else { @end_only.add(id) }
+}
+
 fn Diagram.remove_site(edit self, id: SiteId) {
   if id == center { fail Refusal.one_center }
   @links.retain(link => not link.touches(id))
   if @trial is some(link) and link.touches(id) { @trial = none }
+  @end_only.retain(other => other != id)
   @sites.retain((other, _) => other != id)
 }
 
@@ -170,6 +183,7 @@ pub fn Diagram.links_and_trial(self) -> List<Link> {
 pub fn Diagram.without_trial(self) -> Diagram {
   claim identical(result.sites, @sites) and identical(result.areas, @areas)
   claim identical(result.links, @links) and result.trial is none
+  claim identical(result.end_only, @end_only)
 
   Diagram { ..self, trial: none }
 }

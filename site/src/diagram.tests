@@ -23,6 +23,10 @@ test "edits that would spoil the diagram are refused" {
   expect diagram.apply(:add_link(uplink)) fails Refusal.already_linked
   expect diagram.apply(:try_link(uplink)) fails Refusal.already_linked
   expect diagram.apply(:assign(relay, valley)) fails Refusal.not_a_station
+  for id in [center, relay] {
+    expect diagram.apply(:set_passes_on(id, false)) fails Refusal.always_passes
+  }
+
   expect diagram.apply(:assign(station, AreaId(7))) fails Refusal.missing
   expect diagram == chain()
 }

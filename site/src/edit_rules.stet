@@ -15,6 +15,7 @@ pub spec fn is_allowed(diagram: Diagram, change: Edit) -> Bool {
     :rename_site(id, _) | :move_site(id, _) => diagram.sites.has(id)
     :assign(id, area) =>
       diagram.sites.get(id)?.role is some(:station(_)) and diagram.areas.has(area)
+    :set_passes_on(id, _) => diagram.sites.get(id)?.role is some(:station(_))
     :remove_site(id) => id != center
     :add_link(link) | :try_link(link) =>
       diagram.sites.has(link.low) and diagram.sites.has(link.high) and not diagram.links.has(link)
@@ -66,6 +67,14 @@ pub spec fn trial_after(before: Diagram, change: Edit) -> Link? {
   }
 }
 
+pub spec fn is_end_only_after(before: Diagram, change: Edit, id: SiteId) -> Bool {
+  match change {
+    :set_passes_on(target, passes_on) if target == id => not passes_on
+    :remove_site(target) if target == id => false
+    else => before.end_only.has(id)
+  }
+}
+
 pub spec fn is_result_of(before: Diagram, change: Edit, after: Diagram) -> Bool {
   (every id: SiteId { after.sites.get(id) == site_after(before, change, id) })
     and (every id: AreaId { after.areas.get(id) == area_after(before, change, id) })
@@ -73,4 +82,7 @@ pub spec fn is_result_of(before: Diagram, change: Edit, after: Diagram) -> Bool 
       after.links.has(link) == has_link_after(before, change, link)
     })
     and after.trial == trial_after(before, change)
+    and (every id: SiteId {
+      after.end_only.has(id) == is_end_only_after(before, change, id)
+    })
 }

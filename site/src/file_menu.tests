@@ -94,6 +94,9 @@ test "a file that breaks any rule of a network is refused" {
     (`"Hill"`, `" "`),
     (`"Hill"`, `"A name of twenty-nine letters"`),
     (`"x":300`, `"x":1001`),
+    (`"links"`, `"end_only":[0],"links"`),
+    (`"links"`, `"end_only":[1],"links"`),
+    (`"links"`, `"end_only":[7],"links"`),
   )
 
   tab = open_tab("/")

@@ -1,6 +1,8 @@
 // What must never happen, as the technician would put it. The other claims hold the code to the
 // definitions of "connected", "short" and "weakness". These would catch a slip in the definitions.
-import ./coverage { is_connected, is_short, is_working_hop, is_working_route, reporting_count }
+import ./coverage {
+  can_pass_on, is_connected, is_short, is_working_hop, is_working_route, reporting_count,
+}
 import ./diagram { AreaId, Diagram }
 import ./links { Link, Route, SiteId, center }
 import ./network { Part, can_fail }
@@ -80,9 +82,7 @@ proof fn more_hops_carry_more(
   require identical(worse.sites, better.sites)
   require every from: SiteId {
     every to: SiteId {
-      if is_working_hop(worse, worse_lost, from, to) {
-        is_working_hop(better, better_lost, from, to)
-      }
+      if can_pass_on(worse, worse_lost, from, to) { can_pass_on(better, better_lost, from, to) }
     }
   }
 

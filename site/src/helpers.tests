@@ -33,6 +33,7 @@ pub fn small_diagram(pairs: [(SiteNumber, SiteNumber)], needed: SmallQuota) -> D
 
 // Links that are drawn purely at random seldom reach the center. So this starts from a tree with a
 // few gaps, adds some loops, and often a trial link, and then strikes out up to three parts.
+// In half of them, some stations are end only.
 pub fn random_network(seed: Int) -> Network {
   var rng = random.new(seed), pairs = List<(SiteNumber, SiteNumber)>()
   for n in 1..=9 {
@@ -49,5 +50,11 @@ pub fn random_network(seed: Int) -> Network {
 
   how_many = if rng.chance(0.5) { 0 } else { 1 + rng.below(3) }
   for part in rng.sample(model.parts(network.diagram), how_many) { network.strike(part) }
+  if rng.chance(0.5) {
+    for n in rng.sample([5, 6, 7, 8, 9], 1 + rng.below(3)) {
+      network.apply(:set_passes_on(SiteId(n), false))
+    }
+  }
+
   network
 }

@@ -26,55 +26,62 @@ pub fn Link.joins(self, a: SiteId, b: SiteId) -> Bool {
 // The sites along a path, with the center first.
 pub type Route = List<SiteId>
 
-pub spec fn is_route(links: [Link], route: [SiteId], site: SiteId) -> Bool {
+// A route may finish at a site that's end only, but can't go on from one.
+pub spec fn is_route(links: [Link], end_only: Set<SiteId>, route: [SiteId], site: SiteId) -> Bool {
   route.size > 0
     and route[0] == center
     and route[route.size - 1] == site
     and every i in 1..route.size {
-      any link in links { link.joins(route[i - 1], route[i]) }
+      not end_only.has(route[i - 1]) and any link in links { link.joins(route[i - 1], route[i]) }
     }
 }
 
 // Whether an unbroken path of these links joins the site to the center.
-pub spec fn has_route(links: [Link], site: SiteId) -> Bool {
-  any route: Route { is_route(links, route, site) }
+pub spec fn has_route(links: [Link], end_only: Set<SiteId>, site: SiteId) -> Bool {
+  any route: Route { is_route(links, end_only, route, site) }
 }
 
 // Finds one route for each site that has any, by searching outward from the center.
-pub fn find_routes(links: [Link]) -> Map<SiteId, Route> {
-  claim every site, route in result { is_route(links, route, site) }
-  claim every site: SiteId { result.has(site) == has_route(links, site) }
+pub fn find_routes(links: [Link], end_only: Set<SiteId>) -> Map<SiteId, Route> {
+  claim every site, route in result { is_route(links, end_only, route, site) }
+  claim every site: SiteId { result.has(site) == has_route(links, end_only, site) }
 
   // A Map keeps its entries in order, so it's also the queue of sites to search from.
   var routes = Map<SiteId, Route>(), searched: Size = 0
   routes[center] = [center]
   while searched < routes.size {
-    invariant every i in 0..searched { has_neighbors(routes, links, routes.key_at(i)) }
+    invariant every i in 0..searched { has_neighbors(routes, links, end_only, routes.key_at(i)) }
 
-    add_neighbors(edit routes, links, copy routes.key_at(searched))
+    add_neighbors(edit routes, links, end_only, copy routes.key_at(searched))
     searched += 1
   }
 
   prove every site: SiteId {
     every route: Route {
-      if is_route(links, route, site) { routes.has(site) }
+      if is_route(links, end_only, route, site) { routes.has(site) }
     }
   } by {
-    route_is_found(routes, links, route, site)
+    route_is_found(routes, links, end_only, route, site)
   }
 
   routes
 }
 
-fn add_neighbors(edit routes: Map<SiteId, Route>, links: [Link], here: SiteId) {
+fn add_neighbors(
+  edit routes: Map<SiteId, Route>,
+  links: [Link],
+  end_only: Set<SiteId>,
+  here: SiteId,
+) {
   proved require routes.has(here)
-  proved require every site, route in routes { is_route(links, route, site) }
-  claim every site, route in routes { is_route(links, route, site) }
-  claim has_neighbors(routes, links, here)
+  proved require every site, route in routes { is_route(links, end_only, route, site) }
+  claim every site, route in routes { is_route(links, end_only, route, site) }
+  claim has_neighbors(routes, links, end_only, here)
   claim begins_with(routes, old routes)
 
+  if end_only.has(here) { return }
   for link in links {
-    invariant every site, route in routes { is_route(links, route, site) }
+    invariant every site, route in routes { is_route(links, end_only, route, site) }
     invariant begins_with(routes, old routes)
 
     if not link.touches(here) { continue }
@@ -83,8 +90,14 @@ fn add_neighbors(edit routes: Map<SiteId, Route>, links: [Link], here: SiteId) {
   }
 }
 
-spec fn has_neighbors(routes: Map<SiteId, Route>, links: [Link], site: SiteId) -> Bool {
-  every link in links {
+// Whether the routes reach every site whose data this one would pass on.
+spec fn has_neighbors(
+  routes: Map<SiteId, Route>,
+  links: [Link],
+  end_only: Set<SiteId>,
+  site: SiteId,
+) -> Bool {
+  end_only.has(site) or every link in links {
     if link.touches(site) { routes.has(link.low) and routes.has(link.high) }
   }
 }
@@ -98,12 +111,19 @@ spec fn begins_with(routes: Map<SiteId, Route>, earlier: Map<SiteId, Route>) -> 
 }
 
 // No route can lead out of a set that has the center and all of its own sites' neighbors.
-proof fn route_is_found(routes: Map<SiteId, Route>, links: [Link], route: [SiteId], site: SiteId) {
-  require routes.has(center) and every found, _ in routes { has_neighbors(routes, links, found) }
-  require is_route(links, route, site)
+proof fn route_is_found(
+  routes: Map<SiteId, Route>,
+  links: [Link],
+  end_only: Set<SiteId>,
+  route: [SiteId],
+  site: SiteId,
+) {
+  require routes.has(center)
+    and every found, _ in routes { has_neighbors(routes, links, end_only, found) }
+  require is_route(links, end_only, route, site)
   claim routes.has(site)
 
   if route.size > 1 {
-    route_is_found(routes, links, route[..route.size - 1], route[route.size - 2])
+    route_is_found(routes, links, end_only, route[..route.size - 1], route[route.size - 2])
   }
 }

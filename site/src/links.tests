@@ -1,7 +1,8 @@
 // The route that's found to each site, by number.
-fn routes_over(pairs: [(Int, Int)]) -> List<List<Int>> {
+fn routes_over(pairs: [(Int, Int)], end_only: [Int] = []) -> List<List<Int>> {
   links = pairs.filter_map(((a, b)) => Link.between(SiteId(a), SiteId(b)))
-  find_routes(links).map((_, route) => route.map(site => Int(site)))
+  find_routes(links, Set.of(end_only.map(n => SiteId(n))))
+    .map((_, route) => route.map(site => Int(site)))
 }
 
 expect Link.between(SiteId(3), SiteId(3)) is none
@@ -15,4 +16,10 @@ test "a loop that's cut off from the center carries nothing" {
 test "of several routes, the one with the fewest hops is found" {
   ring = [(0, 1), (1, 2), (2, 3), (3, 4), (4, 0)]
   expect routes_over(ring) == [[0], [0, 1], [0, 4], [0, 1, 2], [0, 4, 3]]
+}
+
+test "a route can finish at a site that's end only, but goes the long way round it" {
+  ring = [(0, 1), (1, 2), (2, 3), (3, 4), (4, 0)]
+  expect routes_over(ring, end_only: [1]) == [[0], [0, 1], [0, 4], [0, 4, 3], [0, 4, 3, 2]]
+  expect routes_over(ring, end_only: [1, 3]) == [[0], [0, 1], [0, 4], [0, 4, 3]]
 }

@@ -22,7 +22,9 @@ pub fn heard(diagram: Diagram, lost: [Part]) -> Set<SiteId> {
 
   for _ in 0..diagram.sites.size {
     for link in working {
-      if found.has(link.low) or found.has(link.high) { found.extend([link.low, link.high]) }
+      if [link.low, link.high].any(end => found.has(end) and not diagram.end_only.has(end)) {
+        found.extend([link.low, link.high])
+      }
     }
   }
 

@@ -31,32 +31,43 @@ pub fn suggest(drawn: Diagram) -> List<Suggestion> {
 }
 
 // The new links that would each give a short area enough stations. A link can only help by joining
-// an island of sites to one that's still connected, and it doesn't matter which two it joins.
+// an island to a site that's still connected and passes data on, and it doesn't matter which.
 fn remedies(diagram: Diagram, lost: [Part], area: AreaId) -> List<Link> {
   coverage = Coverage(diagram, lost)
   missing = diagram.areas[area].needed - coverage.reporting[area]
+  shore = coverage.routes.keys().filter(id => not diagram.end_only.has(id))
   var found = List<Link>()
   for island in islands(diagram, lost, coverage) {
-    if island.count(id => diagram.sites[id].role == :station(area)) < missing { continue }
-    for near, _ in coverage.routes { found += island.filter_map(far => Link.between(near, far)) }
+    if island.sites.count(id => diagram.sites[id].role == :station(area)) < missing { continue }
+    for near in shore {
+      found += island.landings.filter_map(far => Link.between(near, far))
+    }
   }
 
   found.filter(link => not diagram.links.has(link))
 }
 
-// The groups of working sites that can reach each other, but not the center.
-fn islands(diagram: Diagram, lost: [Part], coverage: Coverage) -> List<List<SiteId>> {
+// Working sites that are cut off, and would all be heard over a new link to any of the `landings`.
+data Island { sites: List<SiteId>, landings: List<SiteId> }
+
+// A station that's end only can be on several islands, but is a landing only for itself.
+fn islands(diagram: Diagram, lost: [Part], coverage: Coverage) -> List<Island> {
   working = working_links(diagram, lost)
-  var found = List<List<SiteId>>()
+  var found = List<Island>()
   for id, _ in diagram.sites {
-    if coverage.routes.has(id) or lost.has(:site(id)) or found.any(island => island.has(id)) {
+    if coverage.routes.has(id) or lost.has(:site(id)) or found.any(it => it.landings.has(id)) {
+      continue
+    }
+
+    if diagram.end_only.has(id) {
+      found.push(Island { sites: [id], landings: [id] })
       continue
     }
 
     bridge = Link.between(center, id) else continue
-    found.push(
-      find_routes(copy working + [bridge]).keys().filter(site => not coverage.routes.has(site))
-    )
+    routes = find_routes(copy working + [bridge], diagram.end_only)
+    sites = routes.keys().filter(site => not coverage.routes.has(site))
+    found.push(Island { sites, landings: sites.filter(site => not diagram.end_only.has(site)) })
   }
 
   found

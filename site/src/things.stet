@@ -39,6 +39,7 @@ pub fn added_or_removed(before: Diagram, after: Diagram) -> List<Thing> {
 pub fn named_by(change: Edit) -> List<Thing> {
   match change {
     :rename_site(id, _) | :move_site(id, _) | :remove_site(id) => [:site(id)]
+    :set_passes_on(id, _) => [:site(id)]
     :assign(id, area) => [:site(id), :area(area)]
     :add_link(link) | :try_link(link) => [:site(link.low), :site(link.high)]
     :remove_link(link) => [:link(link)]

@@ -57,6 +57,7 @@ test "each name is bold, faded or struck exactly when it should be" {
       expect drawn.has("faded") == not (heard.has(id) or struck.has(:site(id)))
       expect text_of(tab, "[aria-label='{site.name}'] .caption") == match site.role {
         :center => "recording center"
+        :station(area) if diagram.end_only.has(id) => "{diagram.areas[area].name}, end only"
         :station(area) => "{diagram.areas[area].name}"
         :relay => if is_weak_now and not is_weak_alone { "if it fails too" } else { "" }
       }

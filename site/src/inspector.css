@@ -1,6 +1,6 @@
 .fields { display: flex; flex-wrap: wrap; align-items: baseline; gap: 0.4rem 1.25rem }
 
-input, select {
+#name, select {
   width: auto;
   max-width: 12rem;
   height: auto;
@@ -13,8 +13,12 @@ input, select {
   background-color: var(--background);
   box-shadow: none;
 }
-input { min-width: 10rem; max-width: 100%; field-sizing: content }
-input:focus { border-color: var(--ink); outline: none }
+#name { min-width: 10rem; max-width: 100%; field-sizing: content }
+#name:focus { border-color: var(--ink); outline: none }
+
+.boxes { display: flex; flex-wrap: wrap; gap: 0 1.25rem }
+label { display: flex; align-items: baseline; gap: 0.4rem; font: 0.8125rem var(--font-sans); cursor: pointer }
+label input { align-self: center }
 
 .title { font: 1.1875rem var(--serif) }
 .about { color: var(--quiet); font: 1rem/1.25 var(--serif) }

@@ -35,6 +35,18 @@ view SiteFields(id: SiteId, site: Site) {
       <StrikeButton part={:site(id)}/>
       <RemoveButton/>
     }
+    <div class="boxes">
+      if site.role is :station(_) {
+        <label>
+          <input
+            type="checkbox"
+            checked={not state.diagram.end_only.has(id)}
+            on.change={state.apply([:set_passes_on(id, checked)])}
+          />
+          "Passes data on"
+        </label>
+      }
+    </div>
   </div>
   <p class="about">{report.about_site(state.diagram, state.struck, id)}</p>
 }

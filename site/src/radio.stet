@@ -67,7 +67,7 @@ view Suggestions() {
     for suggestion in @all[..min(3, @all.size)] {
       name = link_name(state.diagram, suggestion.link)
       <li>
-        <span>{name} <small>{report.gain(suggestion)}</small></span>
+        <span><span class="link-name">{name}</span> <small>{report.gain(suggestion)}</small></span>
         <button
           class="link"
           aria-label="Try {name}"

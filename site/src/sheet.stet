@@ -33,6 +33,7 @@ fn caption_of(id: SiteId, site: Site) -> Text {
   is_weak_alone = state.weak_points.alone.any(weakness => weakness.part == :site(id))
   match site.role {
     :center => "recording center"
+    :station(area) if state.diagram.end_only.has(id) => "{state.diagram.areas[area].name}, end only"
     :station(area) => state.diagram.areas[area].name
     :relay if state.weak_points.relays.has(id) and not is_weak_alone => "if it fails too"
     :relay => ""

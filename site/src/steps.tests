@@ -37,3 +37,13 @@ pub fn leave_field(tab: BrowserTab, exit: FieldExit) {
     :tool => tab.click("Select")
   }
 }
+
+// Selects a site, and ticks or unticks one of its boxes.
+pub fn toggle(tab: BrowserTab, site: Str, box: Str) {
+  tab.click("Select")
+  tab.press_in(name(site), "enter")
+  tab.click(box)
+}
+
+// The names of the links that are suggested.
+pub fn suggested(tab: BrowserTab) -> List<Text> { tab.texts(css("#suggestions .link-name")) }

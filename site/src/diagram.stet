@@ -27,6 +27,9 @@ pub type Diagram {
   pub readonly trial: Link?,
   // The stations that report their own data, and pass on nobody else's.
   pub readonly end_only: Set<SiteId> = Set(),
+  // The sites that can't take the spare radio, and the pairs that were ruled out one by one.
+  pub readonly ruled_out_sites: Set<SiteId> = Set(),
+  pub readonly ruled_out_pairs: Set<Link> = Set(),
 }
   claim @sites.has(center)
   claim every id, site in @sites { (site.role == :center) == (id == center) }
@@ -41,6 +44,17 @@ pub type Diagram {
   }
   // Relays always pass data on.
   claim every id in @end_only { @sites.get(id)?.role is some(:station(_)) }
+  // A ruling goes with its site, so no site that's added later can inherit one.
+  claim every id in @ruled_out_sites { @sites.has(id) }
+  claim every link in @ruled_out_pairs {
+    @sites.has(link.low) and @sites.has(link.high) and not @links.has(link)
+  }
+  // A link that's ruled out is never the trial link.
+  claim if @trial is some(link) {
+    not @ruled_out_pairs.has(link)
+      and not @ruled_out_sites.has(link.low)
+      and not @ruled_out_sites.has(link.high)
+  }
 
 pub Diagram is Json { omits_defaults = true }
 
@@ -50,11 +64,14 @@ pub type Edit =
   | move_site(SiteId, Point)
   | assign(SiteId, AreaId)
   | set_passes_on(SiteId, Bool)
+  | set_takes_radio(SiteId, Bool)
   | remove_site(SiteId)
   | add_link(Link)
   | remove_link(Link)
   | try_link(Link)
   | discard_trial
+  | rule_out_pair(Link)
+  | allow_pair(Link)
   | add_area(AreaId, Area)
   | rename_area(AreaId, Name)
   | move_area(AreaId, Point)
@@ -68,6 +85,7 @@ pub table Refusal | reason: Str {
   not_a_station   | "Only a station belongs to an area."
   always_passes   | "Only a station can be end only."
   already_linked  | "Those two are already linked."
+  ruled_out       | "That link is ruled out."
   area_in_use     | "Move or remove this area's stations first."
 }
 
@@ -86,9 +104,16 @@ pub fn Diagram.apply(edit self, change: Edit) {
   claim if succeeds { is_result_of(old self, change, self) }
   claim if fails { identical(self, old self) }
 
-  // Trying the spare radio never disturbs the real network.
-  claim if change is :try_link(_) | :discard_trial {
-    @links == old @links and identical(@sites, old @sites) and identical(@areas, old @areas)
+  // Planning for the spare radio never disturbs the real network.
+  claim if change is :try_link(_)
+      | :discard_trial
+      | :set_takes_radio(_, _)
+      | :rule_out_pair(_)
+      | :allow_pair(_) {
+    @links == old @links
+      and identical(@sites, old @sites)
+      and identical(@areas, old @areas)
+      and @end_only == old @end_only
   }
 
   match change {
@@ -97,11 +122,14 @@ pub fn Diagram.apply(edit self, change: Edit) {
     :move_site(id, at) => @sites[id] = Site { ..@site(id), at }
     :assign(id, area) => @assign(id, area)
     :set_passes_on(id, passes_on) => @set_passes_on(id, passes_on)
+    :set_takes_radio(id, takes_radio) => @set_takes_radio(id, takes_radio)
     :remove_site(id) => @remove_site(id)
     :add_link(link) => @add_link(link)
     :remove_link(link) => @links.retain(other => other != link)
     :try_link(link) => @try_link(link)
     :discard_trial => @trial = none
+    :rule_out_pair(link) => @rule_out_pair(link)
+    :allow_pair(link) => @ruled_out_pairs.retain(other => other != link)
     :add_area(id, area) => @add_area(id, area)
     :rename_area(id, name) => @areas[id] = Area { ..@area(id), name }
     :move_area(id, at) => @areas[id] = Area { ..@area(id), at }
@@ -132,11 +160,20 @@ fn Diagram.set_passes_on(edit self, id: SiteId, passes_on: Bool) {
   if passes_on { @end_only.retain(other => other != id) } else { @end_only.add(id) }
 }
 
+fn Diagram.set_takes_radio(edit self, id: SiteId, takes_radio: Bool) {
+  if not @sites.has(id) { fail Refusal.missing }
+  if takes_radio { return @ruled_out_sites.retain(other => other != id) }
+  if @trial is some(link) and link.touches(id) { @trial = none }
+  @ruled_out_sites.add(id)
+}
+
 fn Diagram.remove_site(edit self, id: SiteId) {
   if id == center { fail Refusal.one_center }
   @links.retain(link => not link.touches(id))
   if @trial is some(link) and link.touches(id) { @trial = none }
   @end_only.retain(other => other != id)
+  @ruled_out_sites.retain(other => other != id)
+  @ruled_out_pairs.retain(link => not link.touches(id))
   @sites.retain((other, _) => other != id)
 }
 
@@ -145,16 +182,25 @@ fn Diagram.check_new(self, link: Link) {
   if @links.has(link) { fail Refusal.already_linked }
 }
 
-// Adding the link that's on trial makes it permanent.
+// Adding the link that's on trial makes it permanent. This records what's really there, so no
+// ruling can stop it.
 fn Diagram.add_link(edit self, link: Link) {
   @check_new(link)
   if @trial == link { @trial = none }
+  @ruled_out_pairs.retain(other => other != link)
   @links.add(link)
 }
 
 fn Diagram.try_link(edit self, link: Link) {
   @check_new(link)
+  if @is_ruled_out(link) { fail Refusal.ruled_out }
   @trial = link
+}
+
+fn Diagram.rule_out_pair(edit self, link: Link) {
+  @check_new(link)
+  if @trial == link { @trial = none }
+  @ruled_out_pairs.add(link)
 }
 
 fn Diagram.add_area(edit self, id: AreaId, area: Area) {
@@ -165,6 +211,11 @@ fn Diagram.add_area(edit self, id: AreaId, area: Area) {
 fn Diagram.remove_area(edit self, id: AreaId) {
   if @sites.any((_, site) => site.role == :station(id)) { fail Refusal.area_in_use }
   @areas.retain((other, _) => other != id)
+}
+
+// This is about a new link. One that's already built goes on working.
+pub fn Diagram.is_ruled_out(self, link: Link) -> Bool {
+  @ruled_out_pairs.has(link) or @ruled_out_sites.has(link.low) or @ruled_out_sites.has(link.high)
 }
 
 pub fn Diagram.sites_with(self, role: Role) -> List<SiteId> {

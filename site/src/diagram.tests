@@ -75,3 +75,40 @@ test "a saved diagram reads back, unless a link has a loose end" {
   expect json.try_decode<Diagram>(saved) == chain()
   expect json.try_decode<Diagram>(saved.replace(`"high":2`, `"high":9`)) is none
 }
+
+test "ruling out the trial link takes it away, by either means, and it can't be tried again" {
+  var diagram = chain()
+  diagram.apply(:try_link(shortcut))
+  diagram.apply(:set_takes_radio(relay, false))
+  expect diagram.trial == shortcut
+  diagram.apply(
+    each(
+      Edit.rule_out_pair(shortcut),
+      :set_takes_radio(center, false),
+      :set_takes_radio(station, false),
+    )
+  )
+  expect diagram.trial is none and diagram.links == chain().links
+  expect diagram.apply(:try_link(shortcut)) fails Refusal.ruled_out
+}
+
+test "a link that's built isn't called ruled out, whatever its sites' boxes say" {
+  var diagram = chain()
+  diagram.apply(:set_takes_radio(relay, false))
+  expect diagram.apply(:try_link(uplink)) fails Refusal.already_linked
+  expect diagram.apply(:rule_out_pair(uplink)) fails Refusal.already_linked
+}
+
+test "building a link ends its pair's ruling for good, and leaves its sites' alone" {
+  var diagram = chain()
+  for change in [
+    Edit.rule_out_pair(shortcut),
+    :set_takes_radio(station, false),
+    :add_link(shortcut),
+    :remove_link(shortcut),
+  ] {
+    diagram.apply(change)
+  }
+
+  expect diagram.ruled_out_pairs.is_empty() and diagram.ruled_out_sites.keys() == [station]
+}

@@ -12,18 +12,24 @@ pub spec fn is_allowed(diagram: Diagram, change: Edit) -> Bool {
       :relay => true
       :station(area) => diagram.areas.has(area)
     }
-    :rename_site(id, _) | :move_site(id, _) => diagram.sites.has(id)
+    :rename_site(id, _) | :move_site(id, _) | :set_takes_radio(id, _) => diagram.sites.has(id)
     :assign(id, area) =>
       diagram.sites.get(id)?.role is some(:station(_)) and diagram.areas.has(area)
     :set_passes_on(id, _) => diagram.sites.get(id)?.role is some(:station(_))
     :remove_site(id) => id != center
-    :add_link(link) | :try_link(link) =>
-      diagram.sites.has(link.low) and diagram.sites.has(link.high) and not diagram.links.has(link)
-    :remove_link(_) | :discard_trial => true
+    :add_link(link) | :rule_out_pair(link) => is_new(diagram, link)
+    :try_link(link) => is_new(diagram, link)
+      and not diagram.ruled_out_pairs.has(link)
+      and every id in diagram.ruled_out_sites { id != link.low and id != link.high }
+    :remove_link(_) | :discard_trial | :allow_pair(_) => true
     :add_area(id, _) => not diagram.areas.has(id)
     :rename_area(id, _) | :move_area(id, _) | :set_needed(id, _) => diagram.areas.has(id)
     :remove_area(id) => every _, site in diagram.sites { site.role != :station(id) }
   }
+}
+
+pub spec fn is_new(diagram: Diagram, link: Link) -> Bool {
+  diagram.sites.has(link.low) and diagram.sites.has(link.high) and not diagram.links.has(link)
 }
 
 pub spec fn site_after(before: Diagram, change: Edit, id: SiteId) -> Site? {
@@ -61,8 +67,8 @@ pub spec fn trial_after(before: Diagram, change: Edit) -> Link? {
   match (change, before.trial) {
     (:try_link(link), _) => link
     (:discard_trial, _) => none
-    (:add_link(link), some(trial)) if link == trial => none
-    (:remove_site(id), some(trial)) if id == trial.low or id == trial.high => none
+    (:add_link(link) | :rule_out_pair(link), some(trial)) if link == trial => none
+    (:remove_site(id) | :set_takes_radio(id, false), some(trial)) if id == trial.low or id == trial.high => none
     else => before.trial
   }
 }
@@ -72,6 +78,23 @@ pub spec fn is_end_only_after(before: Diagram, change: Edit, id: SiteId) -> Bool
     :set_passes_on(target, passes_on) if target == id => not passes_on
     :remove_site(target) if target == id => false
     else => before.end_only.has(id)
+  }
+}
+
+pub spec fn is_site_ruled_out_after(before: Diagram, change: Edit, id: SiteId) -> Bool {
+  match change {
+    :set_takes_radio(target, takes_radio) if target == id => not takes_radio
+    :remove_site(target) if target == id => false
+    else => before.ruled_out_sites.has(id)
+  }
+}
+
+pub spec fn is_pair_ruled_out_after(before: Diagram, change: Edit, link: Link) -> Bool {
+  match change {
+    :rule_out_pair(target) if target == link => true
+    :allow_pair(target) | :add_link(target) if target == link => false
+    :remove_site(id) if id == link.low or id == link.high => false
+    else => before.ruled_out_pairs.has(link)
   }
 }
 
@@ -85,4 +108,6 @@ pub spec fn is_result_of(before: Diagram, change: Edit, after: Diagram) -> Bool 
     and (every id: SiteId {
       after.end_only.has(id) == is_end_only_after(before, change, id)
     })
+    and (every id: SiteId { after.ruled_out_sites.has(id) == is_site_ruled_out_after(before, change, id) })
+    and (every link: Link { after.ruled_out_pairs.has(link) == is_pair_ruled_out_after(before, change, link) })
 }

@@ -76,6 +76,16 @@ test "a file opens with its trial link and its failures, and is saved as it was"
   expect tab.downloads()[0].text() == saved_file
 }
 
+test "a file opens with each kind of mark, and is saved as it was" {
+  marks = `"end_only":[2],"ruled_out_sites":[0,1],"ruled_out_pairs":[{"low":0,"high":2}]`
+  marked_file = saved_file.replace(`"trial":{"low":0,"high":2}`, marks)
+  tab = open_tab("/")
+  open_text(tab, marked_file)
+  expect text_of(tab, ".station .caption") == "Vale, end only"
+  pick(tab, "Save to a file")
+  expect tab.downloads()[0].text() == marked_file
+}
+
 // The proofs take these rules for granted of any network, so a file mustn't get round them.
 test "a file that breaks any rule of a network is refused" {
   (good, bad) = each(
@@ -97,6 +107,14 @@ test "a file that breaks any rule of a network is refused" {
     (`"links"`, `"end_only":[0],"links"`),
     (`"links"`, `"end_only":[1],"links"`),
     (`"links"`, `"end_only":[7],"links"`),
+    (`"links"`, `"ruled_out_sites":[7],"links"`),
+    (`"links"`, `"ruled_out_pairs":[{"low":1,"high":7}],"links"`),
+    (`"links"`, `"ruled_out_pairs":[{"low":-1,"high":1}],"links"`),
+    (`"links"`, `"ruled_out_pairs":[{"low":0,"high":1}],"links"`),
+    // Each of these rules out the trial link.
+    (`"links"`, `"ruled_out_pairs":[{"low":0,"high":2}],"links"`),
+    (`"links"`, `"ruled_out_sites":[0],"links"`),
+    (`"links"`, `"ruled_out_sites":[2],"links"`),
   )
 
   tab = open_tab("/")

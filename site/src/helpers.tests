@@ -33,7 +33,7 @@ pub fn small_diagram(pairs: [(SiteNumber, SiteNumber)], needed: SmallQuota) -> D
 
 // Links that are drawn purely at random seldom reach the center. So this starts from a tree with a
 // few gaps, adds some loops, and often a trial link, and then strikes out up to three parts.
-// In half of them, some stations are end only.
+// In half of them, some stations are end only, and in half, some new links are ruled out.
 pub fn random_network(seed: Int) -> Network {
   var rng = random.new(seed), pairs = List<(SiteNumber, SiteNumber)>()
   for n in 1..=9 {
@@ -53,6 +53,14 @@ pub fn random_network(seed: Int) -> Network {
   if rng.chance(0.5) {
     for n in rng.sample([5, 6, 7, 8, 9], 1 + rng.below(3)) {
       network.apply(:set_passes_on(SiteId(n), false))
+    }
+  }
+
+  if rng.chance(0.5) {
+    for _ in 0..rng.below(3) { network.apply(:set_takes_radio(SiteId(rng.below(10)), false)) }
+    for _ in 0..rng.below(8) {
+      link = Link.between(SiteId(rng.below(10)), SiteId(rng.below(10))) else continue
+      if not network.diagram.links.has(link) { network.apply(:rule_out_pair(link)) }
     }
   }
 

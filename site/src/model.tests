@@ -64,6 +64,11 @@ pub fn survives_as_built(diagram: Diagram) -> Bool {
     and parts(diagram).all(part => short_areas(diagram, unbuilt(diagram) + [part]).is_empty())
 }
 
+pub fn can_be_built(diagram: Diagram, link: Link) -> Bool {
+  diagram.ruled_out_pairs.all(pair => pair != link)
+    and diagram.ruled_out_sites.all(id => id != link.low and id != link.high)
+}
+
 pub fn name(diagram: Diagram, part: Part) -> Text {
   match part {
     :site(id) => diagram.sites[id].name

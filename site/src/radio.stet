@@ -57,9 +57,10 @@ view Trial(link: Link) {
 }
 
 view Suggestions() {
-  live all = suggest(state.diagram)
+  live found = suggest(state.diagram)
+  live all = @found.allowed
 
-  <p class="detail" id="search">{report.search(@all.size)}</p>
+  <p class="detail" id="search">{report.search(@all.size, @found.ruled_out)}</p>
   if not state.struck.is_empty() {
     <p class="detail">"These suppose that nothing is struck out."</p>
   }

@@ -126,11 +126,18 @@ pub fn verdict_as_struck(diagram: Diagram, trial: AsStruck) -> Text {
   if sentences.is_empty() { "Every area has enough without it." } else { sentences.join(" ") }
 }
 
-pub fn search(found: Int) -> Text {
-  match found {
+pub fn search(allowed: Int, ruled_out: Int) -> Text {
+  others = match ruled_out {
+    0 => ""
+    1 => " 1 more is ruled out."
+    else => " {ruled_out} more are ruled out."
+  }
+
+  match allowed {
+    0 if ruled_out > 0 => "Every link that would help is ruled out."
     0 => "No single new link would improve on this."
-    1 => "Only one link would help."
-    else => "{found} links would help. These do the most, and are the shortest as drawn."
+    1 => "Only one link would help.{others}"
+    else => "{allowed} links would help. These do the most, and are the shortest as drawn.{others}"
   }
 }
 

@@ -135,7 +135,13 @@ test "the verdict names every area that's revived or still short, and each weak 
     == "It's no help there. Still short: Area 0 and Area 1."
 }
 
-expect search(1) == "Only one link would help."
+expect search(1, 0) == "Only one link would help."
+expect search(1, 1) == "Only one link would help. 1 more is ruled out."
+
+expect search(2, 7)
+  == "2 links would help. These do the most, and are the shortest as drawn. 7 more are ruled out."
+
+expect search(0, 1) == "Every link that would help is ruled out."
 
 expect gain(Suggestion { link: first_hop, revived: 2, cured: 3 })
   == "brings back 2 areas and ends 3 weaknesses"

@@ -8,9 +8,21 @@ import ./weakness { find_weaknesses }
 // `revived` counts short areas that would have enough, and `cured` counts weaknesses that would go.
 pub data Suggestion { key link: Link, revived: Int = 0, cured: Int = 0 }
 
-// Returns every link that would help, the best first. Of two that help as much, the shorter wins.
-pub fn suggest(drawn: Diagram) -> List<Suggestion> {
-  diagram = drawn.without_trial()
+// Of the links that would help, `ruled_out` counts those that aren't offered.
+pub data Search { allowed: List<Suggestion>, ruled_out: Int }
+
+// The best come first. Of two that help as much, the shorter wins.
+pub fn suggest(diagram: Diagram) -> Search {
+  helpful = find_helpful(diagram.without_trial())
+  allowed = helpful.filter(it => not diagram.is_ruled_out(it.link)).sorted_by(it => {
+    length = diagram.sites[it.link.low].at.squared_distance(diagram.sites[it.link.high].at)
+    (-it.revived, -it.cured, length)
+  })
+
+  Search { allowed, ruled_out: helpful.size - allowed.size }
+}
+
+fn find_helpful(diagram: Diagram) -> List<Suggestion> {
   var found = Map<Link, Suggestion>()
   for area in Coverage(diagram, []).short_areas {
     for link in remedies(diagram, [], area) {
@@ -24,10 +36,7 @@ pub fn suggest(drawn: Diagram) -> List<Suggestion> {
     }
   }
 
-  found.values().sorted_by(it => {
-    length = diagram.sites[it.link.low].at.squared_distance(diagram.sites[it.link.high].at)
-    (-it.revived, -it.cured, length)
-  })
+  found.values()
 }
 
 // The new links that would each give a short area enough stations. A link can only help by joining

@@ -46,7 +46,7 @@ button.link:hover { text-decoration-color: var(--ink) }
 .notes section { display: grid; gap: 0.6rem; padding-top: 0.9rem; border-top: 1px solid var(--rule) }
 .notes p { margin: 0 }
 .notes ul { display: grid; gap: 0.6rem; margin: 0; padding: 0; list-style: none }
-.notes li { display: grid; grid-template-columns: 1fr auto; gap: 0 1rem; align-items: baseline; margin: 0 }
+.notes :is(li, .entry) { display: grid; grid-template-columns: 1fr auto; gap: 0 1rem; align-items: baseline; margin: 0 }
 .notes .detail { grid-column: 1 / -1; color: var(--quiet); font-size: 0.9375rem }
 
 @media print {

@@ -10,6 +10,7 @@ import ./keys
 import ./inspector { Inspector }
 import ./tools
 import ./radio { SpareRadio }
+import ./rulings { RuledOut }
 import ./sheet { Sheet }
 import ./toolbar { Hint, Toolbar }
 
@@ -47,6 +48,7 @@ view Page() {
       <SpareRadio/>
       <StruckOut/>
       <WeakPoints/>
+      <RuledOut/>
     </aside>
     <dialog.ConfirmDialog/>
     <toasts.ToastList/>

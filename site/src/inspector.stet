@@ -37,15 +37,19 @@ view SiteFields(id: SiteId, site: Site) {
     }
     <div class="boxes">
       if site.role is :station(_) {
-        <label>
-          <input
-            type="checkbox"
-            checked={not state.diagram.end_only.has(id)}
-            on.change={state.apply([:set_passes_on(id, checked)])}
-          />
+        <Checkbox
+          is_ticked={not state.diagram.end_only.has(id)}
+          on.tick={state.apply([:set_passes_on(id, value)])}
+        >
           "Passes data on"
-        </label>
+        </Checkbox>
       }
+      <Checkbox
+        is_ticked={not state.diagram.ruled_out_sites.has(id)}
+        on.tick={state.apply([:set_takes_radio(id, value)])}
+      >
+        "Can take the spare radio"
+      </Checkbox>
     </div>
   </div>
   <p class="about">{report.about_site(state.diagram, state.struck, id)}</p>
@@ -93,6 +97,10 @@ view NameField(name: Name, on.rename: Name) {
     on.blur={@typed = none}
     on.keydown.enter={tools.let_go()}
   />
+}
+
+view Checkbox(is_ticked: Bool, children: view(), on.tick: Bool) {
+  <label><input type="checkbox" checked={is_ticked} on.change={on.tick(checked)}/>children()</label>
 }
 
 view StrikeButton(part: Part) {

@@ -2,3 +2,4 @@
 .trial-name { color: var(--trial) }
 h3 { margin: 0.5rem 0 0.1rem; letter-spacing: 0 }
 h3, small { display: block; color: var(--quiet); font: 0.75rem var(--font-sans) }
+#suggestions li { grid-template-columns: 1fr auto auto }

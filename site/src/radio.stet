@@ -40,7 +40,10 @@ pub view SpareRadio() {
 
 view Trial(link: Link) {
   <div>
-    <p class="trial-name">{link_name(state.diagram, link)}</p>
+    <div class="entry">
+      <p class="trial-name">{link_name(state.diagram, link)}</p>
+      <RuleOutButton link={link} name="the trial link"/>
+    </div>
     <div role="status">
       if not state.struck.is_empty() {
         <h3>"As struck out"</h3>
@@ -77,7 +80,14 @@ view Suggestions() {
         >
           "Try"
         </button>
+        <RuleOutButton link={suggestion.link} name={name}/>
       </li>
     }
   </ul>
+}
+
+view RuleOutButton(link: Link, name: Str) {
+  <button class="link" aria-label="Rule out {name}" on.click={state.apply([:rule_out_pair(link)])}>
+    "Rule out"
+  </button>
 }

@@ -55,7 +55,7 @@ test "a sheet that's full of names still gets the right answers" {
   tab.store(:unsent, "network", json.encode(Network(long_valley())))
   expect bold(tab) == List.filled_by(40, n => "Site {n + 1}")
   tab.click("Suggestions")
-  tab.click(css("#suggestions li:first-child button"))
+  tab.click(css("#suggestions li:first-child [aria-label^=Try]"))
   expect text_of(tab, ".headline")
     == "Once the trial link is built, every area can survive any single failure."
 }

@@ -41,7 +41,10 @@ pub fn named_by(change: Edit) -> List<Thing> {
     :rename_site(id, _) | :move_site(id, _) | :remove_site(id) => [:site(id)]
     :set_passes_on(id, _) | :set_takes_radio(id, _) => [:site(id)]
     :assign(id, area) => [:site(id), :area(area)]
-    :add_link(link) | :try_link(link) | :rule_out_pair(link) | :allow_pair(link) => [:site(link.low), :site(link.high)]
+    :add_link(link) | :try_link(link) | :rule_out_pair(link) | :allow_pair(link) => [
+      :site(link.low),
+      :site(link.high),
+    ]
     :remove_link(link) => [:link(link)]
     :rename_area(id, _) | :move_area(id, _) | :set_needed(id, _) | :remove_area(id) => [:area(id)]
     :add_site(_, _) | :add_area(_, _) | :discard_trial => []

@@ -54,6 +54,8 @@ test "nothing new is selected, linked or changed in place of something that has 
     ("Spillway", "Spillway/Remove/{new_relay}", "Remove"),
     ("Quarry", "Quarry/Remove/{new_relay}", "Name"),
     ("Quarry", "Quarry/Remove/{new_relay}", "Strike it out"),
+    ("Quarry", "Quarry/Remove/{new_relay}", "Can take the spare radio"),
+    ("Inlet", "Inlet/Remove/+ Station/Put it anywhere", "Passes data on"),
     ("Link/Quarry", "Quarry/Remove/{new_relay}", "Scarp"),
     (new_relay, "Relay 1/Remove/{new_relay}", "Remove"),
     (new_area, "Area 1/Remove/{new_area}", "Remove"),

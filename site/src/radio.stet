@@ -2,7 +2,7 @@
 import ./links { Link }
 import ./report
 import ./state
-import ./suggestions { suggest }
+import ./suggestions { best_first, suggest }
 import ./tools
 import ./trial { AsStruck, Verdict }
 import ./wording { link_name }
@@ -60,15 +60,16 @@ view Trial(link: Link) {
 }
 
 view Suggestions() {
+  var shown = 3
   live found = suggest(state.diagram)
-  live all = @found.allowed
+  live all = best_first(state.diagram, @found.allowed)
 
   <p class="detail" id="search">{report.search(@all.size, @found.ruled_out)}</p>
   if not state.struck.is_empty() {
     <p class="detail">"These suppose that nothing is struck out."</p>
   }
   <ul id="suggestions">
-    for suggestion in @all[..min(3, @all.size)] {
+    for suggestion in @all[..min(@shown, @all.size)] {
       name = link_name(state.diagram, suggestion.link)
       <li>
         <span><span class="link-name">{name}</span> <small>{report.gain(suggestion)}</small></span>
@@ -84,6 +85,9 @@ view Suggestions() {
       </li>
     }
   </ul>
+  if @shown < @all.size {
+    <div class="choices"><button class="link" on.click={@shown += 10}>"Show more"</button></div>
+  }
 }
 
 view RuleOutButton(link: Link, name: Str) {

@@ -1,5 +1,5 @@
 import test_tabs { BrowserTab, css, open_tab }
-import ./steps { bold, draw, faded, strike, text_of }
+import ./steps { bold, draw, faded, strike, suggested, text_of }
 
 with test_tabs
 
@@ -130,10 +130,38 @@ test "open suggestions say that they ignore what's struck out, and they do" {
   caveat = "These suppose that nothing is struck out."
   tab = open_tab("/")
   tab.click("Suggestions")
-  suggested = text_of(tab, "#suggestions li")
+  before = text_of(tab, "#suggestions li")
   expect not tab.is_visible(caveat)
   tab.click("Strike out Sawmill")
-  expect tab.is_visible(caveat) and text_of(tab, "#suggestions li") == suggested
+  expect tab.is_visible(caveat) and text_of(tab, "#suggestions li") == before
   tab.click("Suggestions")
   expect not tab.is_visible(caveat)
+}
+
+test "ten more suggestions show at each press, until none is left or they're closed" {
+  tab = open_tab("/")
+  for button in ["Suggestions", "Show more"] { tab.click(button) }
+  links = suggested(tab)
+  expect links.size == 13
+  expect [3, 7, 8, 12].map(at => links[at]) == [
+    "Windy Gap – Signal Peak",
+    "North Rim – Ash Creek",
+    "Raven Crag – Boathouse",
+    "Pumice Flat – Scarp",
+  ]
+
+  tab.click("Try Pumice Flat – Scarp")
+  expect suggested(tab) == links
+  for _ in 0..10 { tab.press_in("Show more", "enter") }
+  expect Set.of(suggested(tab)).size == 105 and not tab.is_visible("Show more")
+  for _ in 0..2 { tab.click("Suggestions") }
+  expect suggested(tab) == links[..3] and tab.is_visible("Show more")
+}
+
+test "links that help as much and are as long go by their names, as they now are" {
+  tab = open_tab("/")
+  tab.press_in(steps.name("Raven Crag"), "enter")
+  tab.type("Name", "éperon")
+  for button in ["Suggestions", "Show more"] { tab.click(button) }
+  expect suggested(tab)[7..9] == ["éperon – Boathouse", "North Rim – Ash Creek"]
 }

@@ -1,9 +1,11 @@
 // Searches every pair of sites for the places where the spare radio would do the most good.
+import locale
 import ./coverage { Coverage, working_links }
 import ./diagram { AreaId, Diagram }
 import ./links { Link, SiteId, center, find_routes }
 import ./network { Part }
 import ./weakness { find_weaknesses }
+import ./wording { link_name }
 
 // `revived` counts short areas that would have enough, and `cured` counts weaknesses that would go.
 pub data Suggestion { key link: Link, revived: Int = 0, cured: Int = 0 }
@@ -11,15 +13,19 @@ pub data Suggestion { key link: Link, revived: Int = 0, cured: Int = 0 }
 // Of the links that would help, `ruled_out` counts those that aren't offered.
 pub data Search { allowed: List<Suggestion>, ruled_out: Int }
 
-// The best come first. Of two that help as much, the shorter wins.
 pub fn suggest(diagram: Diagram) -> Search {
   helpful = find_helpful(diagram.without_trial())
-  allowed = helpful.filter(it => not diagram.is_ruled_out(it.link)).sorted_by(it => {
+  allowed = helpful.filter(it => not diagram.is_ruled_out(it.link))
+  Search { allowed, ruled_out: helpful.size - allowed.size }
+}
+
+// Of two that help as much, the shorter wins, and then the first by name.
+pub fn best_first(diagram: Diagram, take suggestions: List<Suggestion>) -> List<Suggestion> {
+  locale.sort_by(edit suggestions, it => link_name(diagram, it.link))
+  suggestions.sorted_by(it => {
     length = diagram.sites[it.link.low].at.squared_distance(diagram.sites[it.link.high].at)
     (-it.revived, -it.cured, length)
   })
-
-  Search { allowed, ruled_out: helpful.size - allowed.size }
 }
 
 fn find_helpful(diagram: Diagram) -> List<Suggestion> {

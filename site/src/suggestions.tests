@@ -1,11 +1,14 @@
+import messages
 import ./helpers { SiteNumber, SmallQuota, random_network, small_diagram }
 import ./model
 import ./trial { Verdict }
 
+with Intl = messages.English {}
+
 // Returns how many links would have helped, but are ruled out.
 fn compare_with_trying_each_link(drawn: Diagram) -> Int {
   search = suggest(drawn)
-  suggested = search.allowed
+  suggested = best_first(drawn, search.allowed)
   var diagram = copy drawn, ruled_out = 0
   for id in drawn.ruled_out_sites { diagram.apply(:set_takes_radio(id, true)) }
   for pair in drawn.ruled_out_pairs { diagram.apply(:allow_pair(pair)) }
@@ -25,7 +28,12 @@ fn compare_with_trying_each_link(drawn: Diagram) -> Int {
   expect search.ruled_out == ruled_out
   expect suggested == suggested.sorted_by(it => {
     (a, b) = (drawn.sites[it.link.low].at, drawn.sites[it.link.high].at)
-    (-it.revived, -it.cured, (a.x - b.x).pow(2) + (a.y - b.y).pow(2))
+    (
+      -it.revived,
+      -it.cured,
+      (a.x - b.x).pow(2) + (a.y - b.y).pow(2),
+      model.name(drawn, :link(it.link)),
+    )
   })
 
   ruled_out

@@ -43,12 +43,14 @@ view Page() {
     <aside class="notes" aria-label="Findings" tabindex="-1">
       if state.unreadable_text is some(text) { <Unreadable text={text}/> }
       <Headline/>
-      // The lists that grow and shrink come last, so that buttons don't move between clicks.
-      <Areas/>
-      <SpareRadio/>
-      <StruckOut/>
-      <WeakPoints/>
-      <RuledOut/>
+      <div class="lists" tabindex="-1">
+        // The areas come first, so that their − and + don't move between clicks.
+        <Areas/>
+        <StruckOut/>
+        <SpareRadio/>
+        <WeakPoints/>
+        <RuledOut/>
+      </div>
     </aside>
     <dialog.ConfirmDialog/>
     <toasts.ToastList/>

@@ -1,4 +1,4 @@
-import test_tabs { css, open_tab }
+import test_tabs { BoundingBox, BrowserTab, css, open_tab }
 import ./steps
 
 with test_tabs
@@ -59,5 +59,53 @@ test "no control lies over the sheet when all of it is shown, whatever the windo
       sheet = tab.bounding_box(css("#sheet"))
       expect tab.bounding_boxes(css("button")).filter(button => button.overlaps(sheet)) == []
     }
+  }
+}
+
+fn is_within(box: BoundingBox, top: F64, bottom: F64) -> Bool {
+  top <= box.y and box.y + box.height <= bottom and 0.0 <= box.x and box.x + box.width <= 1366.0
+}
+
+fn laptop_with_suggestions() -> BrowserTab {
+  tab = open_tab("/")
+  tab.resize(1366, 768)
+  tab.click("Suggestions")
+  tab
+}
+
+test "at 1366 by 768, a failure, the verdict and three suggestions are in view together" {
+  tab = laptop_with_suggestions()
+  top_of_lists = tab.bounding_box(css("#areas")).y
+  for button in ["Strike out Sawmill", "Try Pumice Flat – Ash Creek"] { tab.click(button) }
+  expect tab.bounding_box(css("#areas")).y == top_of_lists  // Nothing had to be scrolled to.
+  wanted = "#sheet, .headline, .as-struck, .verdict, #suggestions li, #struck-out button"
+  boxes = tab.bounding_boxes(css(wanted))
+  expect boxes.size == 8 and boxes.all(box => is_within(box, 0.0, 768.0))
+
+  // The sheet's type shrinks with the sheet, which was this size before the margin was widened.
+  sheet = tab.bounding_box(css("#sheet"))
+  expect sheet.height >= 553.0 and sheet.width >= 790.0
+}
+
+test "the headline stays put while the margin scrolls, and never covers what has the focus" {
+  tab = laptop_with_suggestions()
+  headline = tab.bounding_box(css(".headline"))
+  for _ in 0..3 { tab.click("Show more") }
+  for button in ["Strike out Sawmill", "Suggestions", "Need more in Cinder Caldera"] {
+    tab.focus(button)
+    expect tab.bounding_box(css(".headline")) == headline
+    expect is_within(tab.bounding_box(button), headline.y + headline.height, 768.0)
+  }
+}
+
+test "an area's + stays put as the headline and the lists change" {
+  tab = laptop_with_suggestions()
+  (width, height) = each((1366, 768), (1280, 800))
+  tab.resize(width, height)
+  plus = tab.bounding_box("Need more in Larch Fault")
+  tab.click("Try Pumice Flat – Ash Creek")
+  for _ in 0..3 {
+    expect tab.bounding_box("Need more in Larch Fault") == plus
+    tab.click("Need more in Larch Fault")
   }
 }

@@ -1,8 +1,13 @@
 /* It keeps room for three lines and a proviso, so that the notes below it stay put. */
-.lead { display: grid; align-content: start; gap: 0.3rem; min-height: 8.7rem }
+.lead { flex: none; display: grid; align-content: start; gap: 0.3rem; min-height: 8.7rem }
 .proviso { font-size: 0.9375rem; line-height: 1.25 }
 .headline { font-size: 1.7rem; line-height: 1.18; text-wrap: pretty }
 .headline.short { color: var(--alarm) }
+
+/* In a wide margin, the same words take a line less. */
+@container (min-width: 26rem) {
+  .lead { min-height: 6.1rem }
+}
 
 #weak-relays .part { font-weight: 700 }
 details { margin: 0; padding: 0; border: 0 }

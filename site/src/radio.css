@@ -3,3 +3,9 @@
 h3 { margin: 0.5rem 0 0.1rem; letter-spacing: 0 }
 h3, small { display: block; color: var(--quiet); font: 0.75rem var(--font-sans) }
 #suggestions li { grid-template-columns: 1fr auto auto }
+#search { text-wrap: balance }
+
+@container (min-width: 26rem) {
+  .link-name { margin-right: 0.4rem }
+  small { display: inline-block }
+}

@@ -18,7 +18,12 @@
 
 .boxes { display: flex; flex-wrap: wrap; gap: 0 1.25rem }
 label { display: flex; align-items: baseline; gap: 0.4rem; font: 0.8125rem var(--font-sans); cursor: pointer }
-label input { align-self: center }
+label input { align-self: center; margin: 0 }
 
 .title { font: 1.1875rem var(--serif) }
 .about { color: var(--quiet); font: 1rem/1.25 var(--serif) }
+
+/* Below the sheet of a phone, the strip can grow to give a finger room. */
+@media (max-width: 60rem) {
+  label { padding-block: 0.5rem }
+}

@@ -1,3 +1,4 @@
+section { outline: none }
 .choices { display: flex; flex-wrap: wrap; gap: 0.5rem 1.25rem }
 .trial-name { color: var(--trial) }
 h3 { margin: 0.5rem 0 0.1rem; letter-spacing: 0 }

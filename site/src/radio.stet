@@ -1,6 +1,7 @@
 // The notes on the spare radio: where it's being tried, and whether that helps.
 import ./links { Link }
 import ./report
+import ./rows
 import ./state
 import ./suggestions { best_first, suggest }
 import ./tools
@@ -10,7 +11,7 @@ import ./wording { link_name }
 pub view SpareRadio() {
   var shows_suggestions = false
 
-  <section id="radio">
+  <section id="radio" tabindex="-1">
     <h2>"The spare radio"</h2>
     if state.diagram.trial is some(link) {
       <Trial link={link}/>
@@ -42,7 +43,13 @@ view Trial(link: Link) {
   <div>
     <div class="entry">
       <p class="trial-name">{link_name(state.diagram, link)}</p>
-      <RuleOutButton link={link} name="the trial link"/>
+      <button
+        class="link"
+        aria-label="Rule out the trial link"
+        on.click={state.apply([:rule_out_pair(link)])}
+      >
+        "Rule out"
+      </button>
     </div>
     <div role="status">
       if not state.struck.is_empty() {
@@ -64,14 +71,25 @@ view Suggestions() {
   live found = suggest(state.diagram)
   live all = best_first(state.diagram, @found.allowed)
 
+  fn rule_out(link: Link, row: Int) {
+    state.apply([:rule_out_pair(link)])
+    rows.focus("suggestions", row, @all.size)
+  }
+
+  fn show_more() {
+    first_new = @shown
+    @shown += 10
+    if @shown >= @all.size { rows.focus("suggestions", first_new, @all.size) }
+  }
+
   <p class="detail" id="search">{report.search(@all.size, @found.ruled_out)}</p>
   if not state.struck.is_empty() {
     <p class="detail">"These suppose that nothing is struck out."</p>
   }
   <ul id="suggestions">
-    for suggestion in @all[..min(@shown, @all.size)] {
+    for at, suggestion in @all[..min(@shown, @all.size)] {
       name = link_name(state.diagram, suggestion.link)
-      <li>
+      <li tabindex="-1">
         <span><span class="link-name">{name}</span> <small>{report.gain(suggestion)}</small></span>
         <button
           class="link"
@@ -81,17 +99,13 @@ view Suggestions() {
         >
           "Try"
         </button>
-        <RuleOutButton link={suggestion.link} name={name}/>
+        <button class="link" aria-label="Rule out {name}" on.click={rule_out(suggestion.link, at)}>
+          "Rule out"
+        </button>
       </li>
     }
   </ul>
   if @shown < @all.size {
-    <div class="choices"><button class="link" on.click={@shown += 10}>"Show more"</button></div>
+    <div class="choices"><button class="link" on.click={show_more()}>"Show more"</button></div>
   }
-}
-
-view RuleOutButton(link: Link, name: Str) {
-  <button class="link" aria-label="Rule out {name}" on.click={state.apply([:rule_out_pair(link)])}>
-    "Rule out"
-  </button>
 }

@@ -1,6 +1,7 @@
 // The list of new links that can't be built.
 import locale
 import ./diagram { Diagram, Edit }
+import ./rows
 import ./state
 import ./wording { link_name }
 
@@ -13,13 +14,16 @@ pub view RuledOut() {
   <section id="ruled-out">
     <h2>"Ruled out"</h2>
     <ul>
-      for ruling in @all {
-        <li>
+      for at, ruling in @all {
+        <li tabindex="-1">
           <span>{ruling.text}</span>
           <button
             class="link"
             aria-label="Allow {ruling.text}"
-            on.click={state.apply([ruling.allow])}
+            on.click={
+              state.apply([ruling.allow])
+              rows.focus("ruled-out", at, @all.size)
+            }
           >
             "Allow"
           </button>

@@ -1,4 +1,4 @@
-import test_tabs { BrowserTab, css, open_tab }
+import test_tabs { BrowserTab, css, open_tab, wait }
 import ./steps { bold, draw, name, suggested, text_of, toggle }
 
 with test_tabs
@@ -146,4 +146,44 @@ test "a tab that missed another's ruling can't try that link, or save over the r
   expect tab.is_visible("That link is ruled out.") and tab.count(css(".hairline.trial")) == 0
   tab.click("Rule out Pumice Flat – Ash Creek")
   expect listed(tab) == ["Pumice Flat – Ash Creek", "Raven Crag – Inlet"]
+}
+
+test "on a phone, a finger can untick, rule out, show more and allow" {
+  tab = test_tabs.open_blank_tab()
+  tab.resize(390, 800)
+  tab.add_touch_screen()
+  tab.visit("/")
+  for target in [name("Inlet"), "Passes data on", takes_radio, "Suggestions", "Show more"] {
+    tab.tap(target)
+  }
+
+  link = suggested(tab)[12]
+  tab.tap("Rule out {link}")
+  expect listed(tab) == ["Any new link to Inlet", link] and bold(tab) == ["Sawmill", "Ferry Hill"]
+  expect not tab.overflows_horizontally(css("html"))
+  for entry in listed(tab) {
+    wait(1s)  // A button that has just come under the finger ignores a second tap.
+    tab.tap("Allow {entry}")
+  }
+
+  expect tab.is_checked(takes_radio) and not tab.is_visible("Ruled out")
+}
+
+test "the keyboard keeps its place when the button that it pressed has gone" {
+  tab = open_tab("/")
+  for button in ["Suggestions", "Rule out Raven Crag – Inlet"] { tab.press_in(button, "enter") }
+  for key in ["enter", "tab"] { tab.press(key) }
+  expect tab.is_focused("Try Windy Gap – Ash Creek") and listed(tab).size == 1
+  tab.press("enter")
+  tab.press_in("Rule out the trial link", "enter")
+  tab.press("tab")
+  expect tab.is_focused("Draw a trial link")
+  tab.press_in("Allow Windy Gap – Ash Creek", "enter")
+  tab.press("tab")
+  expect tab.is_focused("Allow Raven Crag – Inlet")
+
+  tab.focus("Show more")
+  for _ in 0..11 { tab.press("enter") }
+  tab.press("tab")
+  expect tab.is_focused("Try {suggested(tab)[103]}")
 }

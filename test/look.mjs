@@ -75,6 +75,15 @@ testOnEachDevice("a weak relay is bold and large until a trial link mends it", a
   only(mended.lines, (line) => line.hue === "blue" && line.contrast >= 3, ["Raven Crag – Inlet"]);
 });
 
+// A ring's shape shows without its color, as on a printer that has only black.
+testOnEachDevice("the trial link's names are ringed for as long as it's on trial", async (inkAfter) => {
+  const { rings } = await inkAfter("Strike out Sawmill", "Trial link", "Pumice Flat", "Ash Creek");
+  only(rings, () => true, ["Pumice Flat", "Ash Creek"]);
+  only(rings, (ring) => ring.isFilled || ring.hue !== "blue" || ring.contrast < 4.5 || ring.width > 1, []);
+  only((await inkAfter("Windy Gap", "Signal Peak")).rings, () => true, ["Windy Gap", "Signal Peak"]);
+  assert.deepEqual((await inkAfter("Make it permanent")).rings, []);
+});
+
 testOnEachDevice("a struck relay fades what's behind it until it's restored", async (inkAfter) => {
   const before = await inkAfter();
   const { names, lines, margin } = await inkAfter("Strike out Sawmill");

@@ -68,7 +68,8 @@ pub spec fn trial_after(before: Diagram, change: Edit) -> Link? {
     (:try_link(link), _) => link
     (:discard_trial, _) => none
     (:add_link(link) | :rule_out_pair(link), some(trial)) if link == trial => none
-    (:remove_site(id) | :set_takes_radio(id, false), some(trial)) if id == trial.low or id == trial.high => none
+    (:remove_site(id) | :set_takes_radio(id, false), some(trial))
+      if id == trial.low or id == trial.high => none
     else => before.trial
   }
 }
@@ -108,6 +109,10 @@ pub spec fn is_result_of(before: Diagram, change: Edit, after: Diagram) -> Bool 
     and (every id: SiteId {
       after.end_only.has(id) == is_end_only_after(before, change, id)
     })
-    and (every id: SiteId { after.ruled_out_sites.has(id) == is_site_ruled_out_after(before, change, id) })
-    and (every link: Link { after.ruled_out_pairs.has(link) == is_pair_ruled_out_after(before, change, link) })
+    and (every id: SiteId {
+      after.ruled_out_sites.has(id) == is_site_ruled_out_after(before, change, id)
+    })
+    and (every link: Link {
+      after.ruled_out_pairs.has(link) == is_pair_ruled_out_after(before, change, link)
+    })
 }

@@ -57,7 +57,10 @@ pub fn random_network(seed: Int) -> Network {
   }
 
   if rng.chance(0.5) {
-    for _ in 0..rng.below(3) { network.apply(:set_takes_radio(SiteId(rng.below(10)), false)) }
+    for _ in 0..rng.below(3) {
+      network.apply(:set_takes_radio(SiteId(rng.below(10)), false))
+    }
+
     for _ in 0..rng.below(8) {
       link = Link.between(SiteId(rng.below(10)), SiteId(rng.below(10))) else continue
       if not network.diagram.links.has(link) { network.apply(:rule_out_pair(link)) }

@@ -40,7 +40,8 @@ g { transition: opacity 0.5s }
 .hairline.trial { color: var(--trial) }
 .hairline.trial .ink { stroke-dasharray: 7 4; stroke-width: calc(1.25px / var(--zoom)) }
 .hairline.struck .ink { stroke-dasharray: 1 5; stroke: var(--ink) }
-.unfinished { pointer-events: none }
+.ring { fill: none; stroke: var(--trial); stroke-width: calc(1px / var(--zoom)); vector-effect: non-scaling-stroke }
+.ring, .unfinished { pointer-events: none }
 .with-trial .unfinished { stroke: var(--trial); stroke-dasharray: 7 4 }
 
 /* A target is the unseen shape that takes clicks. It only shows for the keyboard's focus. */
@@ -50,6 +51,7 @@ line.target { stroke: transparent; stroke-width: 14 }
 svg:not(.with-select, .with-strike) .hairline { pointer-events: none }
 .with-station, .with-relay, .with-area { cursor: crosshair }
 g:focus-visible rect.target { stroke: var(--ink); stroke-width: 0.75; stroke-dasharray: 2 2 }
+.ringed:focus-visible rect.target { stroke-width: 2 }
 .hairline:focus-visible .ink { stroke: var(--ink); stroke-width: calc(2px / var(--zoom)) }
 .selected .name, .link-start .name { text-decoration: underline; text-underline-offset: 2px }
 .selected.struck .name, .link-start.struck .name { text-decoration: underline line-through }

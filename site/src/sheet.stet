@@ -85,6 +85,10 @@ view Drawing() {
       <feFlood class="paper"/>
     </filter>
     <UnfinishedLink/>
+    if state.diagram.trial is some(link) {
+      <Ring label={@labels[link.low]}/>
+      <Ring label={@labels[link.high]}/>
+    }
     for link in @links.filter(it => not is_cramped(it)) key link {
       <Hairline link={link}/>
     }
@@ -160,6 +164,20 @@ view Hairline(link: Link) {
   </g>
 }
 
+// A short trial link has hardly any ink of its own, so its names are ringed.
+view Ring(label: Label) {
+  reach = label.half_width + 5.0  // A name in bold can fill its label from side to side.
+
+  <rect
+    class="ring"
+    x={label.x - reach}
+    y={label.y - label.above}
+    width={reach * 2.0}
+    height={label.above + label.below}
+    rx="7"
+  />
+}
+
 // A link that's being drawn follows the pointer, and snaps to the name that's under it.
 view UnfinishedLink() {
   start = tools.link_start else return
@@ -188,6 +206,7 @@ view SiteName(id: SiteId, site: Site) {
     face={face_of(site.role, @is_weak)}
     aria-description={@description}
     class.link-start={tools.link_start == id}
+    class.ringed={state.diagram.trial is some(link) and link.touches(id)}
     class.center={site.role == :center}
     class.relay={site.role == :relay}
     class.station={site.role is :station(_)}

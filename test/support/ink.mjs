@@ -61,11 +61,23 @@ export function readInk() {
     };
   }
 
+  // A ring is labeled with the names that it goes round.
+  function ring(shape) {
+    const outer = shape.getBoundingClientRect();
+    const inside = all("#sheet .name").filter((name) => {
+      const box = name.getBoundingClientRect();
+      return outer.left <= box.left && box.right <= outer.right && outer.top <= box.top && box.bottom <= outer.bottom;
+    });
+    const label = inside.map((name) => name.textContent).join();
+    return { ...stroke(shape), label, isFilled: paint(shape, "fill").strength > 0 };
+  }
+
   const isPainted = (node) => ["fill", "stroke"].some((how) => paint(node, how).strength > 0);
   return {
     names: all("#sheet .name").map((node) => lettering(node, "fill")),
     captions: all("#sheet .caption").map((node) => lettering(node, "fill")),
     lines: all("#sheet line").map(stroke).filter((line) => line.strength > 0),
+    rings: all("#sheet rect").filter(isPainted).map(ring),
     // A filter paints the clearings, whatever their fill. crossings.mjs checks that they're blank.
     otherShapes: all("#sheet :not(g, text, line, filter, filter *, .clearings use)").filter(isPainted).length,
     margin: all("aside :is(.headline, .area-name, .part, s)").map((node) => lettering(node, "color")),

@@ -167,6 +167,7 @@ const beforePrinting = [
   ["Need more in Mirror Lake", "Need more in Mirror Lake"],
   ["Trial link", "Windy Gap", "Signal Peak"],
   ["Strike out Sawmill", "Suggestions", "Try Raven Crag – Inlet", "Quarry"],
+  ["Suggestions", "Show more", "Rule out Raven Crag – Inlet", "Fumarole", "Passes data on", "Can take the spare radio"],
 ];
 
 for (const [where, screen] of Object.entries({ "a desk": {}, "a phone": { width: 390 } })) {

@@ -1,3 +1,4 @@
+.help { width: 42rem; max-width: calc(100vw - 2rem) }
 p { color: var(--ink); font: 1rem/1.4 var(--serif) }
 b { font-weight: 700 }
 h2 { outline: none }

@@ -71,3 +71,11 @@ test "no shortcut reaches the sheet through a menu or a dialog, and they work on
   tab.press("delete")
   expect tab.count(name("Sawmill")) == 0
 }
+
+test "the help explains each control for what can't be built" {
+  tab = open_tab("/")
+  tab.click("Help")
+  for control in ["Passes data on", "Rule out", "Can take the spare radio", "Allow", "Show more"] {
+    expect tab.has_text(css("dialog"), "“{control}”")
+  }
+}

@@ -1,7 +1,7 @@
-// This runs in the page. It presses each button, name or hairline, and lets the page settle.
+// This runs in the page. It presses each button, box, name or hairline, and lets the page settle.
 export async function press(labels) {
   for (const label of labels) {
-    const controls = [...document.querySelectorAll("button, [role=button]")];
+    const controls = [...document.querySelectorAll("button, [role=button], label")];
     const control = controls.find((node) => (node.ariaLabel ?? node.textContent) === label);
     if (!control) throw new Error(`Nothing is labeled "${label}".`);
     if (control instanceof HTMLElement) control.click();

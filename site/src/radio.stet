@@ -3,7 +3,7 @@ import ./links { Link }
 import ./report
 import ./rows
 import ./state
-import ./suggestions { best_first, suggest }
+import ./suggestions { best, suggest }
 import ./tools
 import ./trial { AsStruck, Verdict }
 import ./wording { link_name }
@@ -69,7 +69,7 @@ view Trial(link: Link) {
 view Suggestions() {
   var shown = 3
   live found = suggest(state.diagram)
-  live all = best_first(state.diagram, @found.allowed)
+  live all = @found.allowed
 
   fn rule_out(link: Link, row: Int) {
     state.apply([:rule_out_pair(link)])
@@ -87,7 +87,7 @@ view Suggestions() {
     <p class="detail">"These suppose that nothing is struck out."</p>
   }
   <ul id="suggestions">
-    for at, suggestion in @all[..min(@shown, @all.size)] {
+    for at, suggestion in best(state.diagram, @all, @shown) {
       name = link_name(state.diagram, suggestion.link)
       <li tabindex="-1">
         <span><span class="link-name">{name}</span> <small>{report.gain(suggestion)}</small></span>

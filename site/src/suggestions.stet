@@ -19,13 +19,20 @@ pub fn suggest(diagram: Diagram) -> Search {
   Search { allowed, ruled_out: helpful.size - allowed.size }
 }
 
-// Of two that help as much, the shorter wins, and then the first by name.
-pub fn best_first(diagram: Diagram, take suggestions: List<Suggestion>) -> List<Suggestion> {
-  locale.sort_by(edit suggestions, it => link_name(diagram, it.link))
-  suggestions.sorted_by(it => {
-    length = diagram.sites[it.link.low].at.squared_distance(diagram.sites[it.link.high].at)
-    (-it.revived, -it.cured, length)
-  })
+// The best few, in order. Of two that help as much, the shorter wins, and then the first by name.
+pub fn best(diagram: Diagram, suggestions: [Suggestion], most: Size) -> List<Suggestion> {
+  count = min(most, suggestions.size)
+  worst_rank = suggestions.map(it => rank(diagram, it)).sorted()[..count].last() else return []
+
+  // There can be thousands, and names are slow to compare, so the rest are dropped first.
+  var leading = suggestions.filter(it => rank(diagram, it) <= worst_rank)
+  locale.sort_by(edit leading, it => link_name(diagram, it.link))
+  leading.sorted_by(it => rank(diagram, it))[..count]
+}
+
+fn rank(diagram: Diagram, suggestion: Suggestion) -> (Int, Int, Int) {
+  (from, to) = (diagram.sites[suggestion.link.low], diagram.sites[suggestion.link.high])
+  (-suggestion.revived, -suggestion.cured, from.at.squared_distance(to.at))
 }
 
 fn find_helpful(diagram: Diagram) -> List<Suggestion> {

@@ -1,6 +1,7 @@
 import messages
 import ./helpers { SiteNumber, SmallQuota, random_network, small_diagram }
 import ./model
+import ./sample { sample }
 import ./trial { Verdict }
 
 with Intl = messages.English {}
@@ -8,7 +9,7 @@ with Intl = messages.English {}
 // Returns how many links would have helped, but are ruled out.
 fn compare_with_trying_each_link(drawn: Diagram) -> Int {
   search = suggest(drawn)
-  suggested = best_first(drawn, search.allowed)
+  suggested = best(drawn, search.allowed, 45)
   var diagram = copy drawn, ruled_out = 0
   for id in drawn.ruled_out_sites { diagram.apply(:set_takes_radio(id, true)) }
   for pair in drawn.ruled_out_pairs { diagram.apply(:allow_pair(pair)) }
@@ -67,4 +68,12 @@ test "no link is suggested that would need an end-only station to pass data on" 
   for n in [5, 6] { diagram.apply(:set_passes_on(SiteId(n), false)) }
   expect suggest(diagram).allowed.map(it => (Int(it.link.low), Int(it.link.high))).sorted()
     == [(0, 8), (7, 8), (8, 9)]
+}
+
+test "the best few are the start of the whole order, even if that cuts through a tie" {
+  diagram = sample().diagram
+  allowed = suggest(diagram).allowed
+  whole = best(diagram, allowed, 200)
+  expect whole.size == 105
+  for most in 0..=105 { expect best(diagram, allowed, most) == whole[..most] }
 }

@@ -175,6 +175,11 @@ fn Diagram.remove_site(edit self, id: SiteId) {
   @ruled_out_sites.retain(other => other != id)
   @ruled_out_pairs.retain(link => not link.touches(id))
   @sites.retain((other, _) => other != id)
+  prove every other: SiteId {
+    @sites.has(other) == (other != id and (old @sites).has(other))
+  }
+
+  prove every link in @ruled_out_pairs { (old @ruled_out_pairs).has(link) and not link.touches(id) }
 }
 
 fn Diagram.check_new(self, link: Link) {

@@ -20,6 +20,33 @@ pub proof fn a_failed_site_never_reports(diagram: Diagram, lost: [Part], site: S
   claim not is_connected(diagram, lost, site)
 }
 
+// Nobody is counted on the strength of a radio that can't repeat. Nor is such a station held to
+// more than any other: a working link to a site that's heard, and can repeat, is enough.
+pub proof fn an_end_only_station_carries_just_its_own_data(
+  diagram: Diagram,
+  lost: [Part],
+  route: Route,
+  site: SiteId,
+) {
+  require route.size > 0 and route[0] == center and route[route.size - 1] == site
+  require every i in 1..route.size { is_working_hop(diagram, lost, route[i - 1], route[i]) }
+  claim is_working_route(diagram, lost, route, site)
+    == every i in 1..route.size - 1 { not diagram.end_only.has(route[i]) }
+}
+
+// So no radio is sent to guard such a station for the sake of its neighbors.
+pub proof fn losing_an_end_only_station_silences_no_other(
+  diagram: Diagram,
+  lost: [Part],
+  station: SiteId,
+  site: SiteId,
+) {
+  require diagram.end_only.has(station) and site != station
+  claim if is_connected(diagram, lost, site) {
+    is_connected(diagram, lost + [Part.site(station)], site)
+  }
+}
+
 // However its sites are linked to each other, a group whose every way out has failed is silent.
 pub proof fn a_cut_off_loop_carries_nothing(diagram: Diagram, lost: [Part], group: [SiteId]) {
   require not group.has(center)

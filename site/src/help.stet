@@ -33,7 +33,9 @@ pub view Help() {
       <p>"Suggestions gives the three best links first, and “Show more” adds ten."</p>
       <h2>"Keys"</h2>
       <shortcuts.Sheet commands={keys.commands} class="keys"/>
-      <p>"Tab goes from name to name. Enter clicks one, and the arrows move it. Space ticks a box."</p>
+      <p>
+        "Tab goes from name to name. Enter clicks one, and the arrows move it. Space ticks a box."
+      </p>
       <footer><button on.click={@is_open = false}>"Close"</button></footer>
     </dialog.Dialog>
   }

@@ -1,12 +1,12 @@
 // Which stations are reporting, and which areas have too few, once some parts are lost.
 import ./diagram { AreaId, Diagram }
-import ./links { Link, Route, SiteId, center, find_routes, is_route }
+import ./links { Link, Route, SiteId, Walk, center, find_routes, is_route }
 import ./network { Part }
 
 // Whether an unbroken path of working links carries the site's data to the center, through no other
 // station that's end only.
 pub spec fn is_connected(diagram: Diagram, lost: [Part], site: SiteId) -> Bool {
-  any route: Route { is_working_route(diagram, lost, route, site) }
+  any walk: Walk { is_working_route(diagram, lost, walk.route, site) }
 }
 
 pub spec fn is_working_route(
@@ -107,9 +107,9 @@ fn working_routes(diagram: Diagram, lost: [Part]) -> Map<SiteId, Route> {
 
   // A working route is just a route along the links that still work.
   prove every site: SiteId {
-    every route: Route {
-      is_route(working, diagram.end_only, route, site)
-        == is_working_route(diagram, lost, route, site)
+    every walk: Walk {
+      is_route(working, diagram.end_only, walk.route, site)
+        == is_working_route(diagram, lost, walk.route, site)
     }
   }
 

@@ -103,6 +103,7 @@ pub fn Diagram.apply(edit self, change: Edit) {
   claim succeeds == is_allowed(old self, change)
   claim if succeeds { is_result_of(old self, change, self) }
   claim if fails { identical(self, old self) }
+  claim if succeeds and change is :try_link(link) { identical(self, (old self).with_trial(link)) }
 
   // Planning for the spare radio never disturbs the real network.
   claim if change is :try_link(_)
@@ -221,6 +222,15 @@ fn Diagram.remove_area(edit self, id: AreaId) {
 // This is about a new link. One that's already built goes on working.
 pub fn Diagram.is_ruled_out(self, link: Link) -> Bool {
   @ruled_out_pairs.has(link) or @ruled_out_sites.has(link.low) or @ruled_out_sites.has(link.high)
+}
+
+pub spec fn Diagram.can_try(self, link: Link) -> Bool { is_allowed(self, :try_link(link)) }
+
+// What trying the link would make of the diagram.
+pub spec fn Diagram.with_trial(self, link: Link) -> Diagram {
+  require @can_try(link)
+
+  Diagram { ..self, trial: link }
 }
 
 pub fn Diagram.sites_with(self, role: Role) -> List<SiteId> {

@@ -4,7 +4,7 @@ import ./coverage {
   can_pass_on, is_connected, is_short, is_working_hop, is_working_route, reporting_count,
 }
 import ./diagram { AreaId, Diagram }
-import ./links { Link, Route, SiteId, center }
+import ./links { Link, Route, SiteId, Walk, center }
 import ./network { Part, can_fail }
 import ./weakness { Weakness, is_weakness }
 
@@ -60,11 +60,11 @@ pub proof fn a_cut_off_loop_carries_nothing(diagram: Diagram, lost: [Part], grou
   claim every site in group { not is_connected(diagram, lost, site) }
 
   prove every site: SiteId {
-    every route: Route {
-      if is_working_route(diagram, lost, route, site) { not group.has(site) }
+    every walk: Walk {
+      if is_working_route(diagram, lost, walk.route, site) { not group.has(site) }
     }
   } by {
-    route_stays_outside(diagram, lost, group, route, site)
+    route_stays_outside(diagram, lost, group, walk.route, site)
   }
 }
 

@@ -26,6 +26,9 @@ pub fn Link.joins(self, a: SiteId, b: SiteId) -> Bool {
 // The sites along a path, with the center first.
 pub type Route = List<SiteId>
 
+// A route of any length, even one too long for a List, so that a proof can always add a hop.
+pub spec data Walk { route: Route }
+
 // A route may finish at a site that's end only, but can't go on from one.
 pub spec fn is_route(links: [Link], end_only: Set<SiteId>, route: [SiteId], site: SiteId) -> Bool {
   route.size > 0
@@ -38,7 +41,7 @@ pub spec fn is_route(links: [Link], end_only: Set<SiteId>, route: [SiteId], site
 
 // Whether an unbroken path of these links joins the site to the center.
 pub spec fn has_route(links: [Link], end_only: Set<SiteId>, site: SiteId) -> Bool {
-  any route: Route { is_route(links, end_only, route, site) }
+  any walk: Walk { is_route(links, end_only, walk.route, site) }
 }
 
 // Finds one route for each site that has any, by searching outward from the center.
@@ -57,11 +60,11 @@ pub fn find_routes(links: [Link], end_only: Set<SiteId>) -> Map<SiteId, Route> {
   }
 
   prove every site: SiteId {
-    every route: Route {
-      if is_route(links, end_only, route, site) { routes.has(site) }
+    every walk: Walk {
+      if is_route(links, end_only, walk.route, site) { routes.has(site) }
     }
   } by {
-    route_is_found(routes, links, end_only, route, site)
+    route_is_found(routes, links, end_only, walk.route, site)
   }
 
   routes

@@ -8,8 +8,8 @@ with Intl = messages.English {}
 
 // Returns how many links would have helped, but are ruled out.
 fn compare_with_trying_each_link(drawn: Diagram) -> Int {
-  search = suggest(drawn)
-  suggested = best(drawn, search.allowed, 45)
+  found = suggest(drawn)
+  suggested = best(drawn, found.allowed, 45)
   var diagram = copy drawn, ruled_out = 0
   for id in drawn.ruled_out_sites { diagram.apply(:set_takes_radio(id, true)) }
   for pair in drawn.ruled_out_pairs { diagram.apply(:allow_pair(pair)) }
@@ -26,7 +26,7 @@ fn compare_with_trying_each_link(drawn: Diagram) -> Int {
     }
   }
 
-  expect search.ruled_out == ruled_out
+  expect found.ruled_out == ruled_out
   expect suggested == suggested.sorted_by(it => {
     (a, b) = (drawn.sites[it.link.low].at, drawn.sites[it.link.high].at)
     (

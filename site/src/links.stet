@@ -84,7 +84,6 @@ fn add_neighbors(
 
   if end_only.has(here) { return }
   for link in links {
-    invariant every site, route in routes { is_route(links, end_only, route, site) }
     invariant begins_with(routes, old routes)
 
     if not link.touches(here) { continue }

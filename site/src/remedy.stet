@@ -1,8 +1,8 @@
 // Which new links would give a short area enough stations.
-import ./coverage { is_connected, is_short, is_working_route, reporting_count, working_links }
+import ./coverage { is_connected, is_short, is_working_hop, reporting_count, working_links }
 import ./diagram { AreaId, Diagram }
 import ./islands { Island, is_heard_via }
-import ./links { Link, SiteId, Walk, center, find_routes, has_route, is_route }
+import ./links { Link, SiteId, center, find_routes, has_route }
 import ./network { Part }
 
 part proofs/remedy

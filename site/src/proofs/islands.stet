@@ -17,7 +17,6 @@ pub proof fn a_link_from_the_shore_is_as_good_as_any(
   }
 
   the_landing_is_heard(links, end_only, far)
-  a_link_loses_nothing(links, end_only, link)
   a_route_goes_on(links + [link], end_only, link, near, far)
   if Link.between(center, far) is some(bridge) {
     a_link_does_no_more(links, end_only, link, near, far, bridge)
@@ -38,7 +37,6 @@ pub proof fn any_other_link_adds_nothing(links: [Link], end_only: Set<SiteId>, l
     has_route(links + [link], end_only, site) == has_route(links, end_only, site)
   }
 
-  a_link_loses_nothing(links, end_only, link)
   routes_go_on(links, end_only)
   no_route_leaves(links + [link], end_only, site => has_route(links, end_only, site))
 }
@@ -55,6 +53,8 @@ proof fn an_end_only_landing_brings_no_other(
   }
 
   the_landing_is_heard(links, end_only, landing)
+
+  // Nothing goes on from the landing, so no route can leave it and the sites that were heard.
   routes_go_on(links, end_only)
   no_route_leaves(
     bridged(links, landing),
@@ -97,7 +97,6 @@ proof fn a_route_runs_backward(
   the_landing_is_heard(links, end_only, other)
   if other != landing {
     before = route[route.size - 2]
-    prove any link in links { link.joins(before, other) }
     routes_go_on(links, end_only)
     routes_go_on(bridged(links, other), end_only)
     a_route_runs_backward(links, end_only, landing, route[..route.size - 1], before)
@@ -139,7 +138,6 @@ proof fn a_link_does_no_more(
     if has_route(links + [link], end_only, site) { has_route(links + [other], end_only, site) }
   }
 
-  a_link_loses_nothing(links, end_only, other)
   routes_go_on(links + [other], end_only)
   no_route_leaves(links + [link], end_only, site => has_route(links + [other], end_only, site))
 }
@@ -153,13 +151,6 @@ proof fn the_landing_is_heard(links: [Link], end_only: Set<SiteId>, landing: Sit
 
   routes_go_on(links, end_only)
   routes_go_on(bridged(links, landing), end_only)
-  if Link.between(center, landing) is some(bridge) { a_link_loses_nothing(links, end_only, bridge) }
-}
-
-proof fn a_link_loses_nothing(links: [Link], end_only: Set<SiteId>, link: Link) {
-  claim every site: SiteId {
-    if has_route(links, end_only, site) { has_route(links + [link], end_only, site) }
-  }
 }
 
 // Whether a group has the center, and every site whose data one of its own would pass on.
@@ -182,6 +173,7 @@ proof fn routes_go_on(links: [Link], end_only: Set<SiteId>) {
         has_route(links, end_only, link.low)
       })
   } by {
+    // A link carries data both ways.
     a_route_goes_on(links, end_only, link, link.low, link.high)
     a_route_goes_on(links, end_only, link, link.high, link.low)
   }

@@ -4,8 +4,7 @@ part of remedy
 spec fn are_working(diagram: Diagram, lost: [Part], links: [Link]) -> Bool {
   every from: SiteId {
     every to: SiteId {
-      (any link in links { link.joins(from, to) })
-        == coverage.is_working_hop(diagram, lost, from, to)
+      (any link in links { link.joins(from, to) }) == is_working_hop(diagram, lost, from, to)
     }
   }
 }
@@ -83,22 +82,11 @@ proof fn nothing_else_helps(
     connected_is_having_a_route(built.with_trial(link), lost, working + [link])
     islands.any_other_link_adds_nothing(working, built.end_only, link)
   }
-
-  prove every site: SiteId {
-    is_connected(built.with_trial(link), lost, site) == is_connected(built, lost, site)
-  }
 }
 
 proof fn connected_is_having_a_route(diagram: Diagram, lost: [Part], links: [Link]) {
   require are_working(diagram, lost, links)
   claim every site: SiteId {
     is_connected(diagram, lost, site) == has_route(links, diagram.end_only, site)
-  }
-
-  prove every site: SiteId {
-    every walk: Walk {
-      is_route(links, diagram.end_only, walk.route, site)
-        == is_working_route(diagram, lost, walk.route, site)
-    }
   }
 }

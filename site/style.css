@@ -49,7 +49,7 @@ button.link:hover { text-decoration-color: var(--ink) }
 .notes :is(li, .entry) { display: grid; grid-template-columns: 1fr auto; gap: 0 1rem; align-items: baseline; margin: 0 }
 .notes .detail { grid-column: 1 / -1; color: var(--quiet); font-size: 0.9375rem }
 
-/* A wide margin is in a low window, so it's set closer. */
+/* In a wide margin an entry takes one line, so entries can be closer. */
 @container (min-width: 26rem) {
   .notes section { padding-top: 0.75rem }
   .notes :is(section, ul) { gap: 0.4rem }

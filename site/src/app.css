@@ -1,7 +1,8 @@
 /* In a wide window the sheet is only as large as its height allows, and the margin gets the rest.
-   The sheet is 10 by 7, with 4rem of room beside it and 13.4rem of controls above and below. */
+   The sheet is 10 by 7, with 4rem of room beside it and 13.4rem of controls above and below.
+   Those need 32rem, however low the window is. */
 .page {
-  --sheet-width: calc((100dvh - 13.4rem) * 10 / 7);
+  --sheet-width: max(32rem, (100dvh - 13.4rem) * 10 / 7);
   display: grid;
   grid-template-columns: minmax(0, 1fr) clamp(24rem, 100vw - 4rem - var(--sheet-width), 31rem);
   height: 100dvh;

@@ -109,3 +109,9 @@ test "an area's + stays put as the headline and the lists change" {
     tab.click("Need more in Larch Fault")
   }
 }
+
+test "in a low window, the margin leaves the tools room for one row" {
+  tab = open_tab("/")
+  tab.resize(970, 450)
+  expect Set.of(tab.bounding_boxes(css(".tools button")).map(box => "{box.y}")).size == 1
+}

@@ -57,4 +57,10 @@ button.link:hover { text-decoration-color: var(--ink) }
 
 @media print {
   .page button { display: none }
+
+  /* Where grids within grids run over a page's end, Chromium can print one row on top of another. */
+  .notes :is(.lists, section, ul) { display: block }
+  .notes section { margin-bottom: 0.9rem }
+  .notes :is(section, ul) > * + * { padding-top: 0.4rem }
+  .notes li { break-inside: avoid }
 }

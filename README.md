@@ -16,7 +16,8 @@ The page opens on an invented network that has one weakness. *Stations* are in i
 
 1. **Strike out** the bold relay. The stations behind it fade, and the margin names the areas that are affected. Stations and links can be struck out too.
 2. Draw a **trial link**, by clicking two names or dragging from one to the other. The margin says whether the weakness is gone. **Suggestions** searches every pair for you.
-3. Draw your own. Add stations, relays, areas and links, drag names about, and select one to rename it, change its area or remove it. The − and + beside an area set how many stations it needs.
+3. Say what can't be built. **Rule out** a pair, or select a site and untick **Can take the spare radio**. If a station's radio can't repeat, untick **Passes data on**.
+4. Draw your own. Add stations, relays, areas and links, drag names about, and select one to rename it, change its area or remove it. The − and + beside an area set how many stations it needs.
 
 Every change can be undone, and is kept in the browser, even through a crash. The Network menu saves and opens files, prints the whole sheet, and starts a blank one. It asks before it replaces a network that has any work in it. Help lists the keys.
 
@@ -31,10 +32,11 @@ Every change can be undone, and is kept in the browser, even through a crash. Th
   - A link that's ruled out is never suggested, and is never the trial link. Trying one is refused, and ruling out the trial link takes it away in the same step.
   - The Link tool can still join such a pair. That ends the pair's own ruling, and leaves the checkboxes alone.
   - "Ruled out" lists the sites and then the pairs, each group alphabetically.
-- These marks are edits like any other. They go only when they're taken back or their site is removed, and a new site has none. A file is refused if it marks a site that isn't there, calls a relay or the center end only, has a trial link that's ruled out, or rules out a pair that's linked.
+- These marks are edits like any other. They outlast renaming, moving, a change of area and a failure. They go when their site is removed, and a new site has none. A file is refused if it marks a site that isn't there, calls a relay or the center end only, has a trial link that's ruled out, or rules out a pair that's linked.
 - Every allowed link that would help is among the suggestions, and trying it does what its suggestion says. They also say how many more would help but are ruled out.
   - They're in order of areas brought back, weaknesses ended, length as drawn, and then name.
   - Three show at first, "Show more" adds ten, and closing them goes back to three.
+- When a suggestion is ruled out or a ruling is allowed, the keyboard's focus goes to the entry that takes its place.
 - At a desk, the headline stays put while the rest of the margin scrolls. At 1366 by 768, the sample's margin has room for both parts of a verdict, three suggestions and a struck relay.
 - The trial link's two names are ringed, so that even a short one is easy to find, on paper too.
 - The headline gives the plain all clear only if the links that are already built earn it. If it needs the trial link, it begins "Once the trial link is built". Under either, the page says that it supposes the center keeps working.
@@ -57,14 +59,14 @@ The brief leaves these open, and the page decides them as follows.
 - **What's alphabetical?** The browser's order for names, in which case and accents only break ties, and "Relay 2" comes before "Relay 10".
 - **What if every link that would help is ruled out while something is struck out?** That sentence takes the place of the count, and the note that nothing is supposed to be struck out stays.
 - **Does a link between two end-only stations fade?** Only if one of them is silent, as with any link, though it carries nothing.
-- **What of a second tab?** Tabs share one network, and each change is made to the newest that's saved. If two set the same name, number or place, the later wins. The browser has no lock, so of two changes within a few milliseconds, one may be lost. The owner accepts that limit.
+- **What of a second tab?** Tabs share one network, and each change is made to the newest that's saved. If two set the same name, number or place, the later wins. The browser has no lock, so of two changes within a few milliseconds, one may be lost. The owner accepts that limit. A tab that still runs a version from before the marks doesn't know them, and drops them if it saves.
 - **Are there limits?** A name has up to 28 characters, and an area needs 1 to 99 stations. Undo goes back 200 steps, and starts afresh after a reload or a change in another tab.
 
 ## What's proved
 
 These hold for every network. The files are in site/src.
 
-- A site is found to be connected exactly when a working path joins it to the center, and the route that's given for it is such a path (links.stet, coverage.stet).
+- A site is found to be connected exactly when a working path joins it to the center through no other station that's end only, and the route that's given for it is such a path (links.stet, coverage.stet).
 - An area's count is the number of its stations that are connected, and it's called short exactly when that's below its number (coverage.stet).
 - The stations found to be behind a part are exactly those that report with it and not without it, while the other struck parts stay out (coverage.stet).
 - The weaknesses that are found are exactly the losses that would drop an area that has enough. The relays picked for bold are exactly those that have one. No area goes short by losing one more relay that wasn't picked (weakness.stet).
@@ -72,25 +74,28 @@ These hold for every network. The files are in site/src.
 - The trial link is found to cure a weakness exactly when the area would now survive that loss (trial.stet).
 - Given the weaknesses that were found, an all clear is chosen exactly when the network is all safe. It's the plain one only if that's so without the trial link, and "once the trial link is built" only if it isn't (trial.stet).
 - With the struck parts out, an area is found to be brought back exactly when it's short without the trial link and has enough with it, and to be still short exactly when it's short with it. If there's none of either, every area has enough without the link (trial.stet).
-- Each edit makes its own change, and leaves every other site, area and link alone. The trial link goes only if it's discarded, replaced or made permanent, or one of its ends is removed. An edit is refused exactly when edit_rules.stet says so, and then changes nothing (diagram.stet, network.stet).
+- The search finds exactly the allowed links that would bring back an area or end a weakness, with nothing struck out. Each one's figures count those of the short areas and weaknesses found that trying it would mend (suggestions.stet, remedy.stet, islands.stet).
+- A link that's ruled out is never found by that search, and is never the trial link. Ruling a link out or allowing it changes nothing that's built (suggestions.stet, diagram.stet).
+- Each edit makes its own change, and leaves every other site, area, link and mark alone. The trial link goes only if it's discarded, replaced, ruled out or made permanent, or one of its ends is removed. An edit is refused exactly when edit_rules.stet says so, and then changes nothing (diagram.stet, network.stet).
 - Striking out a working part and restoring it gives back the same network. With any run of edits and other parts' failures in between, it gives what those alone would (network.stet).
-- No edit can leave a network without its one center, a station without its area or a link with a loose end (diagram.stet).
-- Every site and link but the center can fail. A failed station never reports, and a loop that's cut off carries nothing. A failure never brings a station back, and the trial link never silences one. An area that's short with everything working blames no part (harms.stet).
+- No edit can leave a network without its one center, a station without its area or a link with a loose end. Nor can one leave a mark on a site that's gone, a ruling on a pair that's linked, or anything but a station end only (diagram.stet).
+- Every site and link but the center can fail. A failed station never reports, and a loop that's cut off carries nothing. A failure never brings a station back, and the trial link never silences one. Losing a station that's end only silences no other site. An area that's short with everything working blames no part (harms.stet).
 
 The proofs stop at these functions' answers. They don't cover what the page passes to them or makes of the answers, the order of a list or repeats in it, or that a call ends without a panic.
 
 ## What's checked as it runs
 
-A network that's read from a file or from the browser's storage is refused if it breaks a limit, or a rule about its center, areas, links or struck parts. Tests try a file that breaks each rule.
+A network that's read from a file or from the browser's storage is refused if it breaks a limit, or a rule about its center, areas, links, marks or struck parts. Tests try a file that breaks each rule.
 
 ## What's only tested
 
 - **What's marked and said.** Which names and hairlines are marked bold, faded or struck, the areas' figures, the margin's lists, which all clear the headline gives, when the verdict gives one, and what it says as struck out are read back from the page on 120 generated networks, and compared with a plain model (answers.tests, model.tests). The sentences about each part's loss are compared with that model too (report.tests). Other wording, and where things are drawn, are tested by examples.
-- **How it looks.** test/look.mjs opens the sample in Chromium, in light and dark, at a phone's width and with the print styles. It checks the bold, fading, strikes, italics, red, contrast and hairlines, from the styles that the browser works out and not from pixels. It also checks that no word of the sheet or the margin is hidden, cropped or tiny on paper.
+- **How it looks.** test/look.mjs opens the sample in Chromium, in light and dark, at a phone's width and with the print styles. It checks the bold, fading, strikes, italics, red, contrast, hairlines and rings, from the styles that the browser works out and not from pixels. It also checks that no word of the sheet or the margin is hidden, cropped or tiny on paper.
 - **Crossings.** test/crossings.mjs looks at the pixels of each hairline in six crowded networks, for blank paper under the words that it doesn't join, and ink everywhere else.
 - **Following the focus.** frame.tests tabs through generated networks on a zoomed sheet, at a desk and on a phone.
 - **Telling a new thing from a removed one.** Ids are reused, so whatever comes or goes gets a random stamp, which is kept in the browser beside the network (things.stet). Tests replace each kind of thing from a second tab, whether or not the first hears it. A tab that still runs an earlier version of the page makes no stamps.
-- **The suggestions** and their order, which are compared with trying every link in turn on generated networks.
+- **The suggestions' order,** which of them show, that none is repeated, and how many more are ruled out. They're compared with trying every link in turn on generated networks.
+- **The margin's fit.** app.tests measures it at 1366 by 768, in the fonts of the machine that it runs on.
 - **The controls:** which edit each click, drag, touch or key makes, and undo, saving, files, an unreadable save's text and a second tab.
 - **A crash.** test/crash.mjs kills Chromium three seconds after an edit, and looks for the edit afterwards.
 
@@ -98,4 +103,4 @@ How a printout falls on its pages, and the opening of the browser's print dialog
 
 ## Stet's parts
 
-The page uses the starter's look, extra/zoomable, extra/undo, and the dialog, menus, shortcuts and toasts widgets. It leaves out extra/data_table, since the margin has a few sentences and no table, and icons, since the brief asks for names and hairlines.
+The page uses the starter's look, extra/zoomable, extra/undo, and the dialog, menus, shortcuts and toasts widgets. It leaves out extra/data_table, since the margin has sentences and plain lists but no table, and icons, since the brief asks for names and hairlines.

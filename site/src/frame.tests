@@ -87,7 +87,7 @@ test "a name stays in view as the arrow keys move it" {
 test "a click or a tap on something that's only partly in view doesn't move the sheet" {
   set_time_limit(120s)
   (label, x, y) = each(("Sawmill", 359.0, 405.0), ("Observatory – Signal Peak", 571.0, 420.0))
-  tab = zoomed_tab(1366, 768, 2)
+  tab = zoomed_tab(1478, 768, 2)  // At this width, the frame's edge cuts through Sawmill.
   tab.press_in(name("Windy Gap"), "escape")
   wait(1s)
   before = sheet_box(tab)

@@ -17,7 +17,7 @@ The page opens on an invented network that has one weakness. *Stations* are in i
 1. **Strike out** the bold relay. The stations behind it fade, and the margin names the areas that are affected. Stations and links can be struck out too.
 2. Draw a **trial link**, by clicking two names or dragging from one to the other. The margin says whether the weakness is gone. **Suggestions** searches every pair for you.
 3. Say what can't be built. **Rule out** a pair, or select a site and untick **Can take the spare radio**. If a station's radio can't repeat, untick **Passes data on**.
-4. Draw your own. Add stations, relays, areas and links, drag names about, and select one to rename it, change its area or remove it. The − and + beside an area set how many stations it needs.
+4. Draw your own. Add stations, relays, areas and links, drag names about, and select one to rename it, change its area or remove it. If a link goes by way of a repeater, select it and **Put a relay on it**. The − and + beside an area set how many stations it needs.
 
 Every change can be undone, and is kept in the browser, even through a crash. The Network menu saves and opens files, prints the whole sheet, and starts a blank one. It asks before it replaces a network that has any work in it. Help lists the keys.
 
@@ -33,6 +33,11 @@ Every change can be undone, and is kept in the browser, even through a crash. Th
   - The Link tool can still join such a pair. That ends the pair's own ruling, and leaves the checkboxes alone.
   - "Ruled out" lists the sites and then the pairs, each group alphabetically.
 - These marks are edits like any other. They outlast renaming, moving, a change of area and a failure. They go when their site is removed, and a new site has none. A file is refused if it marks a site that isn't there, calls a relay or the center end only, has a trial link that's ruled out, or rules out a pair that's linked.
+- "Put a relay on it" adds an ordinary relay halfway along a link, named as "+ Relay" would name it, and selects it with that name ready to type over.
+  - The new relay is linked to the old link's two ends and to nothing else, and the old link is gone. Every other site, link, area and mark stays as it was.
+  - The two links count as already built, so no ruling stops them.
+  - One Undo gives back exactly the network from before. Typing a name is a step of its own, as it is after "+ Relay".
+  - If it can't be done, the page says why and changes nothing.
 - Every allowed link that would help is among the suggestions, and trying it does what its suggestion says. They also say how many more would help but are ruled out.
   - They're in order of areas brought back, weaknesses ended, length as drawn, and then name.
   - Three show at first, "Show more" adds ten, and closing them goes back to three.
@@ -51,7 +56,7 @@ Every change can be undone, and is kept in the browser, even through a crash. Th
 - A hairline passes behind any name or caption that it doesn't join. It comes right up to the words on both sides, where one that ends there stops well short.
 - A real network has up to about 100 sites, where an edit takes about 0.1 s. Nothing limits the size.
 
-The brief leaves these open, and the page decides them as follows.
+The brief leaves these open, and the page decides them as follows. The owner has confirmed the three answers on what's alphabetical, on every link being ruled out, and on two end-only stations.
 
 - **What's bold while something is struck out?** A relay that's weak alone stays bold. One whose loss would now drop an area turns bold too, and is captioned "if it fails too".
 - **What of a weak station or link?** It's listed in the margin, but only relays are drawn in bold.
@@ -59,6 +64,8 @@ The brief leaves these open, and the page decides them as follows.
 - **What's alphabetical?** The browser's order for names, in which case and accents only break ties, and "Relay 2" comes before "Relay 10".
 - **What if every link that would help is ruled out while something is struck out?** That sentence takes the place of the count, and the note that nothing is supposed to be struck out stays.
 - **Does a link between two end-only stations fade?** Only if one of them is silent, as with any link, though it carries nothing.
+- **Can the trial link take a relay?** No, and the page says to make it permanent first. One radio can't make two links, and calling them built could give an all clear that isn't earned.
+- **What of a relay on a link that's struck out?** The strike goes with the old link, as it does when a link is removed, so the relay and both new links work. Undo brings the strike back.
 - **What of a second tab?** Tabs share one network, and each change is made to the newest that's saved. If two set the same name, number or place, the later wins. The browser has no lock, so of two changes within a few milliseconds, one may be lost. The owner accepts that limit. A tab that still runs a version from before the marks doesn't know them, and drops them if it saves.
 - **Are there limits?** A name has up to 28 characters, and an area needs 1 to 99 stations. Undo goes back 200 steps, and starts afresh after a reload or a change in another tab.
 

@@ -1,6 +1,6 @@
 // Chooses a name, an area and a place for something that's being added to a diagram.
 import ./diagram { Area, AreaId, Diagram, Edit, Name, Point, Site, sheet_height, sheet_width }
-import ./links { SiteId }
+import ./links { Link, SiteId }
 
 // It takes three arrival times to fix an epicenter.
 const usual_quota = 3
@@ -11,6 +11,12 @@ pub fn new_area(diagram: Diagram, id: AreaId, at: Point) -> Edit {
 
 pub fn new_relay(diagram: Diagram, id: SiteId, at: Point) -> Edit {
   :add_site(id, Site { name: unused_name(diagram, "Relay"), role: :relay, at })
+}
+
+pub fn relay_on(diagram: Diagram, link: Link, id: SiteId) -> Edit {
+  (from, to) = (diagram.sites[link.low].at, diagram.sites[link.high].at)
+  halfway = Point { x: (from.x + to.x) / 2, y: (from.y + to.y) / 2 }
+  :put_relay_on(link, id, unused_name(diagram, "Relay"), halfway)
 }
 
 // A station joins the nearest area. If there's none, it starts one.

@@ -68,6 +68,7 @@ pub type Edit =
   | remove_site(SiteId)
   | add_link(Link)
   | remove_link(Link)
+  | put_relay_on(Link, SiteId, Name, Point)
   | try_link(Link)
   | discard_trial
   | rule_out_pair(Link)
@@ -86,6 +87,7 @@ pub table Refusal | reason: Str {
   always_passes   | "Only a station can be end only."
   already_linked  | "Those two are already linked."
   ruled_out       | "That link is ruled out."
+  not_built       | "The trial link can't take a relay. Make it permanent first."
   area_in_use     | "Move or remove this area's stations first."
 }
 
@@ -127,6 +129,7 @@ pub fn Diagram.apply(edit self, change: Edit) {
     :remove_site(id) => @remove_site(id)
     :add_link(link) => @add_link(link)
     :remove_link(link) => @links.retain(other => other != link)
+    :put_relay_on(link, id, name, at) => @put_relay_on(link, id, name, at)
     :try_link(link) => @try_link(link)
     :discard_trial => @trial = none
     :rule_out_pair(link) => @rule_out_pair(link)
@@ -195,6 +198,16 @@ fn Diagram.add_link(edit self, link: Link) {
   if @trial == link { @trial = none }
   @ruled_out_pairs.retain(other => other != link)
   @links.add(link)
+}
+
+// Like a link that's added, these two record what's really there, so no ruling can stop them.
+fn Diagram.put_relay_on(edit self, link: Link, id: SiteId, name: Name, at: Point) {
+  if @trial == link { fail Refusal.not_built }
+  if not @links.has(link) { fail Refusal.missing }
+  @add_site(id, Site { name, role: :relay, at })
+  @links.retain(other => other != link)
+  @links.add(Link.between(link.low, id) else panic("the relay isn't new"))
+  @links.add(Link.between(link.high, id) else panic("the relay isn't new"))
 }
 
 fn Diagram.try_link(edit self, link: Link) {

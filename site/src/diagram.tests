@@ -112,3 +112,16 @@ test "building a link ends its pair's ruling for good, and leaves its sites' alo
 
   expect diagram.ruled_out_pairs.is_empty() and diagram.ruled_out_sites.keys() == [station]
 }
+
+test "a relay goes only on a link that's built, and only under an id that's free" {
+  var diagram = chain()
+  expect diagram.apply(:put_relay_on(shortcut, SiteId(3), "New", here)) fails Refusal.missing
+  for id in [center, relay, station] {
+    expect diagram.apply(:put_relay_on(uplink, id, "New", here)) fails Refusal.taken
+  }
+
+  expect diagram == chain()
+  diagram.apply(:try_link(shortcut))
+  expect diagram.apply(:put_relay_on(shortcut, SiteId(3), "New", here)) fails Refusal.not_built
+  expect diagram.trial == shortcut and diagram.without_trial() == chain()
+}

@@ -22,6 +22,7 @@ pub spec fn is_allowed(diagram: Diagram, change: Edit) -> Bool {
       and not diagram.ruled_out_pairs.has(link)
       and every id in diagram.ruled_out_sites { id != link.low and id != link.high }
     :remove_link(_) | :discard_trial | :allow_pair(_) => true
+    :put_relay_on(link, id, _, _) => diagram.links.has(link) and not diagram.sites.has(id)
     :add_area(id, _) => not diagram.areas.has(id)
     :rename_area(id, _) | :move_area(id, _) | :set_needed(id, _) => diagram.areas.has(id)
     :remove_area(id) => every _, site in diagram.sites { site.role != :station(id) }
@@ -35,6 +36,7 @@ pub spec fn is_new(diagram: Diagram, link: Link) -> Bool {
 pub spec fn site_after(before: Diagram, change: Edit, id: SiteId) -> Site? {
   match (change, before.sites.get(id)) {
     (:add_site(target, site), _) if target == id => site
+    (:put_relay_on(_, target, name, at), _) if target == id => Site { name, role: :relay, at }
     (:rename_site(target, name), some(site)) if target == id => Site { ..site, name }
     (:move_site(target, at), some(site)) if target == id => Site { ..site, at }
     (:assign(target, area), some(site)) if target == id => Site { ..site, role: :station(area) }
@@ -57,7 +59,9 @@ pub spec fn area_after(before: Diagram, change: Edit, id: AreaId) -> Area? {
 pub spec fn has_link_after(before: Diagram, change: Edit, link: Link) -> Bool {
   match change {
     :add_link(target) if target == link => true
-    :remove_link(target) if target == link => false
+    :remove_link(target) | :put_relay_on(target, _, _, _) if target == link => false
+    :put_relay_on(target, id, _, _) if link.touches(id) =>
+      link.joins(id, target.low) or link.joins(id, target.high)
     :remove_site(id) if id == link.low or id == link.high => false
     else => before.links.has(link)
   }

@@ -45,7 +45,7 @@ pub fn named_by(change: Edit) -> List<Thing> {
       :site(link.low),
       :site(link.high),
     ]
-    :remove_link(link) => [:link(link)]
+    :remove_link(link) | :put_relay_on(link, _, _, _) => [:link(link)]
     :rename_area(id, _) | :move_area(id, _) | :set_needed(id, _) | :remove_area(id) => [:area(id)]
     :add_site(_, _) | :add_area(_, _) | :discard_trial => []
   }

@@ -61,7 +61,7 @@ pub fn hold(thing: Thing) -> Held { @stamps.value.hold(thing) }
 pub fn is_there(held: Held) -> Bool { @on_sheet.has(held.thing) and hold(held.thing) == held }
 
 // Catches up, and then says so and returns false if any of these has turned out to be gone.
-fn catch_up_on(shown: [Thing]) -> Bool {
+pub fn catch_up_on(shown: [Thing]) -> Bool {
   meant = shown.map(thing => hold(thing))
   catch_up()
   are_there = meant.all(held => is_there(held))

@@ -77,8 +77,17 @@ pub fn click_white_space(at: Point) {
   }
 }
 
+pub fn put_relay_on(link: Link) {
+  // Another tab may have removed the link, moved an end, or taken the next id or name.
+  if not state.catch_up_on([:link(link)]) { return }
+  site = state.diagram.unused_site_id()
+  add(:site(site), [additions.relay_on(state.diagram, link, site)])
+}
+
+// If the edits are refused, what was selected stays so.
 fn add(thing: Thing, edits: [Edit]) {
   state.apply(edits)
+  if not state.is_there(state.hold(thing)) { return }
   select(thing)
   offer_name()
 }

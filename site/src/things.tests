@@ -47,6 +47,7 @@ fn run_elsewhere(tab: BrowserTab, controls: Str, is_heard: Bool) {
 
 const new_relay = "+ Relay/Put it anywhere"
 const new_area = "+ Area/Put it anywhere"
+const put_relay = "Put a relay on it"
 
 test "nothing new is selected, linked or changed in place of something that has gone" {
   set_time_limit(120s)
@@ -61,6 +62,8 @@ test "nothing new is selected, linked or changed in place of something that has 
     (new_area, "Area 1/Remove/{new_area}", "Remove"),
     ("Quarry – Old Mine", "Quarry – Old Mine/Remove/Trial link/Quarry/Old Mine", "Remove"),
     ("Trial link/Scarp/Inlet/Select/Scarp – Inlet", "Trial link/Quarry/Inlet", "Remove"),
+    ("Quarry – Old Mine", "Quarry – Old Mine/Remove/Link/Quarry/Old Mine", put_relay),
+    ("Quarry – Old Mine", "Quarry – Old Mine/{put_relay}", put_relay),
     ("High Camp – Raven Crag", "a file", "Remove"),
     ("Trial link/Observatory", "a file", "Sawmill"),
   )
@@ -109,4 +112,29 @@ test "a selection outlasts another tab's changes to it, and comes back if its re
   expect tab.count(name("Renamed")) == 0
   run(tab, "Undo")
   expect text_of(tab, ".selected .name") == "Renamed"
+}
+
+test "a tab that missed a link's removal says so, and puts no relay on it" {
+  tab = open_tab("/")
+  run(tab, "Quarry – Old Mine")
+  run_elsewhere(tab, each("Quarry – Old Mine/Remove", "Old Mine/Remove"), false)
+  saved = tab.stored(:unsent, "network")
+  run(tab, put_relay)
+  expect tab.is_visible("That's no longer in the diagram.") and tab.count(name("Relay 1")) == 0
+  expect tab.stored(:unsent, "network") == saved and tab.is_disabled("Undo")
+}
+
+test "a relay on a link allows for a relay and a move that this tab missed, and is shared" {
+  (tab, other) = (open_tab("/"), open_tab("/", browser: "other"))
+  run(tab, "Quarry – Old Mine")
+  run(other, new_relay)
+  other.press_in(name("Old Mine"), "down")
+  tab.store(:unsent, "network", other.stored(:unsent, "network"), is_heard: false)
+  run(tab, put_relay)
+  expect tab.value("Name") == "Relay 2" and text_of(tab, ".relay.faded .name") == "Relay 1"
+  expect tab.attribute(name("Relay 2"), "transform") == "translate(850 560)"
+
+  second = open_tab("/")
+  run(tab, "Quarry – Relay 2/{put_relay}")
+  expect second.count(name("Relay 2 – Relay 3")) == 1
 }

@@ -31,6 +31,10 @@ pub view Help() {
         "Links that are already built go on working, and the Link tool can still record one."
       </p>
       <p>"Suggestions gives the three best links first, and “Show more” adds ten."</p>
+      <p>
+        "If a link goes by way of a repeater, select the link and press “Put a relay on it”. "
+        "That adds a relay halfway along, linked to both ends in place of the old link."
+      </p>
       <h2>"Keys"</h2>
       <shortcuts.Sheet commands={keys.commands} class="keys"/>
       <p>

@@ -66,9 +66,12 @@ view AreaFields(id: AreaId, area: Area) {
 view LinkFields(link: Link) {
   <div class="fields">
     <span class="title">{wording.link_name(state.diagram, link)}</span>
-    <StrikeButton part={:link(link)}/>
-    <button class="link" on.click={tools.put_relay_on(link)}>"Put a relay on it"</button>
-    <RemoveButton/>
+    // In a narrow strip, these go to the next line together.
+    <div class="fields">
+      <StrikeButton part={:link(link)}/>
+      <button class="link" on.click={tools.put_relay_on(link)}>"Put a relay on it"</button>
+      <RemoveButton/>
+    </div>
   </div>
   <p class="about">{report.about_loss(state.diagram, state.struck, :link(link))}</p>
 }

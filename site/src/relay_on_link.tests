@@ -132,3 +132,33 @@ test "one Undo gives back exactly what was saved, on generated networks" {
     expect saved(tab) == json.encode(network) and tab.is_disabled("Undo")
   }
 }
+
+test "on a phone, a finger can put a relay on a link and name it" {
+  tab = test_tabs.open_blank_tab()
+  tab.resize(each(320, 390), 800)
+  tab.add_touch_screen()
+  tab.visit("/")
+  tab.tap(name("Windy Gap – Sawmill"))
+  expect tab.bounding_box(button).y == tab.bounding_box("Remove").y
+  expect not tab.overflows_horizontally(css("html"))
+  tab.tap(button)
+  expect tab.is_focused("Name")
+  tab.press("k")
+  expect has_links(tab, 30, ["Sawmill – k", "Windy Gap – k"])
+}
+
+test "a double click doesn't remove the relay, though its Remove comes under the pointer" {
+  tab = open_tab("/")
+  tab.resize(1366, 768)
+  tab.press_in(name("Sawmill – Signal Peak"), "enter")
+  tab.point_at(button, 15.0, 7.0)
+  tab.double_click(button)
+  expect has_links(tab, 30, ["Sawmill – Relay 1", "Signal Peak – Relay 1"])
+  expect text_of(tab, ".selected .name") == "Relay 1"
+}
+
+test "the help mentions it" {
+  tab = open_tab("/")
+  tab.click("Help")
+  expect tab.has_text(css("dialog"), "“{button}”")
+}

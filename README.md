@@ -54,6 +54,7 @@ Every change can be undone, and is kept in the browser, even through a crash. Th
 - A name or a link that takes the keyboard's focus comes into view, at the same zoom, and a name stays there as the arrows move it. Of a link that's too long for the frame, that's the nearest stretch that fits. One that's in view already, or is clicked, doesn't move the sheet.
 - Nothing new takes a removed thing's place as the selection, the start of a link or what's being dragged, whichever tab adds it. Undoing the removal brings back the thing itself, still selected. A network that replaces another is all new.
 - A hairline passes behind any name or caption that it doesn't join. It comes right up to the words on both sides, where one that ends there stops well short.
+- A link whose names are too close to leave room for it runs from middle to middle, as often happens beside a new relay. With Select or Strike out, a click on its middle half is for the link and not for the names.
 - A real network has up to about 100 sites, where an edit takes about 0.1 s. Nothing limits the size.
 
 The brief leaves these open, and the page decides them as follows. The owner has confirmed the three answers on what's alphabetical, on every link being ruled out, and on two end-only stations.

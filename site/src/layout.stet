@@ -66,6 +66,11 @@ fn open_stretch(from: Label, to: Label) -> (F64, F64)? {
   if (arrives - leaves) * dx.hypot(dy) >= 4.0 { (leaves, arrives) } else { none }
 }
 
+pub fn Line.middle_half(self) -> Line {
+  (dx, dy) = ((@x2 - @x1) / 4.0, (@y2 - @y1) / 4.0)
+  Line { x1: @x1 + dx, y1: @y1 + dy, x2: @x2 - dx, y2: @y2 - dy }
+}
+
 // Whether it goes up from left to right.
 pub fn Line.rises(self) -> Bool { (@x2 > @x1) != (@y2 > @y1) }
 

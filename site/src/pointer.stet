@@ -48,7 +48,7 @@ fn draws_link(thing: Thing) -> Bool { tools.is_linking and thing is :site(_) }
 // That includes the margins beside the drawing, but not the zoom buttons.
 pub fn is_on_white_space(event: PointerEvent) -> Bool {
   target = browser.event_of(event.handle)?.target?.as<browser.Element>() else return false
-  target.closest("button, [role=button]") is none
+  target.closest("button, [role=button], .grip") is none
 }
 
 // `thing` is none for a press on white space.

@@ -147,6 +147,54 @@ test "on a phone, a finger can put a relay on a link and name it" {
   expect has_links(tab, 30, ["Sawmill – k", "Windy Gap – k"])
 }
 
+test "a finger can select a new link that lies wholly under its two names" {
+  tab = test_tabs.open_blank_tab()
+  tab.resize(390, 800)
+  tab.add_touch_screen()
+  tab.visit("/")
+  put_relay_on(tab, "Observatory – Spillway")
+  tab.finger_down(css("#sheet"), 550.0, 587.0)
+  tab.finger_up()
+  expect text_of(tab, ".title") == "Observatory – Relay 1"
+}
+
+test "a click reaches both new links and all three names, whichever link took the relay" {
+  set_time_limit(120s)
+  tab = open_tab("/")
+  tab.resize(1448, 900)
+  diagram = sample().diagram
+  for link in diagram.links {
+    put_relay_on(tab, model.name(diagram, :link(link)))
+    for end in [link.low, link.high].map(id => "{diagram.sites[id].name}") {
+      for label in ["{end} – Relay 1", end, "Relay 1"] {
+        box = tab.bounding_box(css("#sheet [aria-label='{label}'] :is(.ink, .name)"))
+        sheet = tab.bounding_box(css("#sheet"))
+        steps.click_at(
+          tab,
+          (box.x + box.width / 2.0 - sheet.x) * 1000.0 / sheet.width,
+          (box.y + box.height / 2.0 - sheet.y) * 700.0 / sheet.height,
+        )
+        expect tab.attribute(css(".selected"), "aria-label") == label
+      }
+    }
+
+    tab.click("Undo")
+  }
+}
+
+test "the middle of a cramped link strikes it out, but starts a link from the name that's there" {
+  tab = open_tab("/")
+  tab.resize(1448, 900)
+  put_relay_on(tab, "Observatory – Spillway")
+  for tool in [css(".strike-tool"), "Link"] {
+    tab.click(tool)
+    steps.click_at(tab, 560.0, 581.0)
+  }
+
+  expect text_of(tab, "#struck-out s") == "Observatory – Relay 1"
+  expect text_of(tab, ".link-start .name") == "Observatory"
+}
+
 test "a double click doesn't remove the relay, though its Remove comes under the pointer" {
   tab = open_tab("/")
   tab.resize(1366, 768)

@@ -45,10 +45,10 @@ g { transition: opacity 0.5s }
 .with-trial .unfinished { stroke: var(--trial); stroke-dasharray: 7 4 }
 
 /* A target is the unseen shape that takes clicks. It only shows for the keyboard's focus. */
-g[role=button] { outline: none; cursor: pointer }
+g[role=button], .grip { outline: none; cursor: pointer }
 rect.target { fill: transparent }
 line.target { stroke: transparent; stroke-width: 14 }
-svg:not(.with-select, .with-strike) .hairline { pointer-events: none }
+svg:not(.with-select, .with-strike) :is(.hairline, .grip) { pointer-events: none }
 .with-station, .with-relay, .with-area { cursor: crosshair }
 g:focus-visible rect.target { stroke: var(--ink); stroke-width: 0.75; stroke-dasharray: 2 2 }
 .ringed:focus-visible rect.target { stroke-width: 2 }

@@ -66,6 +66,7 @@ pub view Sheet() {
 
 view Drawing() {
   live links = state.diagram.links_and_trial()
+  live cramped = @links.filter(it => is_cramped(it))
 
   <svg
     id="sheet"
@@ -94,7 +95,7 @@ view Drawing() {
     }
     <Clearings behind={@all_labels}/>
     // These would vanish behind their own names, so they go over those, and behind only the others.
-    for link in @links.filter(it => is_cramped(it)) key link {
+    for link in @cramped key link {
       <Hairline link={link}/>
       <Clearings behind={names_beside(link)}/>
     }
@@ -103,6 +104,9 @@ view Drawing() {
     }
     for id, site in state.diagram.sites key id {
       <SiteName id={id} site={site}/>
+    }
+    for link in @cramped key link {
+      <Grip link={link}/>
     }
   </svg>
 }
@@ -162,6 +166,20 @@ view Hairline(link: Link) {
     <line class="target" x1={@line.x1} y1={@line.y1} x2={@line.x2} y2={@line.y2}/>
     <line class="ink" x1={@line.x1} y1={@line.y1} x2={@line.x2} y2={@line.y2}/>
   </g>
+}
+
+// A cramped hairline lies wholly under its names' targets, so its middle gets a target over them.
+view Grip(link: Link) {
+  live line = hairline(@labels[link.low], @labels[link.high]).middle_half()
+
+  <line
+    class="target grip"
+    x1={@line.x1}
+    y1={@line.y1}
+    x2={@line.x2}
+    y2={@line.y2}
+    on.pointerdown={pointer.down(:link(link), event)}
+  />
 }
 
 // A short trial link has hardly any ink of its own, so its names are ringed.

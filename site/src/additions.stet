@@ -14,6 +14,17 @@ pub fn new_relay(diagram: Diagram, id: SiteId, at: Point) -> Edit {
 }
 
 pub fn relay_on(diagram: Diagram, link: Link, id: SiteId) -> Edit {
+  require diagram.links.has(link) or diagram.trial == link
+  spec a = diagram.sites[link.low].at
+  spec b = diagram.sites[link.high].at
+
+  // It's as far from one end as from the other, to the nearest unit.
+  claim result is :put_relay_on(target, relay, _, at)
+    and target == link
+    and relay == id
+    and -1 <= (at.x - a.x) - (b.x - at.x) <= 1
+    and -1 <= (at.y - a.y) - (b.y - at.y) <= 1
+
   (from, to) = (diagram.sites[link.low].at, diagram.sites[link.high].at)
   halfway = Point { x: (from.x + to.x) / 2, y: (from.y + to.y) / 2 }
   :put_relay_on(link, id, unused_name(diagram, "Relay"), halfway)

@@ -119,6 +119,15 @@ pub fn Diagram.apply(edit self, change: Edit) {
       and @end_only == old @end_only
   }
 
+  // A relay that's put on a link is linked to its two ends and to nothing else, and takes its
+  // place.
+  claim if succeeds and change is :put_relay_on(link, id, _, _) {
+    not @links.has(link) and every other: Link {
+      (other.touches(id) and (@links.has(other) or @trial == other))
+        == (other.joins(id, link.low) or other.joins(id, link.high))
+    }
+  }
+
   match change {
     :add_site(id, site) => @add_site(id, site)
     :rename_site(id, name) => @sites[id] = Site { ..@site(id), name }

@@ -3,10 +3,13 @@
 import ./coverage {
   can_pass_on, is_connected, is_short, is_working_hop, is_working_route, reporting_count,
 }
-import ./diagram { AreaId, Diagram }
+import ./diagram { AreaId, Diagram, Name, Point }
+import ./edit_rules { is_allowed, is_result_of }
 import ./links { Link, Route, SiteId, Walk, center }
 import ./network { Part, can_fail }
 import ./weakness { Weakness, is_weakness }
+
+part proofs/harms
 
 // A part that couldn't fail would never be tried, and its weakness would stay hidden.
 pub proof fn only_the_center_is_taken_on_trust(diagram: Diagram) {
@@ -97,6 +100,44 @@ pub proof fn a_short_area_blames_no_part(diagram: Diagram, struck: [Part], weakn
   claim not is_weakness(diagram, struck, weakness)
 
   a_failure_never_helps(diagram, [], struck, weakness.area)
+}
+
+// Whatever else has failed, putting a relay on a working link cuts no site off. Nor does it connect
+// one that wasn't, which would hide a weakness.
+pub proof fn a_relay_on_a_link_changes_nobodys_connection(
+  before: Diagram,
+  link: Link,
+  relay: SiteId,
+  name: Name,
+  at: Point,
+  after: Diagram,
+  lost: [Part],
+) {
+  require is_allowed(before, :put_relay_on(link, relay, name, at))
+  require is_result_of(before, :put_relay_on(link, relay, name, at), after)
+  require not lost.has(:link(link)) and every part in lost { can_fail(before, part) }
+  claim every site, _ in before.sites {
+    is_connected(after, lost, site) == is_connected(before, lost, site)
+  }
+
+  hops_go_by_the_relay(before, link, relay, name, at, after, lost)
+  prove every site: SiteId {
+    every walk: Walk {
+      if is_working_route(before, lost, walk.route, site) { is_connected(after, lost, site) }
+    }
+  } by {
+    route_takes_in_the_relay(before, relay, after, lost, walk.route, site)
+  }
+
+  prove every site: SiteId {
+    every walk: Walk {
+      if is_working_route(after, lost, walk.route, site) and site != relay {
+        is_connected(before, lost, site)
+      }
+    }
+  } by {
+    route_does_without_the_relay(before, relay, after, lost, walk.route, site)
+  }
 }
 
 proof fn more_hops_carry_more(

@@ -1,0 +1,119 @@
+// Why a route carries over, in either direction, when a link is given a relay.
+part of harms
+
+// The hops that work are the same, except that those along the link now go by way of the relay.
+spec fn goes_by_relay(before: Diagram, relay: SiteId, after: Diagram, lost: [Part]) -> Bool {
+  relay != center and every near: SiteId {
+    every far: SiteId {
+      (if can_pass_on(before, lost, near, far) {
+        can_pass_on(after, lost, near, far)
+          or (can_pass_on(after, lost, near, relay) and can_pass_on(after, lost, relay, far))
+      })
+        and (if can_pass_on(after, lost, near, far) and near != relay and far != relay {
+          can_pass_on(before, lost, near, far)
+        })
+        and (if can_pass_on(after, lost, near, relay) and can_pass_on(after, lost, relay, far) {
+          near != relay and (near == far or can_pass_on(before, lost, near, far))
+        })
+    }
+  }
+}
+
+proof fn hops_go_by_the_relay(
+  before: Diagram,
+  link: Link,
+  relay: SiteId,
+  name: Name,
+  at: Point,
+  after: Diagram,
+  lost: [Part],
+) {
+  require is_allowed(before, :put_relay_on(link, relay, name, at))
+  require is_result_of(before, :put_relay_on(link, relay, name, at), after)
+  require not lost.has(:link(link)) and every part in lost { can_fail(before, part) }
+  claim goes_by_relay(before, relay, after, lost)
+
+  prove not lost.has(:site(relay)) and not after.end_only.has(relay)
+  prove every other: Link {
+    if other.touches(relay) { not lost.has(:link(other)) }
+  }
+
+  if Link.between(link.low, relay) is some(first)
+      and Link.between(link.high, relay) is some(second) {
+    prove after.links.has(first) and after.links.has(second)
+    prove every end: SiteId {
+      is_working_hop(after, lost, end, relay) == (link.touches(end) and not lost.has(:site(end)))
+    }
+
+    prove every end: SiteId {
+      is_working_hop(after, lost, relay, end) == (link.touches(end) and not lost.has(:site(end)))
+    }
+
+    prove every near: SiteId {
+      every far: SiteId {
+        if near != relay and far != relay and not link.joins(near, far) {
+          is_working_hop(after, lost, near, far) == is_working_hop(before, lost, near, far)
+        }
+      }
+    }
+  }
+}
+
+proof fn route_takes_in_the_relay(
+  before: Diagram,
+  relay: SiteId,
+  after: Diagram,
+  lost: [Part],
+  route: [SiteId],
+  site: SiteId,
+) {
+  require goes_by_relay(before, relay, after, lost)
+  require is_working_route(before, lost, route, site)
+  claim is_connected(after, lost, site)
+
+  if route.size == 1 {
+    prove is_working_route(after, lost, Walk { route }.route, site)
+  } else {
+    near = route[route.size - 2]
+    route_takes_in_the_relay(before, relay, after, lost, route[..route.size - 1], near)
+    if can_pass_on(after, lost, near, site) {
+      one_hop_further(after, lost, near, site)
+    } else {
+      one_hop_further(after, lost, near, relay)
+      one_hop_further(after, lost, relay, site)
+    }
+  }
+}
+
+proof fn route_does_without_the_relay(
+  before: Diagram,
+  relay: SiteId,
+  after: Diagram,
+  lost: [Part],
+  route: [SiteId],
+  site: SiteId,
+) {
+  require goes_by_relay(before, relay, after, lost)
+  require is_working_route(after, lost, route, site) and site != relay
+  claim is_connected(before, lost, site)
+
+  if route.size == 1 {
+    prove is_working_route(before, lost, Walk { route }.route, site)
+  } else {
+    rest = route.size - (if route[route.size - 2] == relay { 2 } else { 1 })
+    near = route[rest - 1]
+    route_does_without_the_relay(before, relay, after, lost, route[..rest], near)
+    if near != site { one_hop_further(before, lost, near, site) }
+  }
+}
+
+proof fn one_hop_further(diagram: Diagram, lost: [Part], near: SiteId, far: SiteId) {
+  require is_connected(diagram, lost, near) and can_pass_on(diagram, lost, near, far)
+  claim is_connected(diagram, lost, far)
+
+  prove every walk: Walk {
+    if is_working_route(diagram, lost, walk.route, near) { is_connected(diagram, lost, far) }
+  } by {
+    prove is_working_route(diagram, lost, Walk { route: walk.route + [far] }.route, far)
+  }
+}

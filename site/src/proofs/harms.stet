@@ -44,18 +44,6 @@ proof fn hops_go_by_the_relay(
     prove every end: SiteId {
       is_working_hop(after, lost, end, relay) == (link.touches(end) and not lost.has(:site(end)))
     }
-
-    prove every end: SiteId {
-      is_working_hop(after, lost, relay, end) == (link.touches(end) and not lost.has(:site(end)))
-    }
-
-    prove every near: SiteId {
-      every far: SiteId {
-        if near != relay and far != relay and not link.joins(near, far) {
-          is_working_hop(after, lost, near, far) == is_working_hop(before, lost, near, far)
-        }
-      }
-    }
   }
 }
 
@@ -71,14 +59,13 @@ proof fn route_takes_in_the_relay(
   require is_working_route(before, lost, route, site)
   claim is_connected(after, lost, site)
 
-  if route.size == 1 {
-    prove is_working_route(after, lost, Walk { route }.route, site)
-  } else {
+  if route.size > 1 {
     near = route[route.size - 2]
     route_takes_in_the_relay(before, relay, after, lost, route[..route.size - 1], near)
     if can_pass_on(after, lost, near, site) {
       one_hop_further(after, lost, near, site)
     } else {
+      // The last hop was along the old link, and is now two.
       one_hop_further(after, lost, near, relay)
       one_hop_further(after, lost, relay, site)
     }
@@ -97,9 +84,7 @@ proof fn route_does_without_the_relay(
   require is_working_route(after, lost, route, site) and site != relay
   claim is_connected(before, lost, site)
 
-  if route.size == 1 {
-    prove is_working_route(before, lost, Walk { route }.route, site)
-  } else {
+  if route.size > 1 {
     rest = route.size - (if route[route.size - 2] == relay { 2 } else { 1 })
     near = route[rest - 1]
     route_does_without_the_relay(before, relay, after, lost, route[..rest], near)

@@ -85,6 +85,8 @@ These hold for every network. The files are in site/src.
 - The search finds exactly the allowed links that would bring back an area or end a weakness, with nothing struck out. Each one's figures count those of the short areas and weaknesses found that trying it would mend (suggestions.stet, remedy.stet, islands.stet).
 - A link that's ruled out is never found by that search, and is never the trial link. Ruling a link out or allowing it changes nothing that's built (suggestions.stet, diagram.stet).
 - Each edit makes its own change, and leaves every other site, area, link and mark alone. The trial link goes only if it's discarded, replaced, ruled out or made permanent, or one of its ends is removed. An edit is refused exactly when edit_rules.stet says so, and then changes nothing (diagram.stet, network.stet).
+- A relay that's put on a link is linked to that link's two ends and to nothing else, and the old link is gone. The place that's chosen for it is halfway between them, to the nearest unit (diagram.stet, additions.stet).
+- If the link was working, then whatever else has failed, putting a relay on it cuts no site off, and connects none that was cut off (harms.stet).
 - Striking out a working part and restoring it gives back the same network. With any run of edits and other parts' failures in between, it gives what those alone would (network.stet).
 - No edit can leave a network without its one center, a station without its area or a link with a loose end. Nor can one leave a mark on a site that's gone, a ruling on a pair that's linked, or anything but a station end only (diagram.stet).
 - Every site and link but the center can fail. A failed station never reports, and a loop that's cut off carries nothing. A failure never brings a station back, and the trial link never silences one. Losing a station that's end only silences no other site. An area that's short with everything working blames no part (harms.stet).
@@ -105,6 +107,7 @@ A network that's read from a file or from the browser's storage is refused if it
 - **The suggestions' order,** which of them show, that none is repeated, and how many more are ruled out. They're compared with trying every link in turn on generated networks.
 - **The margin's fit.** app.tests measures it at 1366 by 768, in the fonts of the machine that it runs on.
 - **The controls:** which edit each click, drag, touch or key makes, and undo, saving, files, an unreadable save's text and a second tab.
+- **A relay on a link:** its name, that it's selected, and that losing it is like losing the old link. That one Undo gives back exactly what was saved is tried on 40 generated networks. That a click reaches both new links and all three names is tried on each of the sample's links (relay_on_link.tests, additions.tests).
 - **A crash.** test/crash.mjs kills Chromium three seconds after an edit, and looks for the edit afterwards.
 
 How a printout falls on its pages, and the opening of the browser's print dialog and file chooser, are neither proved nor tested.

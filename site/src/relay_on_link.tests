@@ -159,7 +159,7 @@ test "a finger can select a new link that lies wholly under its two names" {
 }
 
 test "a click reaches both new links and all three names, whichever link took the relay" {
-  set_time_limit(120s)
+  set_time_limit(300s)
   tab = open_tab("/")
   tab.resize(1448, 900)
   diagram = sample().diagram

@@ -72,26 +72,48 @@ The brief leaves these open, and the page decides them as follows. The owner has
 
 ## What's proved
 
-These hold for every network. The files are in site/src.
+These hold for every network. They're about the functions that work out the answers and make the edits, whose files are in site/src. The proofs don't cover what the page passes to those functions or shows of their answers, the order of a list or repeats in it, or that a call ends without a panic.
 
-- A site is found to be connected exactly when a working path joins it to the center through no other station that's end only, and the route that's given for it is such a path (links.stet, coverage.stet).
-- An area's count is the number of its stations that are connected, and it's called short exactly when that's below its number (coverage.stet).
-- The stations found to be behind a part are exactly those that report with it and not without it, while the other struck parts stay out (coverage.stet).
-- The weaknesses that are found are exactly the losses that would drop an area that has enough. The relays picked for bold are exactly those that have one. No area goes short by losing one more relay that wasn't picked (weakness.stet).
-- Given the weaknesses that were found, a network is judged all safe exactly when every area has enough, and still would after any one loss (weakness.stet).
-- The trial link is found to cure a weakness exactly when the area would now survive that loss (trial.stet).
-- Given the weaknesses that were found, an all clear is chosen exactly when the network is all safe. It's the plain one only if that's so without the trial link, and "once the trial link is built" only if it isn't (trial.stet).
-- With the struck parts out, an area is found to be brought back exactly when it's short without the trial link and has enough with it, and to be still short exactly when it's short with it. If there's none of either, every area has enough without the link (trial.stet).
-- The search finds exactly the allowed links that would bring back an area or end a weakness, with nothing struck out. Each one's figures count those of the short areas and weaknesses found that trying it would mend (suggestions.stet, remedy.stet, islands.stet).
-- A link that's ruled out is never found by that search, and is never the trial link. Ruling a link out or allowing it changes nothing that's built (suggestions.stet, diagram.stet).
-- Each edit makes its own change, and leaves every other site, area, link and mark alone. The trial link goes only if it's discarded, replaced, ruled out or made permanent, or one of its ends is removed. An edit is refused exactly when edit_rules.stet says so, and then changes nothing (diagram.stet, network.stet).
-- A relay that's put on a link is linked to that link's two ends and to nothing else, and the old link is gone. The place that's chosen for it is halfway between them, to the nearest unit (diagram.stet, additions.stet).
-- If the link was working, then whatever else has failed, putting a relay on it cuts no site off, and connects none that was cut off (harms.stet).
-- Striking out a working part and restoring it gives back the same network. With any run of edits and other parts' failures in between, it gives what those alone would (network.stet).
-- No edit can leave a network without its one center, a station without its area or a link with a loose end. Nor can one leave a mark on a site that's gone, a ruling on a pair that's linked, or anything but a station end only (diagram.stet).
-- Every site and link but the center can fail. A failed station never reports, and a loop that's cut off carries nothing. A failure never brings a station back, and the trial link never silences one. Losing a station that's end only silences no other site. An area that's short with everything working blames no part (harms.stet).
+**Who is reporting** (links.stet, coverage.stet)
 
-The proofs stop at these functions' answers. They don't cover what the page passes to them or makes of the answers, the order of a list or repeats in it, or that a call ends without a panic.
+- A site is connected exactly when a working path joins it to the center without going through a station that's end only. The route that's given for it is such a path.
+- An area's count is the number of its stations that are connected. It's short exactly when that's below the number it needs.
+- The stations behind a part are exactly those that report with it and not without it, while the other struck parts stay out.
+
+**Weak points and the all clear** (weakness.stet, trial.stet)
+
+- A weakness is a part whose loss would make an area short that has enough. Every one is found and none is made up, both with everything working and with the struck parts out.
+- The relays picked for bold are exactly those that are a weakness in either case. So losing one more relay that wasn't picked makes no area short.
+- An all clear is chosen exactly when every area has enough, and still would after any one loss. It's the plain one if that's so without the trial link, and otherwise "once the trial link is built".
+
+**The spare radio** (trial.stet, suggestions.stet, diagram.stet)
+
+- The trial link is said to end a weakness exactly when, with the link, the area would survive that loss.
+- With the struck parts out, an area is "brought back" exactly when it's short without the trial link and has enough with it. It's "still short" exactly when it's short even with it. If no area is either, every area has enough without the link.
+- The suggestions are exactly the allowed links that would bring back an area or end a weakness, with nothing struck out. Each one's figures count the short areas and weaknesses that trying it would mend.
+- A link that's ruled out is never suggested, and is never the trial link. Ruling a link out or allowing it changes nothing that's built.
+
+**Editing** (diagram.stet, edit_rules.stet, network.stet)
+
+- Each edit makes its own change and no other, and one that's refused changes nothing. It's refused only if it would break a rule, adds what's there already, or needs something that's gone.
+- The trial link goes only if it's taken away, replaced, ruled out or made permanent, or one of its ends is removed.
+- An edit keeps every strike, unless the struck part itself goes.
+- Striking out a working part and restoring it gives back the same network. Any edits and other strikes in between are kept, just as if the part had never been struck out.
+- No edit can leave a network without its one center, a station without its area or a link with a loose end. Nor can one leave a mark on a site that's gone, rule out a pair that's linked, or make a relay or the center end only.
+
+**A relay on a link** (diagram.stet, additions.stet, harms.stet)
+
+- The relay is linked to that link's two ends and to nothing else, and the old link is gone.
+- It's halfway between the places that are saved for the two ends. That it looks halfway isn't proved: a name at the sheet's edge is drawn further in than its saved place.
+- If the link wasn't struck out, the relay cuts no site off and connects none, whatever else has failed. If it was, the strike goes with it, so silent stations may report again.
+
+**What can never go wrong** (harms.stet)
+
+- Every site and link but the center can fail, so none is taken on trust.
+- A failed station never reports, and a loop that's cut off carries nothing.
+- A failure never brings a station back, and the trial link never silences one.
+- Losing a station that's end only silences no other site.
+- No part is called weak for an area that's short with everything working.
 
 ## What's checked as it runs
 

@@ -1,5 +1,5 @@
 import test_tabs { BrowserTab, css, open_tab }
-import ./steps { bold, name, text_of }
+import ./steps { bold, drag_name, drawn_at, name, text_of }
 
 with test_tabs
 
@@ -148,21 +148,6 @@ test "a name that's been pushed against the edge comes back at the first arrow" 
   at_edge = tab.attribute(name("Larch Fault"), "transform")
   tab.press("left")
   expect tab.attribute(name("Larch Fault"), "transform") != at_edge
-}
-
-fn drawn_at(tab: BrowserTab, label: Str) -> (F64, F64) {
-  transform = tab.attribute(name(label), "transform") else panic("{label} isn't drawn")
-  numbers = transform.replace("translate(", "").replace(")", "")
-  [x, y] = numbers.split(' ').list().filter_map(it => it.to_float()) else panic("no place")
-  (x.round(), y.round())
-}
-
-fn drag_name(tab: BrowserTab, label: Str, x: F64, y: F64) {
-  from = drawn_at(tab, label)
-  tab.point_at(css("#sheet"), from.0, from.1)
-  tab.pointer_down()
-  tab.point_at(css("#sheet"), x, y)
-  tab.pointer_up()
 }
 
 test "a name moves from where it's drawn, by as much as it's moved, even from a corner" {

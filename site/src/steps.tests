@@ -1,6 +1,20 @@
 // What the page tests share: ways to read the page back, and common steps.
 import test_tabs { BrowserTab, css }
 
+pub fn open_on_laptop() -> BrowserTab {
+  tab = test_tabs.open_tab("/")
+  tab.resize(1366, 768)
+  tab
+}
+
+pub fn open_on_phone() -> BrowserTab {
+  tab = test_tabs.open_blank_tab()
+  tab.resize(390, 800)
+  tab.add_touch_screen()
+  tab.visit("/")
+  tab
+}
+
 pub fn bold(tab: BrowserTab) -> List<Text> { tab.texts(css(".weak .name")) }
 pub fn faded(tab: BrowserTab) -> List<Text> { tab.texts(css(".station.faded .name")) }
 pub fn text_of(tab: BrowserTab, selector: Str) -> Text { tab.texts(css(selector)).join(" | ") }
@@ -22,6 +36,21 @@ pub fn name(label: Str) -> Text { css("#sheet [aria-label='{label}']") }
 pub fn click_at(tab: BrowserTab, x: F64, y: F64) {
   tab.point_at(css("#sheet"), x, y)
   tab.pointer_down()
+  tab.pointer_up()
+}
+
+pub fn drawn_at(tab: BrowserTab, label: Str) -> (F64, F64) {
+  transform = tab.attribute(name(label), "transform") else panic("{label} isn't drawn")
+  numbers = transform.replace("translate(", "").replace(")", "")
+  [x, y] = numbers.split(' ').list().filter_map(it => it.to_float()) else panic("no place")
+  (x.round(), y.round())
+}
+
+pub fn drag_name(tab: BrowserTab, label: Str, x: F64, y: F64) {
+  from = drawn_at(tab, label)
+  tab.point_at(css("#sheet"), from.0, from.1)
+  tab.pointer_down()
+  tab.point_at(css("#sheet"), x, y)
   tab.pointer_up()
 }
 

@@ -1,5 +1,11 @@
 // Where a link that's being dragged may be let go.
-import test_tabs { BrowserTab, css, wait }
+import json
+import random
+import test_tabs { BoundingBox, BrowserTab, css, wait }
+import ./diagram { Point }
+import ./helpers { small_diagram }
+import ./links { SiteId }
+import ./network { Network }
 import ./steps { bold, drag_name, drawn_at, name, open_on_laptop, open_on_phone, text_of }
 
 with test_tabs
@@ -63,4 +69,71 @@ test "a name stops at the edge, and a trial link that's dropped beyond it leaves
   for control in ["Suggestions", "Try Raven Crag – Inlet", "Trial link"] { tab.click(control) }
   drag(tab, "Windy Gap", (1084.0, in_window(tab, "Sag Pond").1))
   expect text_of(tab, ".trial-name") == "Raven Crag – Inlet"
+}
+
+// Ten sites and no links. The center is in the middle, and four sites are against the edges.
+fn scattered(edit rng: random.Rng) -> Network {
+  var diagram = small_diagram([], 1)
+  for n in 0..10 {
+    (x, y) = (rng.below(1001), rng.below(701))
+    at = [(450, 350), (0, y), (1000, y), (x, 0), (x, 700)].get(n) else (x, y)
+    diagram.apply(:move_site(SiteId(n), Point { x: at.0, y: at.1 }))
+  }
+
+  Network(diagram)
+}
+
+fn holds(box: BoundingBox, point: (F64, F64)) -> Bool {
+  box.x <= point.0 <= box.x + box.width and box.y <= point.1 <= box.y + box.height
+}
+
+fn overlap(a: BoundingBox, b: BoundingBox) -> Bool {
+  -a.width < a.x - b.x < b.width and -a.height < a.y - b.y < b.height
+}
+
+test "a drag links to the name that's in view under the pointer, and otherwise to nothing" {
+  set_time_limit(120s)
+  (width, height, is_zoomed, by_finger) = each(
+    (1900, 600, false, false),  // The frame is much wider than the sheet.
+    (1366, 768, true, false),
+    (390, 800, false, true),  // A phone starts out zoomed in.
+  )
+
+  tab = open_on_laptop()
+  tab.resize(width, height)
+  tab.reload()
+  if is_zoomed { zoom_in(tab) }
+  tab.click("Trial link")
+  var rng = random.new(height)
+  var network = scattered(edit rng)
+  window = BoundingBox { x: 0.0, y: 0.0, width: F64(width), height: F64(height) }
+  frame = tab.bounding_box(css("#frame"))
+  sheet = tab.bounding_box(css("#sheet"))
+
+  // Site 9 has the white space round it in the frame, and its words just outside.
+  edge = (frame.x + frame.width - sheet.x) * 1000.0 / sheet.width
+  network.apply(:move_site(SiteId(9), Point { x: (edge + 26.0).to_int_clamped(0, 1000), y: 300 }))
+  tab.store(:unsent, "network", json.encode(network))
+
+  names = tab.texts(css("#sheet :is(.center, .relay, .station) .name"))
+  targets = tab.bounding_boxes(css("#sheet :is(.center, .relay, .station) .target"))
+  words = tab.bounding_boxes(css("#sheet :is(.center, .relay, .station) .name"))
+  var trial = ""
+  for target in targets[1..] {
+    // These are just beyond it, on the sides away from the center, and then inside it.
+    (x, y) = (target.x + target.width / 2.0, target.y + target.height / 2.0)
+    beyond_x = if x < targets[0].x { target.x - 9.0 } else { target.x + target.width + 9.0 }
+    beyond_y = if y < targets[0].y { target.y - 9.0 } else { target.y + target.height + 9.0 }
+    for point in [(beyond_x, y), (x, beyond_y), (target.x + 3.0, y), (x, y)] {
+      if not holds(window, point) { continue }
+      if holds(frame, point) and targets.find_last_where(it => holds(it, point)) is some(end) {
+        if end > 0 and overlap(words[end], frame) { trial = "Center – {names[end]}" }
+      }
+
+      drag(tab, "Center", point, by_finger: by_finger)
+      expect text_of(tab, ".trial-name") == trial
+    }
+  }
+
+  expect trial != ""
 }

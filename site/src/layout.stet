@@ -80,10 +80,6 @@ fn Label.exit(self, dx: F64, dy: F64) -> F64 {
   min(@half_width / max(dx.abs(), @half_width), height / max(dy.abs(), height))
 }
 
-pub fn Label.covers(self, point: Point) -> Bool {
-  (F64(point.x) - @x).abs() <= @half_width and @y - @above <= F64(point.y) <= @y + @below
-}
-
 // Whether it overlaps the box that has these two labels' middles for corners.
 pub fn Label.reaches_between(self, a: Label, b: Label) -> Bool {
   min(a.x, b.x) - @half_width <= @x <= max(a.x, b.x) + @half_width

@@ -3,7 +3,7 @@
 import browser
 import page
 import ./diagram { Point, sheet_height, sheet_width }
-import ./layout { Label, nearest_point }
+import ./layout { nearest_point }
 import ./links { SiteId }
 import ./state
 import ./things { Held, Thing }
@@ -25,8 +25,12 @@ type Press {
 
 var press: Press? = none
 
-// Where the pointer last was on the sheet.
+// Where the pointer last was on the sheet. Beyond an edge, this stops at that edge.
 pub var position: Point? = none
+
+// The site whose name was last in view under the pointer, while a link is being drawn.
+var pointed_at: Held? = none
+pub live link_end = tools.site_if_there(@pointed_at)
 
 task let_go_of_what_is_removed {
   run while @press?.target is some(target) and not state.is_there(target)
@@ -64,21 +68,24 @@ pub fn down(thing: Thing?, event: PointerEvent, name_at: Point? = none) {
 pub fn move(event: PointerEvent) {
   if @press is some(other) and other.id != event.id { return }
   if @press is not none or tools.is_linking { @position = point_of(event) }
+  if tools.is_linking {
+    @pointed_at = site_in_view_under(event).map(id => state.hold(:site(id)))
+  }
+
   held = @press else return
   if held.is_drag or (event.client_x - held.x).hypot(event.client_y - held.y) <= slack { return }
   @press = Press { ..held, is_drag: true }
   if tools.is_linking and held.target?.thing is some(:site(id)) { tools.start_link(id) }
 }
 
-pub fn up(event: PointerEvent, labels: Map<SiteId, Label>) {
+pub fn up(event: PointerEvent) {
   move(event)
   held = @press else return
   if held.id != event.id { return }
   match held.target?.thing {
     none => if not held.is_drag { tools.click_white_space(held.from) }
     some(thing) if not held.is_drag => tools.click(thing)
-    some(:site(start)) if tools.is_linking =>
-      tools.finish_link(site_under_pointer(labels) else start)
+    some(:site(start)) if tools.is_linking => tools.finish_link(@link_end else start)
     some(thing) => if held.name_at is some(at) { tools.move(thing, shown_at(thing, at)) }
   }
 
@@ -90,9 +97,16 @@ pub fn cancel() {
   @press = none
 }
 
-pub fn site_under_pointer(labels: Map<SiteId, Label>) -> SiteId? {
-  at = try @position
-  labels.keys().last_where(id => labels[id].covers(at))
+// This asks the browser, which knows what the frame, the window and any notice are hiding.
+fn site_in_view_under(event: PointerEvent) -> SiteId? {
+  site = try document.element_from_point(event.client_x, event.client_y)?.closest("[data-site]")
+
+  // The white space round a name can be in view when none of its words are.
+  words = (try site.query_selector(".name")).get_bounding_client_rect()
+  x = event.client_x.clamp(words.left, words.right)
+  y = event.client_y.clamp(words.top, words.bottom)
+  if document.element_from_point(x, y)?.closest("#sheet") is none { return none }
+  SiteId(try site.get_attribute("data-site")?.to_int())
 }
 
 // The drawing is centered in its element, which may be wider or taller than it is.

@@ -57,7 +57,7 @@ pub view Sheet() {
     style.--zoom="{frame.zoom.scale}"
     on.pointerdown={if pointer.is_on_white_space(event) { pointer.down(none, event) }}
     on.pointermove={pointer.move(event)}
-    on.pointerup={pointer.up(event, @labels)}
+    on.pointerup={pointer.up(event)}
     on.pointercancel={pointer.cancel()}
   >
     <Frame><Drawing/></Frame>
@@ -200,7 +200,7 @@ view Ring(label: Label) {
 view UnfinishedLink() {
   start = tools.link_start else return
   at = pointer.position else return
-  end = pointer.site_under_pointer(@labels)
+  end = pointer.link_end
 
   if end == start { return }
 
@@ -222,6 +222,7 @@ view SiteName(id: SiteId, site: Site) {
     name={site.name}
     caption={caption_of(id, site)}
     face={face_of(site.role, @is_weak)}
+    data-site={Int(id)}
     aria-description={@description}
     class.link-start={tools.link_start == id}
     class.ringed={state.diagram.trial is some(link) and link.touches(id)}

@@ -24,13 +24,17 @@ var first_end: Held? = none
 
 // An edit can remove what these hold, so it's only given out while it's there.
 pub live selection = if_there(@last_selected)
-pub live link_start: SiteId? = if if_there(@first_end) is some(:site(id)) { id } else { none }
+pub live link_start = site_if_there(@first_end)
 
 pub live is_linking = @tool is :trial | :link
 pub live is_adding = @tool is :station | :relay | :area
 
 fn if_there(held: Held?) -> Thing? {
   if held is some(it) and state.is_there(it) { it.thing } else { none }
+}
+
+pub fn site_if_there(held: Held?) -> SiteId? {
+  if if_there(held) is some(:site(id)) { id } else { none }
 }
 
 pub fn choose(chosen: Tool) {

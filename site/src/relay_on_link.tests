@@ -110,13 +110,28 @@ test "the trial link takes no relay until it's permanent, and stays selected" {
   expect has_links(tab, 31, ["Raven Crag – Relay 1", "Inlet – Relay 1"])
 }
 
-test "a link's strike goes with it, and comes back on Undo" {
+test "the trial link keeps its own refusal when it's struck out" {
   tab = open_tab("/")
-  tab.press_in(name("Quarry – Old Mine"), "enter")
+  for control in ["Suggestions", "Try Raven Crag – Inlet"] { tab.click(control) }
+  tab.press_in(name("Raven Crag – Inlet"), "enter")
   for control in ["Strike it out", button] { tab.click(control) }
-  expect faded(tab) == [] and tab.count(css(".struck")) == 0
-  tab.click("Undo")
-  expect faded(tab) == ["Old Mine"] and text_of(tab, "#struck-out s") == "Quarry – Old Mine"
+  expect tab.is_visible("The trial link can't take a relay. Make it permanent first.")
+  expect tab.count(css(".trial.struck.selected")) == 1
+}
+
+test "a link that's struck out takes no relay until it's restored, and stays selected" {
+  tab = open_tab("/")
+  tab.click("Need more in Mirror Lake")
+  tab.press_in(name("Ferry Hill – Heron Bay"), "enter")
+  tab.click("Strike it out")
+  before = saved(tab)
+  tab.click(button)
+  expect tab.is_visible("A link that's struck out can't take a relay. Restore it first.")
+  expect saved(tab) == before and has_links(tab, 29, ["Ferry Hill – Heron Bay"])
+  expect tab.attribute(css(".struck.selected"), "aria-label") == "Ferry Hill – Heron Bay"
+  expect tab.texts(css("#areas .detail"))[2].starts_with("3 of 4 reporting.")
+  for control in ["Restore it", button] { tab.click(control) }
+  expect has_links(tab, 30, []) and bold(tab) == ["Sawmill", "Ferry Hill", "Relay 1"]
 }
 
 test "one Undo gives back exactly what was saved, on generated networks" {

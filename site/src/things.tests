@@ -138,3 +138,19 @@ test "a relay on a link allows for a relay and a move that this tab missed, and 
   run(tab, "Quarry – Relay 2/{put_relay}")
   expect second.count(name("Relay 2 – Relay 3")) == 1
 }
+
+test "a strike that this tab missed stops a relay on that link, but one at its end doesn't" {
+  tab = open_tab("/")
+  run(tab, "Quarry – Old Mine")
+  run_elsewhere(tab, "Quarry – Old Mine/Strike it out", false)
+  saved = tab.stored(:unsent, "network")
+  run(tab, put_relay)
+  expect tab.is_visible("A link that's struck out can't take a relay. Restore it first.")
+  expect tab.stored(:unsent, "network") == saved and text_of(tab, ".faded .name") == "Old Mine"
+  expect tab.attribute(css(".struck.selected"), "aria-label") == "Quarry – Old Mine"
+
+  run(tab, "Restore it/Quarry/Strike it out/Quarry – Old Mine/{put_relay}")
+  expect text_of(tab, "#struck-out s") == "Quarry"
+  expect text_of(tab, ".faded .name") == "Old Mine | Relay 1"
+  expect tab.texts(css("#areas .detail"))[1].starts_with("4 of 5 reporting.")
+}

@@ -6,7 +6,7 @@ import ./coverage {
 import ./diagram { AreaId, Diagram, Name, Point }
 import ./edit_rules { is_allowed, is_result_of }
 import ./links { Link, Route, SiteId, Walk, center }
-import ./network { Part, can_fail }
+import ./network { Network, Part, can_fail }
 import ./weakness { Weakness, is_weakness }
 
 part proofs/harms
@@ -138,6 +138,29 @@ pub proof fn a_relay_on_a_link_changes_nobodys_connection(
   } by {
     route_does_without_the_relay(before, relay, after, lost, walk.route, site)
   }
+}
+
+// Whichever link it is, and whether or not it takes the relay, the same parts are struck out and
+// the same sites are heard. This is never called.
+pub fn asking_for_a_relay_mends_and_breaks_nothing(
+  before: Network,
+  link: Link,
+  relay: SiteId,
+  name: Name,
+  at: Point,
+) -> Network {
+  spec lost = before.struck.keys()
+  claim result.struck == before.struck
+  claim every site, _ in before.diagram.sites {
+    is_connected(result.diagram, lost, site) == is_connected(before.diagram, lost, site)
+  }
+
+  var after = copy before
+  after.apply(:put_relay_on(link, relay, name, at)) catch _ { return after }
+  proof a_relay_on_a_link_changes_nobodys_connection(
+    before.diagram, link, relay, name, at, after.diagram, lost,
+  )
+  after
 }
 
 proof fn more_hops_carry_more(

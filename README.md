@@ -37,6 +37,7 @@ Every change can be undone, and is kept in the browser, even through a crash. Th
   - The new relay is linked to the old link's two ends and to nothing else, and the old link is gone. Every other site, link, area and mark stays as it was.
   - The two links count as already built, so no ruling stops them.
   - One Undo gives back exactly the network from before. Typing a name is a step of its own, as it is after "+ Relay".
+  - It never changes what's struck out, or which stations are reporting. So a link that's struck out in the newest saved network is refused until it's restored. A working link with a struck end can take a relay.
   - If it can't be done, the page says why and changes nothing.
 - Every allowed link that would help is among the suggestions, and trying it does what its suggestion says. They also say how many more would help but are ruled out.
   - They're in order of areas brought back, weaknesses ended, length as drawn, and then name.
@@ -66,8 +67,7 @@ The brief leaves these open, and the page decides them as follows. The owner has
 - **What's alphabetical?** The browser's order for names, in which case and accents only break ties, and "Relay 2" comes before "Relay 10".
 - **What if every link that would help is ruled out while something is struck out?** That sentence takes the place of the count, and the note that nothing is supposed to be struck out stays.
 - **Does a link between two end-only stations fade?** Only if one of them is silent, as with any link, though it carries nothing.
-- **Can the trial link take a relay?** No, and the page says to make it permanent first. One radio can't make two links, and calling them built could give an all clear that isn't earned.
-- **What of a relay on a link that's struck out?** The strike goes with the old link, as it does when a link is removed, so the relay and both new links work. Undo brings the strike back.
+- **Can the trial link take a relay?** No, struck or not, and the page says to make it permanent first. One radio can't make two links, and calling them built could give an all clear that isn't earned.
 - **What of a second tab?** Tabs share one network, and each change is made to the newest that's saved. If two set the same name, number or place, the later wins. The browser has no lock, so of two changes within a few milliseconds, one may be lost. The owner accepts that limit. A tab that still runs a version from before the marks doesn't know them, and drops them if it saves.
 - **Are there limits?** A name has up to 28 characters, and an area needs 1 to 99 stations. Undo goes back 200 steps, and starts afresh after a reload or a change in another tab.
 
@@ -96,17 +96,18 @@ These hold for every network. They're about the functions that work out the answ
 
 **Editing** (diagram.stet, edit_rules.stet, network.stet)
 
-- Each edit makes its own change and no other, and one that's refused changes nothing. It's refused only if it would break a rule, adds what's there already, or needs something that's gone.
+- Each edit makes its own change and no other, and one that's refused changes nothing. It's refused only if it would break a rule, adds what's there already, needs something that's gone, or puts a relay on a link that's struck out or on trial.
 - The trial link goes only if it's taken away, replaced, ruled out or made permanent, or one of its ends is removed.
 - An edit keeps every strike, unless the struck part itself goes.
-- Striking out a working part and restoring it gives back the same network. Any edits and other strikes in between are kept, just as if the part had never been struck out.
+- Striking out a working part and restoring it gives back the same network. Any edits and other strikes in between are kept, just as if the part had never been struck out. The one difference is that a link is refused a relay while it's struck out.
 - No edit can leave a network without its one center, a station without its area or a link with a loose end. Nor can one leave a mark on a site that's gone, rule out a pair that's linked, or make a relay or the center end only.
 
 **A relay on a link** (diagram.stet, additions.stet, harms.stet)
 
 - The relay is linked to that link's two ends and to nothing else, and the old link is gone.
 - It's halfway between the places that are saved for the two ends. That it looks halfway isn't proved: a name at the sheet's edge is drawn further in than its saved place.
-- If the link wasn't struck out, the relay cuts no site off and connects none, whatever else has failed. If it was, the strike goes with it, so silent stations may report again.
+- A link takes a relay exactly when it's built and isn't struck out.
+- Asking for one never changes what's struck out. It cuts no site off and connects none, then or whichever other parts fail.
 
 **What can never go wrong** (harms.stet)
 

@@ -1,3 +1,4 @@
+import ./diagram { Refusal }
 import ./helpers { random_network }
 import ./model
 import ./network { Part }
@@ -41,8 +42,14 @@ test "a relay on a link works, and losing it or either of its links is like losi
   id = before.diagram.unused_site_id()
   for link in before.diagram.links {
     var after = copy before
+    struck = before.struck.keys()
+    if struck.has(:link(link)) {
+      expect after.apply(relay_on(before.diagram, link, id)) fails Refusal.struck_out
+      expect after == before
+      continue
+    }
+
     after.apply(relay_on(before.diagram, link, id))
-    struck = before.struck.keys().filter(part => part != :link(link))
     expect after.struck.keys() == struck
 
     expect model.heard(after.diagram, struck).filter(site => site != id)

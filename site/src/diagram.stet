@@ -88,6 +88,7 @@ pub table Refusal | reason: Str {
   already_linked  | "Those two are already linked."
   ruled_out       | "That link is ruled out."
   not_built       | "The trial link can't take a relay. Make it permanent first."
+  struck_out      | "A link that's struck out can't take a relay. Restore it first."
   area_in_use     | "Move or remove this area's stations first."
 }
 

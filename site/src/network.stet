@@ -1,7 +1,7 @@
 // A diagram, and the parts of it that are struck out. A failure is only a mark beside the diagram,
 // so restoring a part has nothing to rebuild and no edit to lose.
 import json { Json }
-import ./diagram { Diagram, Edit }
+import ./diagram { Diagram, Edit, Refusal }
 import ./edit_rules { is_allowed, is_result_of }
 import ./links { Link, SiteId, center }
 
@@ -48,15 +48,28 @@ pub fn Network.restore(edit self, part: Part) {
 }
 
 pub fn Network.apply(edit self, change: Edit) {
-  claim succeeds == is_allowed(old @diagram, change)
+  claim succeeds
+    == (is_allowed(old @diagram, change)
+      and not any part in old @struck { puts_relay_on(change, part) })
   claim if succeeds { is_result_of(old @diagram, change, @diagram) }
   claim if fails { identical(self, old self) }
   claim every part: Part {
     @struck.has(part) == ((old @struck).has(part) and can_fail(@diagram, part))
   }
 
+  // The strike would go with the old link. The trial link has a refusal of its own.
+  if change is :put_relay_on(link, _, _, _)
+      and @struck.has(:link(link))
+      and @diagram.trial != link {
+    fail Refusal.struck_out
+  }
+
   @diagram.apply(change)
   @struck = @struck.filter(part => can_fail(@diagram, part))
+}
+
+fn puts_relay_on(change: Edit, part: Part) -> Bool {
+  change is :put_relay_on(link, _, _, _) and part == :link(link)
 }
 
 // These two are never called. Each states a rule about several calls, for the prover.
@@ -86,8 +99,11 @@ pub fn restoring_keeps_what_was_done(network: Network, part: Part, meanwhile: [S
       never_struck.struck.has(other) == (other != part and restored.struck.has(other))
     }
 
+    // A struck link is refused a relay, so that step was never done.
+    is_refused =
+      restored.struck.has(part) and step is :change(change) and puts_relay_on(change, part)
     restored.take_step(step)
-    never_struck.take_step(step)
+    if not is_refused { never_struck.take_step(step) }
   }
 
   restored.restore(part)

@@ -139,7 +139,7 @@ test "one Undo gives back exactly what was saved, on generated networks" {
   tab = open_tab("/")
   for seed in 0..40 {
     network = random_network(seed)
-    links = network.diagram.links.keys()
+    links = network.diagram.links.keys().filter(link => not network.struck.has(:link(link)))
     tab.store(:unsent, "network", json.encode(network))
     put_relay_on(tab, model.name(network.diagram, :link(links[seed % links.size])))
     expect text_of(tab, ".selected .name") == "Relay 1"

@@ -106,10 +106,29 @@ export async function openBrowser(site) {
       // A PNG of the window, in base64.
       const photograph = async () => (await send("Page.captureScreenshot", { optimizeForSpeed: true })).data;
 
+      // Each tap is an x, a y and a time in milliseconds, which the page sees however slow it is.
+      async function tap(...taps) {
+        const start = Date.now();
+        await send("Emulation.setTouchEmulationEnabled", { enabled: true });
+        for (const [x, y, time] of taps) {
+          const timestamp = (start + time) / 1000;
+          await send("Input.dispatchTouchEvent", { type: "touchStart", touchPoints: [{ x, y }], timestamp });
+          await send("Input.dispatchTouchEvent", { type: "touchEnd", touchPoints: [], timestamp });
+          await run(() => new Promise((drawn) => requestAnimationFrame(() => requestAnimationFrame(drawn))));
+        }
+      }
+
+      async function type(text) {
+        for (const key of text) {
+          await send("Input.dispatchKeyEvent", { type: "keyDown", key, text: key });
+          await send("Input.dispatchKeyEvent", { type: "keyUp", key });
+        }
+      }
+
       await showOn(device);
       await send("Page.navigate", { url: `http://127.0.0.1:${server.address().port}/` });
       while (!(await run(() => document.querySelector("main") !== null))) await sleep(20);
-      return { run, showOn, photograph, close: () => call("Target.closeTarget", { targetId }) };
+      return { run, showOn, photograph, tap, type, close: () => call("Target.closeTarget", { targetId }) };
     },
 
     async crashAndRestart() {

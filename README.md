@@ -6,7 +6,7 @@ It's a page with no server, written in Stet. Stet's pages are experimental, and 
 
     stet run --watch    # serves it at http://127.0.0.1:8080 (needs Node 22.15 or later)
     stet test           # runs the tests, some of them in Chromium
-    stet test --scripts # also checks the built page's look, crossings, printout and a crash
+    stet test --scripts # also checks the built page's look, crossings, printout, double taps and a crash
     stet prove          # proves the claims
     stet release        # writes the site to site/dist
 
@@ -39,6 +39,7 @@ Every change can be undone, and is kept in the browser, even through a crash. Th
   - One Undo gives back exactly the network from before. Typing a name is a step of its own, as it is after "+ Relay".
   - It never changes what's struck out, or which stations are reporting. So a link that's struck out in the newest saved network is refused until it's restored. A working link with a struck end can take a relay.
   - If it can't be done, the page says why and changes nothing.
+- A double click or double tap on "Put a relay on it" or "Put it anywhere" does just what a single one does, and leaves the name ready to type over. So does a double click that adds something on the sheet. A press elsewhere, after a key, or after a pause of half a second is a new one.
 - Every allowed link that would help is among the suggestions, and trying it does what its suggestion says. They also say how many more would help but are ruled out.
   - They're in order of areas brought back, weaknesses ended, length as drawn, and then name.
   - Three show at first, "Show more" adds ten, and closing them goes back to three.
@@ -133,6 +134,7 @@ A network that's read from a file or from the browser's storage is refused if it
 - **The margin's fit.** app.tests measures it at 1366 by 768, in the fonts of the machine that it runs on.
 - **The controls:** which edit each click, drag, touch or key makes, and undo, saving, files, an unreadable save's text and a second tab.
 - **A relay on a link:** its name, that it's selected, and that losing it is like losing the old link. That one Undo gives back exactly what was saved is tried on 40 generated networks. That a click reaches both new links and all three names is tried on each of the sample's links (relay_on_link.tests, additions.tests).
+- **A double press** is compared with a single one: by mouse on each of the sample's links and with each tool that adds something (double_press.tests), and by an emulated finger in six settings (test/double_tap.mjs).
 - **A crash.** test/crash.mjs kills Chromium three seconds after an edit, and looks for the edit afterwards.
 
 How a printout falls on its pages, and the opening of the browser's print dialog and file chooser, are neither proved nor tested.

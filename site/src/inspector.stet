@@ -1,6 +1,7 @@
 // The strip below the sheet, which describes and edits whatever is selected.
 import unicode
 import ./diagram { Area, AreaId, Edit, Name, Site, longest_name }
+import ./double_press { AddButton }
 import ./links { Link, SiteId, center }
 import ./network { Part }
 import ./report
@@ -69,7 +70,7 @@ view LinkFields(link: Link) {
     // In a narrow strip, these go to the next line together.
     <div class="fields">
       <StrikeButton part={:link(link)}/>
-      <button class="link" on.click={tools.put_relay_on(link)}>"Put a relay on it"</button>
+      <AddButton on.add={tools.put_relay_on(link)}>"Put a relay on it"</AddButton>
       <RemoveButton/>
     </div>
   </div>

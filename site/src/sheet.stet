@@ -56,6 +56,8 @@ pub view Sheet() {
     class="desk"
     style.--zoom="{frame.zoom.scale}"
     on.pointerdown={if pointer.is_on_white_space(event) { pointer.down(none, event) }}
+    // The second half of a double click leaves the focus where the first put it, as in a new name.
+    on.mousedown={if event.click_count > 1 { event.prevent_default() }}
     on.pointermove={pointer.move(event)}
     on.pointerup={pointer.up(event)}
     on.pointercancel={pointer.cancel()}

@@ -1,4 +1,5 @@
 // The row of tools above the sheet.
+import ./double_press { AddButton }
 import ./tools { Tool }
 import ./state
 
@@ -24,7 +25,7 @@ pub view Hint() {
       {tools.tool.hint}
     }
     if tools.is_adding {
-      <button class="link" on.click={tools.click_emptiest_point()}>"Put it anywhere"</button>
+      <AddButton on.add={tools.click_emptiest_point()}>"Put it anywhere"</AddButton>
     }
   </p>
   <p class="legend">

@@ -12,6 +12,8 @@ after(() => browser.close());
 
 const devices = { "in daylight": {}, "in dark mode": { scheme: "dark" }, "on paper": { media: "print" } };
 
+const putRelay = "Put a relay on it";
+
 async function trace(tab, links) {
   const found = [];
   for (const link of links) {
@@ -33,6 +35,21 @@ for (const [where, device] of Object.entries(devices)) {
 
     const { names } = await tab.run(readInk);
     assert.deepEqual(names.filter((name) => name.isStruck).map((name) => name.label), ["Windy Gap"]);
+  });
+
+  test(`a new relay's links pass behind their own names, and show between them, ${where}`, async (context) => {
+    const tab = await browser.openTab(device);
+    context.after(() => tab.close());
+    await tab.run(press, ["Signal Peak – Deer Lick", putRelay, "Raven Crag – Fumarole", putRelay, "Select"]);
+    const links = ["Signal Peak – Relay 1", "Deer Lick – Relay 1", "Raven Crag – Relay 2", "Fumarole – Relay 2"];
+    for (const { link, crossed, gaps } of await trace(tab, links)) {
+      assert.deepEqual({ link, crossed, gaps }, { link, crossed: [], gaps: 0 });
+    }
+
+    const struck = async () => (await tab.run(readInk)).names.filter((it) => it.isStruck).map((it) => it.label);
+    assert.deepEqual(await struck(), []);
+    await tab.run(press, ["Strike out", "Relay 1"]);
+    assert.deepEqual(await struck(), ["Relay 1"]);
   });
 }
 
@@ -69,7 +86,7 @@ const readKinds = () =>
     .concat(".station .caption", ".area .caption")
     .map((kind) => [kind, [...document.querySelectorAll(kind)].map((node) => node.textContent)]);
 
-test("any hairline is hidden behind the words that it doesn't join, and nowhere else", async (context) => {
+test("any hairline is hidden behind words, and nowhere else", async (context) => {
   const kindsMet = new Set();
   for (let seed = 1; seed <= 6; seed++) {
     const tab = await browser.openTab(Object.values(devices)[seed % 3]);

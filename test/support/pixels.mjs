@@ -8,7 +8,7 @@ export function showOnlyHairline(label) {
   }
 }
 
-// Of the words that the hairline doesn't join, `met` are those in its way and `crossed` are those
+// Of all the words on the sheet, `met` are those in the hairline's way and `crossed` are those
 // that aren't on blank paper. `gaps` counts the points along it, away from those, that have no ink.
 export async function traceHairline(label, png) {
   const bitmap = await createImageBitmap(new Blob([Uint8Array.from(atob(png), (c) => c.charCodeAt(0))]));
@@ -27,9 +27,7 @@ export async function traceHairline(label, png) {
     return false;
   }
 
-  const ends = label.split(" – ");
   const words = [...document.querySelectorAll("#sheet [role=button] text")]
-    .filter((node) => !ends.includes(node.closest("[role=button]").ariaLabel))
     .map((node) => ({ text: node.textContent, box: node.getBoundingClientRect() }));
 
   const line = document.querySelector(`[aria-label="${label}"] .ink`);

@@ -103,3 +103,40 @@ test("any hairline is hidden behind words, and nowhere else", async (context) =>
 
   assert.equal(kindsMet.size, 9, `Hairlines met only ${[...kindsMet]}.`);
 });
+
+test("whichever of the sample's links takes a relay, no word is crossed and no gap is bare", async (context) => {
+  const tab = await browser.openTab({});
+  context.after(() => tab.close());
+  for (const { label } of (await tab.run(readInk)).lines) {
+    await tab.run(press, [label, putRelay, "Select"]);
+    const links = label.split(" – ").map((end) => `${end} – Relay 1`);
+    for (const { link, crossed, gaps } of await trace(tab, links)) {
+      assert.deepEqual({ link, crossed, gaps }, { link, crossed: [], gaps: 0 });
+    }
+
+    await tab.run(press, ["Undo"]);
+  }
+});
+
+// Pairs of long names side by side, which go from overlapping to well apart.
+function longNames() {
+  const sites = [[0, { name: "Base", role: "center", at: { x: 900, y: 50 } }]], links = [];
+  for (let row = 1; row <= 12; row++) {
+    for (const [id, x] of [[2 * row - 1, 200], [2 * row, 400 + 6 * row]]) {
+      sites.push([id, { name: `Old Mine Upper Adit Vault ${id}`, role: "relay", at: { x, y: 50 * row } }]);
+    }
+    links.push({ low: 2 * row - 1, high: 2 * row });
+  }
+  return { diagram: { sites, areas: [], links }, struck: [] };
+}
+
+test("a hairline shows in even a narrow gap between long names", async (context) => {
+  const tab = await browser.openTab({});
+  context.after(() => tab.close());
+  await tab.run(openFile, longNames());
+  await tab.run(press, ["Select"]);
+  const links = (await tab.run(readInk)).lines.map((line) => line.label);
+  for (const { link, crossed, gaps } of await trace(tab, links)) {
+    assert.deepEqual({ link, crossed, gaps }, { link, crossed: [], gaps: 0 });
+  }
+});

@@ -41,7 +41,7 @@ export async function traceHairline(label, png) {
     met: words.filter(({ box }) => points.some((point) => isNear(point, box, 0))).map(({ text }) => text),
     crossed: words.filter(({ box }) => hasInk(box)).map(({ text }) => text),
     gaps: points
-      .filter((point) => !words.some(({ box }) => isNear(point, box, 4)))
+      .filter((point) => !words.some(({ box }) => isNear(point, box, 2)))
       .filter(({ x, y }) => !hasInk({ left: x - 2, right: x + 2, top: y - 2, bottom: y + 2 })).length,
   };
 }

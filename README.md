@@ -56,8 +56,8 @@ Every change can be undone, and is kept in the browser, even through a crash. Th
 - A name or a link that takes the keyboard's focus comes into view, at the same zoom, and a name stays there as the arrows move it. Of a link that's too long for the frame, that's the nearest stretch that fits. One that's in view already, or is clicked, doesn't move the sheet.
 - A drag makes a link only to a name that's in view under the pointer when it's let go. Anywhere else, such as outside the sheet's frame, it links nothing and leaves any trial link alone. A name that's dragged past the sheet's edge stops there.
 - Nothing new takes a removed thing's place as the selection, the start of a link or what's being dragged, whichever tab adds it. Undoing the removal brings back the thing itself, still selected. A network that replaces another is all new.
-- A hairline passes behind any name or caption that it doesn't join. It comes right up to the words on both sides, where one that ends there stops well short.
-- A link whose names are too close to leave room for it runs from middle to middle, as often happens beside a new relay. With Select or Strike out, a click on its middle half is for the link and not for the names.
+- No hairline is drawn through the words of any name or caption, even its own two. One that passes behind words comes right up to them on both sides, where one that has room to end there stops well short.
+- A link whose names are too close to leave room for it runs from middle to middle, as often happens beside a new relay, and shows in any gap between their words. No name moves to make room, so where the two lines of type touch or overlap, it may be wholly hidden until one is moved. With Select or Strike out, a click on its middle half is for the link and not for the names.
 - A real network has up to about 100 sites, where an edit takes about 0.1 s. Nothing limits the size.
 
 The brief leaves these open, and the page decides them as follows. The owner has confirmed the three answers on what's alphabetical, on every link being ruled out, and on two end-only stations.
@@ -126,7 +126,7 @@ A network that's read from a file or from the browser's storage is refused if it
 
 - **What's marked and said.** Which names and hairlines are marked bold, faded or struck, the areas' figures, the margin's lists, which all clear the headline gives, when the verdict gives one, and what it says as struck out are read back from the page on 120 generated networks, and compared with a plain model (answers.tests, model.tests). The sentences about each part's loss are compared with that model too (report.tests). Other wording, and where things are drawn, are tested by examples.
 - **How it looks.** test/look.mjs opens the sample in Chromium, in light and dark, at a phone's width and with the print styles. It checks the bold, fading, strikes, italics, red, contrast, hairlines and rings, from the styles that the browser works out and not from pixels. It also checks that no word of the sheet or the margin is hidden, cropped or tiny on paper.
-- **Crossings.** test/crossings.mjs looks at the pixels of each hairline in six crowded networks, for blank paper under the words that it doesn't join, and ink everywhere else.
+- **Crossings.** test/crossings.mjs looks at the pixels of hairlines, for blank paper under all words and ink everywhere else. It tries six crowded networks, a relay on each of the sample's links, and long names that are close together.
 - **Where a drag may end.** dropping.tests lets go in and beside each name of scattered networks, by mouse and by finger, zoomed and not.
 - **Following the focus.** frame.tests tabs through generated networks on a zoomed sheet, at a desk and on a phone.
 - **Telling a new thing from a removed one.** Ids are reused, so whatever comes or goes gets a random stamp, which is kept in the browser beside the network (things.stet). Tests replace each kind of thing from a second tab, whether or not the first hears it. A tab that still runs an earlier version of the page makes no stamps.

@@ -45,7 +45,7 @@ fn relative_width(letter: Char) -> F64 {
 }
 
 // A hairline stops short of the names at its ends. If they're too close to leave room for one, it
-// runs from middle to middle, so that a link is never invisible.
+// runs from middle to middle, and shows in whatever gap their words leave.
 pub fn hairline(from: Label, to: Label) -> Line {
   (dx, dy) = (to.x - from.x, to.y - from.y)
   (start, end) = open_stretch(from, to) else (0.0, 1.0)
@@ -78,12 +78,6 @@ pub fn Line.rises(self) -> Bool { (@x2 > @x1) != (@y2 > @y1) }
 fn Label.exit(self, dx: F64, dy: F64) -> F64 {
   height = if dy < 0.0 { @above } else { @below }
   min(@half_width / max(dx.abs(), @half_width), height / max(dy.abs(), height))
-}
-
-// Whether it overlaps the box that has these two labels' middles for corners.
-pub fn Label.reaches_between(self, a: Label, b: Label) -> Bool {
-  min(a.x, b.x) - @half_width <= @x <= max(a.x, b.x) + @half_width
-    and min(a.y, b.y) - @below <= @y <= max(a.y, b.y) + @above
 }
 
 pub fn Label.middle(self) -> Point {

@@ -77,14 +77,7 @@ view Drawing() {
     aria-label="Diagram"
     class="with-{tools.tool.name}"
   >
-    <filter
-      id="paper"
-      x="-3%"
-      y="-4%"
-      width="106%"
-      height="108%"
-      color-interpolation-filters="sRGB"
-    >
+    <filter id="paper" x="0" y="-4%" width="100%" height="108%" color-interpolation-filters="sRGB">
       <feFlood class="paper"/>
     </filter>
     <UnfinishedLink/>
@@ -92,15 +85,11 @@ view Drawing() {
       <Ring label={@labels[link.low]}/>
       <Ring label={@labels[link.high]}/>
     }
-    for link in @links.filter(it => not is_cramped(it)) key link {
+    // The cramped ones come last, so that they take the clicks where they cross another.
+    for link in @links.filter(it => not is_cramped(it)) + @cramped key link {
       <Hairline link={link}/>
     }
-    <Clearings behind={@all_labels}/>
-    // These would vanish behind their own names, so they go over those, and behind only the others.
-    for link in @cramped key link {
-      <Hairline link={link}/>
-      <Clearings behind={names_beside(link)}/>
-    }
+    <Clearings/>
     for id, area in state.diagram.areas key id {
       <AreaName id={id} area={area}/>
     }
@@ -115,19 +104,11 @@ view Drawing() {
 
 fn is_cramped(link: Link) -> Bool { not has_room(@labels[link.low], @labels[link.high]) }
 
-fn names_beside(link: Link) -> List<(Thing, Label)> {
-  (from, to) = (@labels[link.low], @labels[link.high])
-  @all_labels.filter(((thing, label)) => {
-    label.reaches_between(from, to) and not (thing is :site(id) and link.touches(id))
-  })
-}
-
-// Blank paper, to hide the hairlines that pass behind these names. The filter fills the box of a
-// copy of the words, so a hairline comes right up to them, where one that ends there stops well
-// short.
-view Clearings(behind: [(Thing, Label)]) {
+// Blank paper, to hide the hairlines that pass behind words. The filter fills the box of a copy of
+// the words, and is no wider, so a hairline shows in any gap beside them.
+view Clearings() {
   <g class="clearings" aria-hidden="true">
-    for (thing, label) in behind key thing {
+    for (thing, label) in @all_labels key thing {
       <g transform="translate({label.x} {label.y})">
         <use href="#name-{key_of(thing)}" filter="url(#paper)"/>
         <use href="#caption-{key_of(thing)}" filter="url(#paper)"/>

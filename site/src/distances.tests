@@ -1,7 +1,15 @@
 // A name beside the sheet's edge is drawn further in than its saved place. Distances go by where
 // it's drawn.
-import test_tabs { BrowserTab, css }
+import json
+import random
+import test_tabs { BrowserTab, css, open_tab }
+import ./diagram { AreaId, Point }
+import ./helpers { random_network }
+import ./links { SiteId }
+import ./model
+import ./network { Network }
 import ./steps { drag_name, drawn_at, name, open_on_laptop, suggested, text_of }
+import ./suggestions { suggest }
 
 with test_tabs
 
@@ -35,4 +43,105 @@ test "a link to a long name that's at the edge is suggested by its length as dra
       == ["Pumice Flat – Ash Creek", "Raven Crag – {inlet}", "Windy Gap – Ash Creek"]
     tab.reload()
   }
+}
+
+// Opens a network whose names are long, and mostly saved against an edge or in a corner.
+fn open_against_edges(seed: Int) -> (BrowserTab, Network) {
+  var rng = random.new(seed), network = random_network(seed)
+  places = List.filled_by(12, _ => Point {
+    x: [0, 1000, rng.below(1001)][rng.below(3)],
+    y: [0, 700, rng.below(701), rng.below(701)][rng.below(4)],
+  })
+
+  for n in 0..10 {
+    network.apply(:rename_site(SiteId(n), "Site {n}{" of many".repeat(rng.below(3))}"))
+    network.apply(:move_site(SiteId(n), places[n]))
+  }
+
+  for n in 0..2 {
+    network.apply(:rename_area(AreaId(n), "Area {n} of the long valley"))
+    network.apply(:move_area(AreaId(n), places[10 + n]))
+  }
+
+  tab = open_tab("/", browser: "seed {seed}")
+  tab.store(:unsent, "network", json.encode(network))
+  (tab, network)
+}
+
+fn seen(tab: BrowserTab, label: Str) -> Point {
+  (x, y) = drawn_at(tab, label)
+  Point { x: x.to_int_clamped(0, 1000), y: y.to_int_clamped(0, 700) }
+}
+
+fn saved_network(tab: BrowserTab) -> Network {
+  json.try_decode<Network>(tab.stored(:unsent, "network") else "") else panic("nothing is saved")
+}
+
+test "a relay is put halfway between the middles that show, wherever its ends are saved" {
+  set_time_limit(120s)
+  (tab, network) = open_against_edges(each(0..4))
+  diagram = network.diagram
+  for link in diagram.links.keys().filter(it => not network.struck.has(:link(it)))[..4] {
+    (a, b) = (seen(tab, diagram.sites[link.low].name), seen(tab, diagram.sites[link.high].name))
+    tab.press_in(name(model.name(diagram, :link(link))), "enter")
+    tab.press_in("Put a relay on it", "enter")
+    at = saved_network(tab).diagram.sites[SiteId(10)].at
+    expect (at.x * 2 - a.x - b.x).abs() <= 1 and (at.y * 2 - a.y - b.y).abs() <= 1
+    tab.press_in("Undo", "enter")
+  }
+}
+
+test "suggestions that help as much are in order of the lengths that show" {
+  set_time_limit(120s)
+  var compared = 0
+  for seed in 0..12 {
+    (tab, network) = open_against_edges(seed)
+    diagram = network.diagram
+    places = Map.of(diagram.sites.keys(), id => (id, seen(tab, diagram.sites[id].name)))
+    expected = suggest(diagram).allowed.map(it => {
+      (a, b) = (places[it.link.low], places[it.link.high])
+      length = (a.x - b.x).pow(2) + (a.y - b.y).pow(2)
+      (-it.revived, -it.cured, length, model.name(diagram, :link(it.link)))
+    })
+
+    tab.click("Suggestions")
+    while tab.is_visible("Show more") { tab.press_in("Show more", "enter") }
+    expect suggested(tab) == expected.sorted().map(it => it.3)
+    compared += expected.size
+  }
+
+  expect compared >= 60
+}
+
+test "a station that's put anywhere gets the same place and area on two sheets that look alike" {
+  set_time_limit(120s)
+  (tab, network) = open_against_edges(each(0..12))
+  var twin = copy network
+  for id, site in network.diagram.sites { twin.apply(:move_site(id, seen(tab, site.name))) }
+  for id, area in network.diagram.areas { twin.apply(:move_area(id, seen(tab, area.name))) }
+  stations = [network, twin].map(sheet => {
+    tab.store(:unsent, "network", json.encode(sheet))
+    for control in ["+ Station", "Put it anywhere"] { tab.press_in(control, "enter") }
+    saved_network(tab).diagram.sites[SiteId(10)]
+  })
+
+  expect stations[0] == stations[1]
+}
+
+test "a new station joins the area whose name it's beside, though that's saved far off" {
+  tab = open_on_laptop()
+  rename_and_drag(tab, "Cinder Caldera", "Cinder Caldera and Upper Rim", 1030.0, 690.0)
+  (x, y) = drawn_at(tab, "Cinder Caldera and Upper Rim")
+  tab.click("+ Station")
+  steps.click_at(tab, x, y - 40.0)
+  expect text_of(tab, ".selected .caption") == "Cinder Caldera and Upper Rim"
+}
+
+test "a relay between two short names at the edge is kept inside the sheet" {
+  tab = open_on_laptop()
+  rename_and_drag(tab, "Sawmill", "S", -30.0, 330.0)
+  rename_and_drag(tab, "Ferry Hill", "F", -30.0, 490.0)
+  tab.press_in(name("S – F"), "enter")
+  tab.click("Put a relay on it")
+  expect drawn_at(tab, "S").0 < 20.0 and drawn_at(tab, "Relay 1") == (42.0, 410.0)
 }

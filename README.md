@@ -45,6 +45,7 @@ Every change can be undone, and is kept in the browser, even through a crash. Th
   - Three show at first, "Show more" adds ten, and closing them goes back to three.
 - When a suggestion is ruled out or a ruling is allowed, the keyboard's focus goes to the entry that takes its place.
 - At a desk, the headline stays put while the rest of the margin scrolls. At 1366 by 768, the sample's margin has room for both parts of a verdict, three suggestions and a struck relay.
+- Distances go by the middles of the names where they're drawn, to the nearest unit of the sheet, which is 1000 by 700. That's so for "halfway", "shortest as drawn", a new station's nearest area and "Put it anywhere". A name beside an edge, even a new relay's, is drawn far enough in to keep it inside the sheet.
 - The trial link's two names are ringed, so that even a short one is easy to find, on paper too.
 - The headline gives the plain all clear only if the links that are already built earn it. If it needs the trial link, it begins "Once the trial link is built". Under either, the page says that it supposes the center keeps working.
 - The headline names up to three weak relays, in the order of their list, and counts four or more.
@@ -106,7 +107,7 @@ These hold for every network. They're about the functions that work out the answ
 **A relay on a link** (diagram.stet, additions.stet, harms.stet)
 
 - The relay is linked to that link's two ends and to nothing else, and the old link is gone.
-- It's halfway between the places that are saved for the two ends. That it looks halfway isn't proved: a name at the sheet's edge is drawn further in than its saved place.
+- Its place is halfway between the middles that are given for its two ends. That those are where the names are drawn is only tested.
 - A link takes a relay exactly when it's built and isn't struck out.
 - Asking for one never changes what's struck out. It cuts no site off and connects none, then or whichever other parts fail.
 
@@ -131,6 +132,7 @@ A network that's read from a file or from the browser's storage is refused if it
 - **Following the focus.** frame.tests tabs through generated networks on a zoomed sheet, at a desk and on a phone.
 - **Telling a new thing from a removed one.** Ids are reused, so whatever comes or goes gets a random stamp, which is kept in the browser beside the network (things.stet). Tests replace each kind of thing from a second tab, whether or not the first hears it. A tab that still runs an earlier version of the page makes no stamps.
 - **The suggestions' order,** which of them show, that none is repeated, and how many more are ruled out. They're compared with trying every link in turn on generated networks.
+- **Distances as drawn.** distances.tests reads the names' places back from generated networks that are pushed against the edges, and checks a relay's place, the suggestions' order and a new station's place and area by them.
 - **The margin's fit.** app.tests measures it at 1366 by 768, in the fonts of the machine that it runs on.
 - **The controls:** which edit each click, drag, touch or key makes, and undo, saving, files, an unreadable save's text and a second tab.
 - **A relay on a link:** its name, that it's selected, and that losing it is like losing the old link. That one Undo gives back exactly what was saved is tried on 40 generated networks. That a click reaches both new links and all three names is tried on each of the sample's links (relay_on_link.tests, additions.tests).

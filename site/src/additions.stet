@@ -1,5 +1,6 @@
 // Chooses a name, an area and a place for something that's being added to a diagram.
 import ./diagram { Area, AreaId, Diagram, Edit, Name, Point, Site, sheet_height, sheet_width }
+import ./layout { Middles }
 import ./links { Link, SiteId }
 
 // It takes three arrival times to fix an epicenter.
@@ -13,10 +14,10 @@ pub fn new_relay(diagram: Diagram, id: SiteId, at: Point) -> Edit {
   :add_site(id, Site { name: unused_name(diagram, "Relay"), role: :relay, at })
 }
 
-pub fn relay_on(diagram: Diagram, link: Link, id: SiteId) -> Edit {
-  require diagram.links.has(link) or diagram.trial == link
-  spec a = diagram.sites[link.low].at
-  spec b = diagram.sites[link.high].at
+pub fn relay_on(diagram: Diagram, middles: Middles, link: Link, id: SiteId) -> Edit {
+  require middles.sites.has(link.low) and middles.sites.has(link.high)
+  spec a = middles.sites[link.low]
+  spec b = middles.sites[link.high]
 
   // It's as far from one end as from the other, to the nearest unit.
   claim result is :put_relay_on(target, relay, _, at)
@@ -25,14 +26,14 @@ pub fn relay_on(diagram: Diagram, link: Link, id: SiteId) -> Edit {
     and -1 <= (at.x - a.x) - (b.x - at.x) <= 1
     and -1 <= (at.y - a.y) - (b.y - at.y) <= 1
 
-  (from, to) = (diagram.sites[link.low].at, diagram.sites[link.high].at)
+  (from, to) = (middles.sites[link.low], middles.sites[link.high])
   halfway = Point { x: (from.x + to.x) / 2, y: (from.y + to.y) / 2 }
   :put_relay_on(link, id, unused_name(diagram, "Relay"), halfway)
 }
 
 // A station joins the nearest area. If there's none, it starts one.
-pub fn new_station(diagram: Diagram, id: SiteId, at: Point) -> List<Edit> {
-  area = nearest_area(diagram, at) else diagram.unused_area_id()
+pub fn new_station(diagram: Diagram, middles: Middles, id: SiteId, at: Point) -> List<Edit> {
+  area = nearest_area(diagram, middles, at) else diagram.unused_area_id()
   station =
     Edit.add_site(id, Site { name: unused_name(diagram, "Station"), role: :station(area), at })
   if diagram.areas.has(area) { return [station] }
@@ -41,10 +42,10 @@ pub fn new_station(diagram: Diagram, id: SiteId, at: Point) -> List<Edit> {
 }
 
 // An area is as near as its name or the nearest of its stations.
-fn nearest_area(diagram: Diagram, at: Point) -> AreaId? {
-  var places = diagram.areas.map((id, area) => (id, area.at))
-  for _, site in diagram.sites {
-    if site.role is :station(id) { places.push((id, site.at)) }
+fn nearest_area(diagram: Diagram, middles: Middles, at: Point) -> AreaId? {
+  var places = middles.areas.map((id, middle) => (id, middle))
+  for id, site in diagram.sites {
+    if site.role is :station(area) { places.push((area, middles.sites[id])) }
   }
 
   places.min_by(((_, place)) => place.squared_distance(at)).map(((id, _)) => id)
@@ -58,8 +59,8 @@ fn unused_name(diagram: Diagram, kind: Str) -> Name {
 }
 
 // The point that's farthest from any name, for someone who can't point at one.
-pub fn emptiest_point(diagram: Diagram) -> Point {
-  taken = diagram.sites.map((_, site) => site.at) + diagram.areas.map((_, area) => area.at)
+pub fn emptiest_point(middles: Middles) -> Point {
+  taken = middles.sites.values() + middles.areas.values()
   var best = Point { x: 0, y: 0 }, most_room = -1
   for x in 100..sheet_width - 50 by 50 {
     for y in 100..sheet_height - 50 by 50 {

@@ -1,6 +1,7 @@
 // Small networks for generated tests.
 import random
 import ./diagram { Area, AreaId, Diagram, Point, Role, Site }
+import ./layout { Middles }
 import ./links { Link, SiteId }
 import ./model
 import ./network { Network }
@@ -68,4 +69,12 @@ pub fn random_network(seed: Int) -> Network {
   }
 
   network
+}
+
+// For tests that draw nothing, each name is taken to be just where it's saved.
+pub fn as_saved(diagram: Diagram) -> Middles {
+  Middles {
+    sites: Map.of(diagram.sites.keys(), id => (id, diagram.sites[id].at)),
+    areas: Map.of(diagram.areas.keys(), id => (id, diagram.areas[id].at)),
+  }
 }

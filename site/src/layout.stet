@@ -1,9 +1,14 @@
 // Where names and hairlines go on the sheet, in the sheet's own units.
-import ./diagram { Point, sheet_height, sheet_width }
+import ./diagram { AreaId, Point, sheet_height, sheet_width }
+import ./links { SiteId }
 
 // The white space that a name keeps round itself. (x, y) is the middle of the name.
 pub data Label { x: F64, y: F64, half_width: F64, above: F64, below: F64 }
 pub data Line { x1: F64, y1: F64, x2: F64, y2: F64 }
+
+// Where the middle of each name is drawn. Distances are measured between these, since beside an
+// edge they aren't the places that are saved.
+pub data Middles { sites: Map<SiteId, Point>, areas: Map<AreaId, Point> }
 
 // Widths are estimated, and not measured, so that hairlines stay still when a name turns bold.
 pub table Lettering | letter_width: F64 {

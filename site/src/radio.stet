@@ -1,4 +1,5 @@
 // The notes on the spare radio: where it's being tried, and whether that helps.
+import ./labels
 import ./links { Link }
 import ./report
 import ./rows
@@ -87,7 +88,7 @@ view Suggestions() {
     <p class="detail">"These suppose that nothing is struck out."</p>
   }
   <ul id="suggestions">
-    for at, suggestion in best(state.diagram, @all, @shown) {
+    for at, suggestion in best(state.diagram, labels.middles, @all, @shown) {
       name = link_name(state.diagram, suggestion.link)
       <li tabindex="-1">
         <span><span class="link-name">{name}</span> <small>{report.gain(suggestion)}</small></span>

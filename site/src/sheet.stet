@@ -1,7 +1,8 @@
 // Draws the diagram, with nothing but names, hairlines and white space.
 import ./diagram { Area, AreaId, Point, Role, Site, sheet_height, sheet_width }
 import ./frame { Frame }
-import ./layout { Label, Lettering, hairline, has_room, nearest_point }
+import ./labels { area_label, caption_of, site_label, tally_of }
+import ./layout { Label, hairline, has_room, nearest_point }
 import ./links { Link, Route, SiteId }
 import ./pointer
 import ./state
@@ -9,8 +10,13 @@ import ./things { Thing }
 import ./tools
 import ./wording
 
-live labels = Map.of(state.diagram.sites.keys(), id => (id, site_label(id)))
-live area_labels = Map.of(state.diagram.areas.keys(), id => (id, area_label(id)))
+live labels = Map.of(state.diagram.sites.keys(), id => {
+  (id, site_label(id, pointer.shown_at(:site(id), state.diagram.sites[id].at)))
+})
+
+live area_labels = Map.of(state.diagram.areas.keys(), id => {
+  (id, area_label(id, pointer.shown_at(:area(id), state.diagram.areas[id].at)))
+})
 
 live all_labels = @area_labels.map((id, label) => (Thing.area(id), label))
   + @labels.map((id, label) => (Thing.site(id), label))
@@ -20,34 +26,6 @@ live route: Route = if tools.selection is some(:site(id)) {
   state.coverage.routes.get(id) else []
 } else {
   []
-}
-
-fn site_label(id: SiteId) -> Label {
-  site = state.diagram.sites[id]
-  lettering: Lettering = if site.role == :center { :capitals } else { :plain }
-  Label(pointer.shown_at(:site(id), site.at), site.name, lettering, caption_of(id, site))
-}
-
-// What's written in small type under a site's name.
-fn caption_of(id: SiteId, site: Site) -> Text {
-  is_weak_alone = state.weak_points.alone.any(weakness => weakness.part == :site(id))
-  match site.role {
-    :center => "recording center"
-    :station(area) if state.diagram.end_only.has(id) => "{state.diagram.areas[area].name}, end only"
-    :station(area) => state.diagram.areas[area].name
-    :relay if state.weak_points.relays.has(id) and not is_weak_alone => "if it fails too"
-    :relay => ""
-  }
-}
-
-fn area_label(id: AreaId) -> Label {
-  area = state.diagram.areas[id]
-  at = pointer.shown_at(:area(id), area.at)
-  Label(at, area.name, :capitals, tally_of(id), caption_lettering: :tally)
-}
-
-fn tally_of(id: AreaId) -> Text {
-  wording.tally(state.coverage.reporting[id], state.diagram.areas[id].needed)
 }
 
 // The frame takes the pointer while it's panned, so moves are heard from outside it.

@@ -3,6 +3,7 @@ import locale
 import ./coverage { Coverage, is_short }
 import ./diagram { AreaId, Diagram }
 import ./edit_rules { is_new }
+import ./layout { Middles }
 import ./links { Link, SiteId }
 import ./remedy { Remedy }
 import ./weakness { Weakness, find_weaknesses, is_weakness }
@@ -162,17 +163,22 @@ fn new_links_from(diagram: Diagram, low: SiteId) -> List<Link> {
 }
 
 // The best few, in order. Of two that help as much, the shorter wins, and then the first by name.
-pub fn best(diagram: Diagram, suggestions: [Suggestion], most: Size) -> List<Suggestion> {
+pub fn best(
+  diagram: Diagram,
+  middles: Middles,
+  suggestions: [Suggestion],
+  most: Size,
+) -> List<Suggestion> {
   count = min(most, suggestions.size)
-  worst_rank = suggestions.map(it => rank(diagram, it)).sorted()[..count].last() else return []
+  worst_rank = suggestions.map(it => rank(middles, it)).sorted()[..count].last() else return []
 
   // There can be thousands, and names are slow to compare, so the rest are dropped first.
-  var leading = suggestions.filter(it => rank(diagram, it) <= worst_rank)
+  var leading = suggestions.filter(it => rank(middles, it) <= worst_rank)
   locale.sort_by(edit leading, it => link_name(diagram, it.link))
-  leading.sorted_by(it => rank(diagram, it))[..count]
+  leading.sorted_by(it => rank(middles, it))[..count]
 }
 
-fn rank(diagram: Diagram, suggestion: Suggestion) -> (Int, Int, Int) {
-  (from, to) = (diagram.sites[suggestion.link.low], diagram.sites[suggestion.link.high])
-  (-suggestion.revived, -suggestion.cured, from.at.squared_distance(to.at))
+fn rank(middles: Middles, suggestion: Suggestion) -> (Int, Int, Int) {
+  (from, to) = (middles.sites[suggestion.link.low], middles.sites[suggestion.link.high])
+  (-suggestion.revived, -suggestion.cured, from.squared_distance(to))
 }

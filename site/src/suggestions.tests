@@ -1,5 +1,5 @@
 import messages
-import ./helpers { SiteNumber, SmallQuota, random_network, small_diagram }
+import ./helpers { SiteNumber, SmallQuota, as_saved, random_network, small_diagram }
 import ./model
 import ./sample { sample }
 import ./trial { Verdict }
@@ -9,7 +9,7 @@ with Intl = messages.English {}
 // Returns how many links would have helped, but are ruled out.
 fn compare_with_trying_each_link(drawn: Diagram) -> Int {
   found = suggest(drawn)
-  suggested = best(drawn, found.allowed, 45)
+  suggested = best(drawn, as_saved(drawn), found.allowed, 45)
   var diagram = copy drawn, ruled_out = 0
   for id in drawn.ruled_out_sites { diagram.apply(:set_takes_radio(id, true)) }
   for pair in drawn.ruled_out_pairs { diagram.apply(:allow_pair(pair)) }
@@ -73,7 +73,9 @@ test "no link is suggested that would need an end-only station to pass data on" 
 test "the best few are the start of the whole order, even if that cuts through a tie" {
   diagram = sample().diagram
   allowed = suggest(diagram).allowed
-  whole = best(diagram, allowed, 200)
+  whole = best(diagram, as_saved(diagram), allowed, 200)
   expect whole.size == 105
-  for most in 0..=105 { expect best(diagram, allowed, most) == whole[..most] }
+  for most in 0..=105 {
+    expect best(diagram, as_saved(diagram), allowed, most) == whole[..most]
+  }
 }

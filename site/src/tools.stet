@@ -3,6 +3,7 @@ import browser
 import widgets/toasts
 import ./additions
 import ./diagram { AreaId, Edit, Point }
+import ./labels
 import ./links { Link, SiteId }
 import ./network { Part, can_fail }
 import ./state
@@ -67,14 +68,14 @@ pub fn click(thing: Thing) {
 
 pub fn click_emptiest_point() {
   state.catch_up()
-  click_white_space(additions.emptiest_point(state.diagram))
+  click_white_space(additions.emptiest_point(labels.middles))
 }
 
 pub fn click_white_space(at: Point) {
   state.catch_up()  // Another tab may have taken the id that looks unused here.
   (site, area) = (state.diagram.unused_site_id(), state.diagram.unused_area_id())
   match @tool {
-    :station => add(:site(site), additions.new_station(state.diagram, site, at))
+    :station => add(:site(site), additions.new_station(state.diagram, labels.middles, site, at))
     :relay => add(:site(site), [additions.new_relay(state.diagram, site, at)])
     :area => add(:area(area), [additions.new_area(state.diagram, area, at)])
     else => let_go()
@@ -85,7 +86,7 @@ pub fn put_relay_on(link: Link) {
   // Another tab may have removed the link, moved an end, or taken the next id or name.
   if not state.catch_up_on([:link(link)]) { return }
   site = state.diagram.unused_site_id()
-  add(:site(site), [additions.relay_on(state.diagram, link, site)])
+  add(:site(site), [additions.relay_on(state.diagram, labels.middles, link, site)])
 }
 
 // If the edits are refused, what was selected stays so.

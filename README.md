@@ -73,6 +73,19 @@ The brief leaves these open, and the page decides them as follows. The owner has
 - **What of a second tab?** Tabs share one network, and each change is made to the newest that's saved. If two set the same name, number or place, the later wins. The browser has no lock, so of two changes within a few milliseconds, one may be lost. The owner accepts that limit. A tab that still runs a version from before the marks doesn't know them, and drops them if it saves.
 - **Are there limits?** A name has up to 28 characters, and an area needs 1 to 99 stations. Undo goes back 200 steps, and starts afresh after a reload or a change in another tab.
 
+The owner has also accepted these, which reviews asked about.
+
+- A link that took a relay can be suggested again, until it's ruled out.
+- A new relay can land on another name, and one link can lie on another and take its clicks.
+- While something is struck out, the headline counts the trial link without saying so. The verdict says it.
+- "Take it away" removes the newest trial link, even one that this tab never showed. "Save to a file" saves the network that this tab shows.
+- After a tap on the sheet adds something, its name has to be tapped before it can be typed over.
+- "Start a blank sheet" replaces an unreadable save without asking, and Undo then gives the sample.
+- Delete and Backspace remove the selection wherever the focus is, except in a field. Each press of an arrow is a step to undo.
+- Two sites can share a name.
+- In high contrast colors, only a tint and the hint show which tool is in hand.
+- With Suggestions open among 100 sites, each letter of a name takes 0.2 to 0.3 s, and over a second in one long chain.
+
 ## What's proved
 
 These hold for every network. They're about the functions that work out the answers and make the edits, whose files are in site/src. The proofs don't cover what the page passes to those functions or shows of their answers, the order of a list or repeats in it, or that a call ends without a panic.

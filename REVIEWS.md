@@ -1,5 +1,7 @@
 # Reviews
 
+The four bugs below are fixed, and the owner has settled every question. The first review's questions 1 and 2 changed the page, and the rest stay as described. README.md has the rules as they are now.
+
 ## 2027-01-08, of ff5bec9 ("Put a relay on a link")
 
 Two bugs were found, both in the new button. No count, bold name, all clear or suggestion was wrong.

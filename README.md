@@ -81,7 +81,7 @@ The owner has also accepted these, which reviews asked about.
 - "Take it away" removes the newest trial link, even one that this tab never showed. "Save to a file" saves the network that this tab shows.
 - After a tap on the sheet adds something, its name has to be tapped before it can be typed over.
 - "Start a blank sheet" replaces an unreadable save without asking, and Undo then gives the sample.
-- Delete and Backspace remove the selection wherever the focus is, except in a field. Each press of an arrow is a step to undo.
+- Delete and Backspace remove the selection even while the focus is on another name or a button. Each press of an arrow is a step to undo.
 - Two sites can share a name.
 - In high contrast colors, only a tint and the hint show which tool is in hand.
 - With Suggestions open among 100 sites, each letter of a name takes 0.2 to 0.3 s, and over a second in one long chain.

@@ -1,5 +1,5 @@
 import ./diagram { Refusal }
-import ./helpers { as_saved, random_network }
+import ./small_networks { as_saved, random_network }
 import ./model
 import ./network { Part }
 import ./sample { link_named, sample, site_named }

@@ -3,10 +3,10 @@
 import json
 import test_tabs { BrowserTab, css, open_tab }
 import ./diagram { Diagram }
-import ./helpers { random_network }
+import ./small_networks { random_network }
 import ./model
 import ./network { Part }
-import ./steps { text_of }
+import ./page_helpers { name, text_of }
 import ./wording { listed }
 
 with test_tabs
@@ -23,7 +23,7 @@ fn on_generated_networks<E>(check: fn(BrowserTab, Diagram, [Part]) fails E) {
 }
 
 fn classes(tab: BrowserTab, label: Str) -> List<Text> {
-  attribute = tab.attribute(steps.name(label), "class") else panic("{label} has no class")
+  attribute = tab.attribute(name(label), "class") else panic("{label} has no class")
   attribute.words().list().map(word => "{word}")
 }
 
@@ -63,7 +63,7 @@ test "each name is bold, faded or struck exactly when it should be" {
       }
 
       spoken = [("struck", "struck out"), ("faded", "cut off"), ("weak", "weak relay")]
-      expect tab.attribute(steps.name(site.name), "aria-description")
+      expect tab.attribute(name(site.name), "aria-description")
         == (spoken.first_where(((look, _)) => drawn.has(look))?.1 else "working")
     }
   })
@@ -202,7 +202,7 @@ fn strike_what_the_trial_link_bypasses(
   }) else return []
 
   tab.click(css(".strike-tool"))
-  tab.press_in(steps.name(model.name(diagram, part)), "enter")
+  tab.press_in(name(model.name(diagram, part)), "enter")
   [part]
 }
 

@@ -1,5 +1,5 @@
 import test_tabs { BoundingBox, BrowserTab, css, open_tab }
-import ./steps
+import ./page_helpers { name, showing }
 
 with test_tabs
 
@@ -22,7 +22,7 @@ test "the margin says what the weak relay's loss would do" {
 
 test "striking out the weak relay fades what's behind it, and restoring brings all of it back" {
   tab = open_tab("/")
-  before = steps.showing(tab)
+  before = showing(tab)
   tab.click("Strike out Sawmill")
   expect tab.texts(css(".struck .name")) == ["Sawmill"]
   expect tab.texts(css(".station.faded .name"))
@@ -33,16 +33,16 @@ test "striking out the weak relay fades what's behind it, and restoring brings a
   expect tab.texts(css(".headline")) == ["Too few stations are reporting from Cinder Caldera."]
 
   tab.click("Restore Sawmill")
-  expect steps.showing(tab) == before and tab.count(css(".faded")) == 0
+  expect showing(tab) == before and tab.count(css(".faded")) == 0
 }
 
 test "on a phone, the page fits and the weak relay is in view and large enough to tap" {
   tab = test_tabs.open_blank_tab()
   tab.resize(390, 800)
   tab.visit("/")
-  sawmill = tab.bounding_box(steps.name("Sawmill"))
+  sawmill = tab.bounding_box(name("Sawmill"))
   expect sawmill.width > 44.0 and 0.0 < sawmill.x < 390.0 - sawmill.width
-  tab.tap(steps.name("Sawmill"))
+  tab.tap(name("Sawmill"))
   expect tab.value("Name") == "Sawmill" and not tab.overflows_horizontally(css("html"))
 }
 

@@ -1,12 +1,12 @@
 import test_tabs { css, open_tab }
-import ./steps { bold, strike, text_of }
+import ./page_helpers { bold, name, strike_out, text_of }
 
 with test_tabs
 
 test "each area names its silent stations, whether or not it's short" {
   tab = open_tab("/")
-  strike(tab, "Sawmill")
-  strike(tab, "Eagle Nest")
+  strike_out(tab, "Sawmill")
+  strike_out(tab, "Eagle Nest")
   expect text_of(tab, "#areas .short .area-name") == "Cinder Caldera"
   expect tab.texts(css("#areas .detail")) == [
     "1 of 5 reporting. Silent: Fumarole, Obsidian, North Rim and Pumice Flat.",
@@ -36,7 +36,7 @@ test "an area needs at least one station" {
 
 test "a relay that two areas depend on is listed once, with both" {
   tab = open_tab("/")
-  tab.click(steps.name("Ferry Hill – Boathouse"))
+  tab.click(name("Ferry Hill – Boathouse"))
   tab.click("Remove")
   expect text_of(tab, ".headline")
     == "Losing Sawmill would leave Cinder Caldera and Mirror Lake with too few stations."
@@ -50,10 +50,10 @@ test "a relay that two areas depend on is listed once, with both" {
 
 test "what a relay's loss alone would do doesn't depend on what's struck out" {
   tab = open_tab("/")
-  strike(tab, "Ash Creek")
+  strike_out(tab, "Ash Creek")
   expect text_of(tab, "#weak-relays .detail")
     == "Its loss alone leaves Cinder Caldera with 1 of the 3 it needs."
-  strike(tab, "Sawmill")
+  strike_out(tab, "Sawmill")
   expect text_of(tab, ".area.short .caption") == "none reporting, needs 3"
 }
 

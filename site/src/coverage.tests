@@ -1,4 +1,4 @@
-import ./helpers { SiteNumber, SmallQuota, small_diagram }
+import ./small_networks { SiteNumber, SmallQuota, small_diagram }
 
 test "a station with three paths counts once" {
   diagram = small_diagram([(0, 1), (0, 2), (6, 0), (6, 1), (6, 2)], 2)

@@ -4,11 +4,11 @@ import json
 import random
 import test_tabs { BrowserTab, css, open_tab }
 import ./diagram { AreaId, Point }
-import ./helpers { random_network }
+import ./small_networks { random_network }
 import ./links { SiteId }
 import ./model
 import ./network { Network }
-import ./steps { drag_name, drawn_at, name, open_on_laptop, suggested, text_of }
+import ./page_helpers { click_at, drag_name, drawn_at, name, open_on_laptop, suggested, text_of }
 import ./suggestions { suggest }
 
 with test_tabs
@@ -133,7 +133,7 @@ test "a new station joins the area whose name it's beside, though that's saved f
   rename_and_drag(tab, "Cinder Caldera", "Cinder Caldera and Upper Rim", 1030.0, 690.0)
   (x, y) = drawn_at(tab, "Cinder Caldera and Upper Rim")
   tab.click("+ Station")
-  steps.click_at(tab, x, y - 40.0)
+  click_at(tab, x, y - 40.0)
   expect text_of(tab, ".selected .caption") == "Cinder Caldera and Upper Rim"
 }
 

@@ -2,7 +2,7 @@
 import test_tabs { BrowserTab, css, wait }
 import ./model
 import ./sample { sample }
-import ./steps { bold, name, open_on_laptop, text_of }
+import ./page_helpers { bold, name, open_on_laptop, text_of }
 
 with test_tabs
 

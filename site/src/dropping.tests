@@ -3,10 +3,10 @@ import json
 import random
 import test_tabs { BoundingBox, BrowserTab, css, wait }
 import ./diagram { Point }
-import ./helpers { small_diagram }
+import ./small_networks { small_diagram }
 import ./links { SiteId }
 import ./network { Network }
-import ./steps { bold, drag_name, drawn_at, name, open_on_laptop, open_on_phone, text_of }
+import ./page_helpers { bold, drag_name, drawn_at, name, open_on_laptop, open_on_phone, text_of }
 
 with test_tabs
 

@@ -1,5 +1,5 @@
 import test_tabs { BrowserTab, open_tab }
-import ./steps { bold, draw, faded, text_of }
+import ./page_helpers { bold, draw, faded, name, text_of }
 
 with test_tabs
 
@@ -134,7 +134,7 @@ test "a name can have 28 characters, and an area can need 99 stations but no mor
 test "a link that's half drawn isn't carried over to another network" {
   tab = open_tab("/")
   tab.click("Link")
-  tab.press_in(steps.name("High Camp"), "enter")
+  tab.press_in(name("High Camp"), "enter")
   expect text_of(tab, ".link-start .name") == "High Camp"
   open_text(tab, saved_file)
   expect text_of(tab, ".link-start .name") == ""

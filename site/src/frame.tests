@@ -1,8 +1,8 @@
 // What a zoomed sheet shows in its frame, as the focus moves.
 import json
 import test_tabs { BoundingBox, BrowserTab, css, open_tab, wait }
-import ./helpers { random_network }
-import ./steps { name }
+import ./small_networks { random_network }
+import ./page_helpers { click_at, name }
 
 with test_tabs
 
@@ -93,7 +93,7 @@ test "a click or a tap on something that's only partly in view doesn't move the 
   before = sheet_box(tab)
   expect not is_inside(tab.bounding_box(name(label)), frame_box(tab))
   if each("click", "tap") == "click" {
-    steps.click_at(tab, x, y)
+    click_at(tab, x, y)
   } else {
     tab.finger_down(css("#sheet"), x, y)
     tab.finger_up()

@@ -1,5 +1,7 @@
 import test_tabs { css, open_tab }
-import ./steps { bold, draw, faded, name, strike, suggested, text_of, toggle }
+import ./page_helpers {
+  FieldExit, bold, draw, faded, leave_field, name, strike_out, suggested, text_of, toggle,
+}
 
 with test_tabs
 
@@ -23,7 +25,7 @@ test "a station's route is spelled out and darkened, and goes round a failure" {
 
 test "what a relay or a link would silence allows for what's struck out already" {
   tab = open_tab("/")
-  steps.strike(tab, "Eagle Nest")
+  strike_out(tab, "Eagle Nest")
   tab.click("Select")
   tab.click(name("Quarry"))
   expect text_of(tab, ".about") == "Losing it would silence Sag Pond and Old Mine."
@@ -78,7 +80,7 @@ test "a link can be removed, but not an area that has stations" {
 
 test "the trial link can be removed like any other, and the rest stay" {
   tab = open_tab("/")
-  steps.draw(tab, "Trial link", "Windy Gap", "Signal Peak")
+  draw(tab, "Trial link", "Windy Gap", "Signal Peak")
   tab.click("Select")
   tab.click(name("Windy Gap – Signal Peak"))
   tab.click("Remove")
@@ -116,11 +118,11 @@ test "a field that's left blank keeps the name it began with, whatever was typed
   thing = each("Observatory", "Quarry", "Inlet", "Mirror Lake")
   tab = open_tab("/")
   before = text_of(tab, "#sheet .name")
-  for exit in steps.FieldExit.all {
+  for exit in FieldExit.all {
     for blank in ["", " "] {
       tab.press_in(name(thing), "enter")
       for typed in ["Tarn", blank] { tab.type("Name", typed) }
-      steps.leave_field(tab, exit)
+      leave_field(tab, exit)
       expect text_of(tab, "#sheet .name") == before
     }
   }
@@ -154,7 +156,7 @@ test "a trial link to a station that's end only carries just that station's data
   expect text_of(tab, "#search").starts_with("90 links would help.")
   expect suggested(tab)
     == ["Raven Crag – Inlet", "Windy Gap – Ash Creek", "Windy Gap – Signal Peak"]
-  strike(tab, "Sawmill")
+  strike_out(tab, "Sawmill")
   expect tab.texts(css("#areas .detail"))[0]
     == "2 of 5 reporting. Silent: Fumarole, Obsidian and North Rim."
   expect text_of(tab, ".relay.faded .name") == "High Camp | Raven Crag | Windy Gap"

@@ -1,5 +1,5 @@
 import test_tabs { css, open_tab }
-import ./steps { bold, name, text_of }
+import ./page_helpers { bold, name, text_of }
 
 with test_tabs
 

@@ -1,4 +1,4 @@
-import ./helpers { random_network }
+import ./small_networks { random_network }
 import ./sample { link_named, sample, site_named }
 
 test "restoring a relay keeps the edits made meanwhile, even to its own name and links" {

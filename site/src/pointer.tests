@@ -1,5 +1,5 @@
 import test_tabs { BrowserTab, css, open_tab }
-import ./steps { bold, drag_name, drawn_at, name, text_of }
+import ./page_helpers { bold, click_at, drag_name, drawn_at, name, text_of }
 
 with test_tabs
 
@@ -64,9 +64,9 @@ test "a drag still lands under the pointer once the sheet is zoomed" {
 
 test "a click on a hairline selects it, and one on white space lets it go" {
   tab = open_wide()
-  steps.click_at(tab, 580.0, 470.0)
+  click_at(tab, 580.0, 470.0)
   expect text_of(tab, ".title") == "Observatory – Signal Peak"
-  steps.click_at(tab, 620.0, 80.0)
+  click_at(tab, 620.0, 80.0)
   expect tab.count(css(".selected")) == 0
 }
 
@@ -173,6 +173,6 @@ test "a relay that's dropped in the bottom right corner can be clicked" {
   tab = open_wide()
   drag_name(tab, "Sawmill", 1000.0, 700.0)
   (x, y) = drawn_at(tab, "Sawmill")
-  steps.click_at(tab, x, y)
+  click_at(tab, x, y)
   expect tab.value("Name") == "Sawmill"
 }

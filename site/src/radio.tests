@@ -1,5 +1,5 @@
 import test_tabs { BrowserTab, css, open_tab }
-import ./steps { bold, draw, faded, strike, suggested, text_of }
+import ./page_helpers { bold, draw, faded, name, strike_out, suggested, text_of }
 
 with test_tabs
 
@@ -45,7 +45,7 @@ test "once a link is permanent, there's nothing left for another to mend" {
 
 test "a link that doesn't reach a short area isn't called a cure" {
   tab = open_tab("/")
-  tab.click(steps.name("Sawmill"))
+  tab.click(name("Sawmill"))
   tab.click("Remove")
   draw(tab, "Trial link", "Boathouse", "Observatory")
   expect text_of(tab, ".verdict")
@@ -78,7 +78,7 @@ test "the suggestions are the shortest links round Sawmill, and each can be trie
 
 test "when an area is short already, the suggestions bring it back first" {
   tab = open_tab("/")
-  tab.click(steps.name("Sawmill"))
+  tab.click(name("Sawmill"))
   tab.click("Remove")
   tab.click("Suggestions")
   expect tab.texts(css("#suggestions small")) == List.filled(3, "brings back 1 area")
@@ -101,7 +101,7 @@ fn whole_verdict(tab: BrowserTab) -> Text { text_of(tab, "#radio [role=status] >
 
 test "while parts are struck out, the verdict has two labeled parts" {
   tab = open_tab("/")
-  for relay in ["Windy Gap", "Raven Crag"] { strike(tab, relay) }
+  for relay in ["Windy Gap", "Raven Crag"] { strike_out(tab, relay) }
   draw(tab, "Trial link", "High Camp", "Sawmill")
   expect whole_verdict(tab)
     == "As struck out | It brings back Cinder Caldera."
@@ -118,7 +118,7 @@ test "the verdict's first part follows what's struck out, and its second doesn't
     ("Sawmill/Ferry Hill", "It brings back Cinder Caldera. Still short: Mirror Lake."),
     ("Windy Gap – Signal Peak", "Still short: Cinder Caldera and Mirror Lake."),
   ] {
-    for part in parts.split('/') { strike(tab, part) }
+    for part in parts.split('/') { strike_out(tab, part) }
     expect whole_verdict(tab)
       == "As struck out | {as_struck} | With nothing struck out"
         + " | The weakness is gone. Cinder Caldera no longer depends on Sawmill."
@@ -160,7 +160,7 @@ test "ten more suggestions show at each press, until none is left or they're clo
 
 test "links that help as much and are as long go by their names, as they now are" {
   tab = open_tab("/")
-  tab.press_in(steps.name("Raven Crag"), "enter")
+  tab.press_in(name("Raven Crag"), "enter")
   tab.type("Name", "éperon")
   for button in ["Suggestions", "Show more"] { tab.click(button) }
   expect suggested(tab)[7..9] == ["éperon – Boathouse", "North Rim – Ash Creek"]

@@ -1,10 +1,10 @@
 // "Put a relay on it", from the button to what's drawn and saved.
 import json
 import test_tabs { BrowserTab, css, open_tab }
-import ./helpers { random_network }
+import ./small_networks { random_network }
 import ./model
 import ./sample { sample }
-import ./steps { bold, faded, name, strike, suggested, text_of, toggle }
+import ./page_helpers { bold, click_at, faded, name, strike_out, suggested, text_of, toggle }
 
 with test_tabs
 
@@ -80,7 +80,7 @@ test "a new relay's link can take another relay, and either can be moved" {
   tab = open_tab("/")
   for link in ["Observatory – Spillway", "Observatory – Relay 1"] { put_relay_on(tab, link) }
   expect has_links(tab, 31, ["Observatory – Relay 2", "Relay 1 – Relay 2", "Spillway – Relay 1"])
-  strike(tab, "Ferry Hill")
+  strike_out(tab, "Ferry Hill")
   tab.click("Select")
   tab.click(name("Spillway"))
   expect text_of(tab, ".about") == "It reports by way of Relay 1 and Relay 2."
@@ -184,7 +184,7 @@ test "a click reaches both new links and all three names, whichever link took th
       for label in ["{end} – Relay 1", end, "Relay 1"] {
         box = tab.bounding_box(css("#sheet [aria-label='{label}'] :is(.ink, .name)"))
         sheet = tab.bounding_box(css("#sheet"))
-        steps.click_at(
+        click_at(
           tab,
           (box.x + box.width / 2.0 - sheet.x) * 1000.0 / sheet.width,
           (box.y + box.height / 2.0 - sheet.y) * 700.0 / sheet.height,
@@ -203,7 +203,7 @@ test "the middle of a cramped link strikes it out, but starts a link from the na
   put_relay_on(tab, "Observatory – Spillway")
   for tool in [css(".strike-tool"), "Link"] {
     tab.click(tool)
-    steps.click_at(tab, 560.0, 581.0)
+    click_at(tab, 560.0, 581.0)
   }
 
   expect text_of(tab, "#struck-out s") == "Observatory – Relay 1"

@@ -1,4 +1,4 @@
-import ./helpers { random_network, small_diagram }
+import ./small_networks { random_network, small_diagram }
 import ./links { Link }
 import ./model
 import ./sample { sample, site_named }

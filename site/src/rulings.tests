@@ -1,5 +1,5 @@
 import test_tabs { BrowserTab, css, open_tab, wait }
-import ./steps { bold, draw, name, suggested, text_of, toggle }
+import ./page_helpers { bold, draw, name, suggested, text_of, toggle }
 
 with test_tabs
 

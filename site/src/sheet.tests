@@ -3,7 +3,7 @@ import test_tabs { BrowserTab, css, open_tab }
 import ./diagram { Diagram, Point, Role }
 import ./network { Network }
 import ./sample { sample }
-import ./steps { bold, name, text_of }
+import ./page_helpers { bold, name, text_of }
 
 with test_tabs
 

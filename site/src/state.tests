@@ -1,5 +1,5 @@
 import test_tabs { BrowserTab, css, open_tab }
-import ./steps { bold, faded, name, text_of }
+import ./page_helpers { FieldExit, bold, faded, leave_field, name, showing, text_of }
 
 with test_tabs
 
@@ -15,9 +15,9 @@ test "edits, failures and the trial link outlast a reload" {
     tab.click(button)
   }
 
-  before = steps.showing(tab)
+  before = showing(tab)
   tab.reload()
-  expect steps.showing(tab) == before and faded(tab) == ["Scarp", "Tamarack"]
+  expect showing(tab) == before and faded(tab) == ["Scarp", "Tamarack"]
 }
 
 test "undo and redo go a step at a time, and typing a name is one step" {
@@ -257,7 +257,7 @@ test "a rename that ends with Enter isn't undone along with the next" {
 
 test "undo retraces each change, however the name's field was left in between" {
   set_time_limit(120s)
-  exit = each(steps.FieldExit.all)
+  exit = each(FieldExit.all)
   tab = open_tab("/")
   tab.click("Need more in Larch Fault")
   var earlier = List<Text?>()
@@ -270,7 +270,7 @@ test "undo retraces each change, however the name's field was left in between" {
     earlier.push(tab.stored(:unsent, "network"))
     tab.press_in(name(thing), "enter")
     tab.type("Name", "Name {at}")
-    steps.leave_field(tab, exit)
+    leave_field(tab, exit)
   }
 
   for network in reverse earlier {

@@ -1,5 +1,5 @@
 import messages
-import ./helpers { SiteNumber, SmallQuota, as_saved, random_network, small_diagram }
+import ./small_networks { SiteNumber, SmallQuota, as_saved, random_network, small_diagram }
 import ./model
 import ./sample { sample }
 import ./trial { Verdict }

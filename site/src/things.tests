@@ -1,9 +1,9 @@
 // What's selected, or half linked, when things are removed and others are added.
 import json
 import test_tabs { BrowserTab, css, open_tab }
-import ./helpers { small_diagram }
+import ./small_networks { small_diagram }
 import ./network { Network }
-import ./steps { name, text_of }
+import ./page_helpers { name, text_of }
 
 with test_tabs
 

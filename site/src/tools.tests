@@ -1,11 +1,11 @@
 import test_tabs { css, open_tab }
-import ./steps { bold, draw, faded, name, text_of }
+import ./page_helpers { bold, click_at, draw, faded, name, strike_out, text_of }
 
 with test_tabs
 
 test "the strike tool fails a relay, shows which is next, and restores it on a second click" {
   tab = open_tab("/")
-  steps.strike(tab, "Windy Gap")
+  strike_out(tab, "Windy Gap")
   expect faded(tab) == ["Pumice Flat"] and bold(tab) == ["Raven Crag", "Sawmill"]
   expect tab.is_visible("Losing it too leaves Cinder Caldera with 1 of the 3 it needs.")
   tab.click(name("Windy Gap"))
@@ -14,7 +14,7 @@ test "the strike tool fails a relay, shows which is next, and restores it on a s
 
 test "a station or a link can fail too, but the center can't" {
   tab = open_tab("/")
-  steps.strike(tab, "Scarp")
+  strike_out(tab, "Scarp")
   tab.click(name("Quarry – Old Mine"))
   tab.click(name("Observatory"))
   expect tab.texts(css("#struck-out s")) == ["Scarp", "Quarry – Old Mine"]
@@ -66,7 +66,7 @@ test "a link can be drawn from the keyboard" {
 test "a new station joins the nearest area, ready to be named, and counts once it's linked" {
   tab = open_tab("/")
   tab.click("+ Station")
-  steps.click_at(tab, 940.0, 280.0)
+  click_at(tab, 940.0, 280.0)
   expect tab.is_focused("Name") and tab.value("Name") == "Station 1"
   tab.press("x")
   expect tab.texts(css("#areas .detail"))[1] == "5 of 6 reporting. Silent: x."
@@ -92,6 +92,6 @@ test "something new goes where the click was" {
   tab = open_tab("/")
   tab.resize(1448, 900)
   tab.click("+ {kind}")
-  steps.click_at(tab, 620.0, 80.0)
+  click_at(tab, 620.0, 80.0)
   expect tab.attribute(name("{kind} 1"), "transform") == "translate(620 80)"
 }

@@ -1,4 +1,4 @@
-import ./helpers { SiteNumber, small_diagram }
+import ./small_networks { SiteNumber, small_diagram }
 import ./sample { sample, site_named }
 
 fn bold_names(struck: [Str]) -> List<Text> {

@@ -25,7 +25,7 @@ pub fn draw(tab: BrowserTab, tool: Str, from: Str, to: Str) {
   tab.click(name(to))
 }
 
-pub fn strike(tab: BrowserTab, site: Str) {
+pub fn strike_out(tab: BrowserTab, site: Str) {
   tab.click(css(".strike-tool"))
   tab.click(name(site))
 }

@@ -1,4 +1,4 @@
-// Small networks for generated tests.
+// Small networks, made to order or from a seed, for tests of the rules and of the page.
 import random
 import ./diagram { Area, AreaId, Diagram, Point, Role, Site }
 import ./layout { Middles }

@@ -1,12 +1,11 @@
 // The proofs stop where the views begin. These tests open generated networks, read back the sheet
 // and the margin, and compare them with the plain model.
-import json
 import test_tabs { BrowserTab, css, open_tab }
 import ./diagram { Diagram }
 import ./small_networks { random_network }
 import ./model
 import ./network { Part }
-import ./page_helpers { name, text_of }
+import ./page_helpers { name, store_network, text_of }
 import ./wording { listed }
 
 with test_tabs
@@ -17,7 +16,7 @@ fn on_generated_networks<E>(check: fn(BrowserTab, Diagram, [Part]) fails E) {
   tab = open_tab("/")
   for seed in 0..network_count {
     network = random_network(seed)
-    tab.store(:unsent, "network", json.encode(network))
+    store_network(tab, network)
     check(tab, network.diagram, network.struck.keys())
   }
 }

@@ -1,5 +1,5 @@
 import test_tabs { BoundingBox, BrowserTab, css, open_tab }
-import ./page_helpers { name, showing }
+import ./page_helpers { name, open_at_size, open_on_laptop, showing }
 
 with test_tabs
 
@@ -67,8 +67,7 @@ fn is_within(box: BoundingBox, top: F64, bottom: F64) -> Bool {
 }
 
 fn laptop_with_suggestions() -> BrowserTab {
-  tab = open_tab("/")
-  tab.resize(1366, 768)
+  tab = open_on_laptop()
   tab.click("Suggestions")
   tab
 }
@@ -111,7 +110,6 @@ test "an area's + stays put as the headline and the lists change" {
 }
 
 test "in a low window, the margin leaves the tools room for one row" {
-  tab = open_tab("/")
-  tab.resize(970, 450)
+  tab = open_at_size(970, 450)
   expect Set.of(tab.bounding_boxes(css(".tools button")).map(box => "{box.y}")).size == 1
 }

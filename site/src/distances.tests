@@ -8,7 +8,10 @@ import ./small_networks { random_network }
 import ./links { SiteId }
 import ./model
 import ./network { Network }
-import ./page_helpers { click_at, drag_name, drawn_at, name, open_on_laptop, suggested, text_of }
+import ./page_helpers {
+  click_at, drag_name, drawn_at, name, open_on_laptop, saved_text, store_network, suggested,
+  text_of,
+}
 import ./suggestions { suggest }
 
 with test_tabs
@@ -64,7 +67,7 @@ fn open_against_edges(seed: Int) -> (BrowserTab, Network) {
   }
 
   tab = open_tab("/", browser: "seed {seed}")
-  tab.store(:unsent, "network", json.encode(network))
+  store_network(tab, network)
   (tab, network)
 }
 
@@ -74,7 +77,7 @@ fn seen(tab: BrowserTab, label: Str) -> Point {
 }
 
 fn saved_network(tab: BrowserTab) -> Network {
-  json.try_decode<Network>(tab.stored(:unsent, "network") else "") else panic("nothing is saved")
+  json.try_decode<Network>(saved_text(tab) else "") else panic("nothing is saved")
 }
 
 test "a relay is put halfway between the middles that show, wherever its ends are saved" {
@@ -120,7 +123,7 @@ test "a station that's put anywhere gets the same place and area on two sheets t
   for id, site in network.diagram.sites { twin.apply(:move_site(id, seen(tab, site.name))) }
   for id, area in network.diagram.areas { twin.apply(:move_area(id, seen(tab, area.name))) }
   stations = [network, twin].map(sheet => {
-    tab.store(:unsent, "network", json.encode(sheet))
+    store_network(tab, sheet)
     for control in ["+ Station", "Put it anywhere"] { tab.press_in(control, "enter") }
     saved_network(tab).diagram.sites[SiteId(10)]
   })

@@ -2,7 +2,7 @@
 import test_tabs { BrowserTab, css, wait }
 import ./model
 import ./sample { sample }
-import ./page_helpers { bold, name, open_on_laptop, text_of }
+import ./page_helpers { bold, name, open_on_laptop, saved_text, text_of }
 
 with test_tabs
 
@@ -45,7 +45,7 @@ fn click(tab: BrowserTab, button: Str, along: F64, times: Int) {
 fn name_and_undo(tab: BrowserTab) -> (Text, Text?) {
   tab.press("k")
   expect text_of(tab, ".selected .name") == "k"
-  outcome = (tab.screen(), tab.stored(:unsent, "network"))
+  outcome = (tab.screen(), saved_text(tab))
   wait(1s)
   for _ in 0..2 { tab.press_in("Undo", "enter") }
   expect tab.is_disabled("Undo")

@@ -1,12 +1,13 @@
 // Where a link that's being dragged may be let go.
-import json
 import random
 import test_tabs { BoundingBox, BrowserTab, css, wait }
 import ./diagram { Point }
 import ./small_networks { small_diagram }
 import ./links { SiteId }
 import ./network { Network }
-import ./page_helpers { bold, drag_name, drawn_at, name, open_on_laptop, open_on_phone, text_of }
+import ./page_helpers {
+  bold, drag_name, drawn_at, name, open_on_laptop, open_on_phone, store_network, text_of,
+}
 
 with test_tabs
 
@@ -113,7 +114,7 @@ test "a drag links to the name that's in view under the pointer, and otherwise t
   // Site 9 has the white space round it in the frame, and its words just outside.
   edge = (frame.x + frame.width - sheet.x) * 1000.0 / sheet.width
   network.apply(:move_site(SiteId(9), Point { x: (edge + 26.0).to_int_clamped(0, 1000), y: 300 }))
-  tab.store(:unsent, "network", json.encode(network))
+  store_network(tab, network)
 
   names = tab.texts(css("#sheet :is(.center, .relay, .station) .name"))
   targets = tab.bounding_boxes(css("#sheet :is(.center, .relay, .station) .target"))

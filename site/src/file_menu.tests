@@ -1,5 +1,5 @@
 import test_tabs { BrowserTab, open_tab }
-import ./page_helpers { bold, draw, faded, name, text_of }
+import ./page_helpers { bold, draw, faded, name, open_text, saved_text, text_of }
 
 with test_tabs
 
@@ -15,15 +15,13 @@ test "a network that's saved to a file opens again" {
   pick(tab, "Go back to the sample")
   tab.click("Replace it")
   expect faded(tab) == []
-  tab.add_file("saved.json", "application/json", tab.downloads()[0].body)
-  tab.type("File to open", "saved.json")
+  open_text(tab, tab.downloads()[0].text())
   expect faded(tab).size == 4
 }
 
 test "a file that isn't a network changes nothing" {
   tab = open_tab("/")
-  tab.add_file("other.json", "application/json", `{"sites": 3}`.bytes)
-  tab.type("File to open", "other.json")
+  open_text(tab, `{"sites": 3}`)
   expect tab.is_visible("That file isn't a network that this page saved.")
   expect bold(tab) == ["Sawmill"] and tab.is_disabled("Undo")
 }
@@ -62,11 +60,6 @@ const saved_file = `{"diagram":{"sites":[`
   + `"areas":[[0,{"name":"Vale","needed":1,"at":{"x":500,"y":500}}]],`
   + `"links":[{"low":0,"high":1},{"low":1,"high":2}],"trial":{"low":0,"high":2}},`
   + `"struck":[{"site":1}]}`
-
-fn open_text(tab: BrowserTab, text: Str) {
-  tab.add_file("network.json", "application/json", text.bytes)
-  tab.type("File to open", "network.json")
-}
 
 test "a file opens with its trial link and its failures, and is saved as it was" {
   tab = open_tab("/")
@@ -157,14 +150,14 @@ test "work of any kind is replaced only after a yes" {
   tab = open_tab("/")
   tab.click("Suggestions")
   tab.click(each("Need more in Larch Fault", "Strike out Sawmill", "Try Raven Crag – Inlet"))
-  work = tab.stored(:unsent, "network")
+  work = saved_text(tab)
   for answer in ["escape", "Keep it", "Replace it"] {
     replace_by(tab, way)
-    expect tab.stored(:unsent, "network") == work
+    expect saved_text(tab) == work
     if answer == "escape" { tab.press(answer) } else { tab.click(answer) }
-    expect (tab.stored(:unsent, "network") == work) == (answer != "Replace it")
+    expect (saved_text(tab) == work) == (answer != "Replace it")
   }
 
   tab.click("Undo")
-  expect tab.stored(:unsent, "network") == work
+  expect saved_text(tab) == work
 }

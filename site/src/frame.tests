@@ -1,14 +1,12 @@
 // What a zoomed sheet shows in its frame, as the focus moves.
-import json
 import test_tabs { BoundingBox, BrowserTab, css, open_tab, wait }
 import ./small_networks { random_network }
-import ./page_helpers { click_at, name }
+import ./page_helpers { click_at, name, open_at_size, store_network }
 
 with test_tabs
 
 fn zoomed_tab(width: Int, height: Int, presses: Int) -> BrowserTab {
-  tab = open_tab("/")
-  tab.resize(width, height)
+  tab = open_at_size(width, height)
   for _ in 0..presses { tab.click("Zoom in") }
   wait(1s)
   tab
@@ -58,7 +56,7 @@ test "whatever takes the focus comes into view, and the sheet moves only if it h
   (width, height, presses, seed) = each((1366, 768, 1, 1), (1366, 768, 2, 2), (390, 600, 2, 3))
   tab = zoomed_tab(width, height, presses)
   tab.set_frame_rate(4)
-  tab.store(:unsent, "network", json.encode(random_network(seed)))
+  store_network(tab, random_network(seed))
   window = BoundingBox { x: 0.0, y: 0.0, width: F64(width), height: F64(height) }
   tab.focus(css(".zoomable-frame"))
   for at in 1..=tab.count(css("#sheet [role=button]")) {
@@ -105,7 +103,7 @@ test "a click or a tap on something that's only partly in view doesn't move the 
 
 test "the caption of an area in the sheet's corner isn't cut off" {
   tab = open_tab("/")
-  tab.store(:unsent, "network", json.encode(random_network(3)))
+  store_network(tab, random_network(3))
   expect is_inside(tab.bounding_box(css("[aria-label='Area 0'] .caption")), sheet_box(tab))
 }
 
@@ -113,7 +111,7 @@ test "the caption of an area in the sheet's corner isn't cut off" {
 test "every kind of name and caption fits the room that's kept for it" {
   tab = open_tab("/")
   for seed in 0..4 {
-    tab.store(:unsent, "network", json.encode(random_network(seed)))
+    store_network(tab, random_network(seed))
     expect tab.bounding_boxes(css("#sheet g:has(> .name)")).map(box => box.width.round())
       == tab.bounding_boxes(css("#sheet rect.target")).map(box => box.width.round())
   }

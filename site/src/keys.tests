@@ -1,5 +1,5 @@
 import test_tabs { css, open_tab }
-import ./page_helpers { bold, name, text_of }
+import ./page_helpers { bold, name, run, saved_text, text_of }
 
 with test_tabs
 
@@ -57,14 +57,11 @@ test "no shortcut reaches the sheet through a menu or a dialog, and they work on
   }
 
   tab.press_in(name("Sawmill"), "enter")
-  before = tab.stored(:unsent, "network")
-  for button in each("Network", "Help", "Network/Start a blank sheet").split('/') {
-    tab.click(button)
-  }
-
+  before = saved_text(tab)
+  run(tab, each("Network", "Help", "Network/Start a blank sheet"))
   for key in ["delete", "backspace", "control+z", "control+shift+z", "x", "t", "escape"] {
     tab.press(key)
-    expect tab.stored(:unsent, "network") == before
+    expect saved_text(tab) == before
   }
 
   expect text_of(tab, ".selected .name") == "Sawmill"

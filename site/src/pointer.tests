@@ -1,13 +1,9 @@
 import test_tabs { BrowserTab, css, open_tab }
-import ./page_helpers { bold, click_at, drag_name, drawn_at, name, text_of }
+import ./page_helpers {
+  bold, click_at, drag_name, drawn_at, name, open_at_size, open_wide, text_of,
+}
 
 with test_tabs
-
-fn open_wide() -> BrowserTab {
-  tab = open_tab("/")
-  tab.resize(1448, 900)
-  tab
-}
 
 // Presses on Windy Gap, and drags to a point of the sheet without letting go.
 fn pull_windy_gap(tab: BrowserTab, x: F64, y: F64) {
@@ -100,8 +96,7 @@ test "a double click strikes a relay out and restores it, and doesn't zoom" {
 }
 
 test "a click in the margin beside the drawing adds a name at its edge, but zooming doesn't" {
-  tab = open_tab("/")
-  tab.resize(1900, 700)
+  tab = open_at_size(1900, 700)
   tab.click("+ Relay")
   tab.click("Zoom in")
   tab.click("Show all")

@@ -1,5 +1,5 @@
 import test_tabs { BrowserTab, css, open_tab }
-import ./page_helpers { bold, draw, faded, name, strike_out, suggested, text_of }
+import ./page_helpers { bold, draw, faded, name, run, strike_out, suggested, text_of }
 
 with test_tabs
 
@@ -113,12 +113,13 @@ test "while parts are struck out, the verdict has two labeled parts" {
 test "the verdict's first part follows what's struck out, and its second doesn't" {
   tab = open_tab("/")
   draw(tab, "Trial link", "Windy Gap", "Signal Peak")
+  tab.click(css(".strike-tool"))
   for (parts, as_struck) in [
     ("Old Mine", "Every area has enough without it."),
     ("Sawmill/Ferry Hill", "It brings back Cinder Caldera. Still short: Mirror Lake."),
     ("Windy Gap – Signal Peak", "Still short: Cinder Caldera and Mirror Lake."),
   ] {
-    for part in parts.split('/') { strike_out(tab, part) }
+    run(tab, parts)
     expect whole_verdict(tab)
       == "As struck out | {as_struck} | With nothing struck out"
         + " | The weakness is gone. Cinder Caldera no longer depends on Sawmill."

@@ -4,7 +4,10 @@ import test_tabs { BrowserTab, css, open_tab }
 import ./small_networks { random_network }
 import ./model
 import ./sample { sample }
-import ./page_helpers { bold, click_at, faded, name, strike_out, suggested, text_of, toggle }
+import ./page_helpers {
+  bold, click_at, faded, name, open_on_laptop, open_on_phone, open_wide, saved_text, store_network,
+  strike_out, suggested, text_of, toggle,
+}
 
 with test_tabs
 
@@ -19,8 +22,6 @@ fn has_links(tab: BrowserTab, total: Int, among_them: [Str]) -> Bool {
   tab.count(css(".hairline")) == total and among_them.all(link => tab.count(name(link)) == 1)
 }
 
-fn saved(tab: BrowserTab) -> Text? { tab.stored(:unsent, "network") }
-
 test "a relay on a link is selected halfway along it, and is one step to undo and redo" {
   tab = open_tab("/")
   put_relay_on(tab, "Sawmill – Signal Peak")
@@ -32,11 +33,11 @@ test "a relay on a link is selected halfway along it, and is one step to undo an
   expect text_of(tab, "#search").starts_with("112 links would help.")
   expect suggested(tab)[0] == "Windy Gap – Relay 1"
 
-  with_relay = saved(tab)
+  with_relay = saved_text(tab)
   tab.click("Undo")
-  expect saved(tab) == json.encode(sample()) and tab.is_disabled("Undo")
+  expect saved_text(tab) == json.encode(sample()) and tab.is_disabled("Undo")
   tab.click("Redo")
-  expect saved(tab) == with_relay
+  expect saved_text(tab) == with_relay
   expect has_links(tab, 30, ["Sawmill – Relay 1", "Signal Peak – Relay 1"])
 }
 
@@ -102,10 +103,10 @@ test "an end's boxes don't stop a relay, and the relay doesn't inherit them" {
 test "the trial link takes no relay until it's permanent, and stays selected" {
   tab = open_tab("/")
   for control in ["Suggestions", "Try Raven Crag – Inlet"] { tab.click(control) }
-  before = saved(tab)
+  before = saved_text(tab)
   put_relay_on(tab, "Raven Crag – Inlet")
   expect tab.is_visible("The trial link can't take a relay. Make it permanent first.")
-  expect saved(tab) == before and tab.count(css(".trial.selected")) == 1
+  expect saved_text(tab) == before and tab.count(css(".trial.selected")) == 1
   for control in ["Make it permanent", button] { tab.click(control) }
   expect has_links(tab, 31, ["Raven Crag – Relay 1", "Inlet – Relay 1"])
 }
@@ -124,10 +125,10 @@ test "a link that's struck out takes no relay until it's restored, and stays sel
   tab.click("Need more in Mirror Lake")
   tab.press_in(name("Ferry Hill – Heron Bay"), "enter")
   tab.click("Strike it out")
-  before = saved(tab)
+  before = saved_text(tab)
   tab.click(button)
   expect tab.is_visible("A link that's struck out can't take a relay. Restore it first.")
-  expect saved(tab) == before and has_links(tab, 29, ["Ferry Hill – Heron Bay"])
+  expect saved_text(tab) == before and has_links(tab, 29, ["Ferry Hill – Heron Bay"])
   expect tab.attribute(css(".struck.selected"), "aria-label") == "Ferry Hill – Heron Bay"
   expect tab.texts(css("#areas .detail"))[2].starts_with("3 of 4 reporting.")
   for control in ["Restore it", button] { tab.click(control) }
@@ -140,19 +141,16 @@ test "one Undo gives back exactly what was saved, on generated networks" {
   for seed in 0..40 {
     network = random_network(seed)
     links = network.diagram.links.keys().filter(link => not network.struck.has(:link(link)))
-    tab.store(:unsent, "network", json.encode(network))
+    store_network(tab, network)
     put_relay_on(tab, model.name(network.diagram, :link(links[seed % links.size])))
     expect text_of(tab, ".selected .name") == "Relay 1"
     tab.click("Undo")
-    expect saved(tab) == json.encode(network) and tab.is_disabled("Undo")
+    expect saved_text(tab) == json.encode(network) and tab.is_disabled("Undo")
   }
 }
 
 test "on a phone, a finger can put a relay on a link and name it" {
-  tab = test_tabs.open_blank_tab()
-  tab.resize(each(320, 390), 800)
-  tab.add_touch_screen()
-  tab.visit("/")
+  tab = open_on_phone(width: each(320, 390))
   tab.tap(name("Windy Gap – Sawmill"))
   expect tab.bounding_box(button).y == tab.bounding_box("Remove").y
   expect not tab.overflows_horizontally(css("html"))
@@ -163,10 +161,7 @@ test "on a phone, a finger can put a relay on a link and name it" {
 }
 
 test "a finger can select a new link that lies wholly under its two names" {
-  tab = test_tabs.open_blank_tab()
-  tab.resize(390, 800)
-  tab.add_touch_screen()
-  tab.visit("/")
+  tab = open_on_phone()
   put_relay_on(tab, "Observatory – Spillway")
   tab.finger_down(css("#sheet"), 550.0, 587.0)
   tab.finger_up()
@@ -175,8 +170,7 @@ test "a finger can select a new link that lies wholly under its two names" {
 
 test "a click reaches both new links and all three names, whichever link took the relay" {
   set_time_limit(300s)
-  tab = open_tab("/")
-  tab.resize(1448, 900)
+  tab = open_wide()
   diagram = sample().diagram
   for link in diagram.links {
     put_relay_on(tab, model.name(diagram, :link(link)))
@@ -198,8 +192,7 @@ test "a click reaches both new links and all three names, whichever link took th
 }
 
 test "the middle of a cramped link strikes it out, but starts a link from the name that's there" {
-  tab = open_tab("/")
-  tab.resize(1448, 900)
+  tab = open_wide()
   put_relay_on(tab, "Observatory – Spillway")
   for tool in [css(".strike-tool"), "Link"] {
     tab.click(tool)
@@ -211,8 +204,7 @@ test "the middle of a cramped link strikes it out, but starts a link from the na
 }
 
 test "a double click doesn't remove the relay, though its Remove comes under the pointer" {
-  tab = open_tab("/")
-  tab.resize(1366, 768)
+  tab = open_on_laptop()
   tab.press_in(name("Sawmill – Signal Peak"), "enter")
   tab.point_at(button, 15.0, 7.0)
   tab.double_click(button)

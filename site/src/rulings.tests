@@ -1,5 +1,7 @@
 import test_tabs { BrowserTab, css, open_tab, wait }
-import ./page_helpers { bold, draw, name, suggested, text_of, toggle }
+import ./page_helpers {
+  bold, draw, name, open_on_phone, open_text, run_elsewhere, suggested, text_of, toggle,
+}
 
 with test_tabs
 
@@ -26,8 +28,7 @@ test "a pair and a site are ruled out separately, and both outlast a reload and 
     "from a file" => {
       for button in ["Network", "Save to a file", "Undo", "Undo"] { tab.click(button) }
       expect says_would_help(tab, 105, "")
-      tab.add_file("saved.json", "application/json", tab.downloads()[0].body)
-      tab.type("File to open", "saved.json")
+      open_text(tab, tab.downloads()[0].text())
     }
     else => {}
   }
@@ -138,10 +139,9 @@ test "the list has the sites and then the pairs, in alphabetical order whatever 
 }
 
 test "a tab that missed another's ruling can't try that link, or save over the ruling" {
-  (tab, other) = (open_tab("/"), open_tab("/", browser: "other"))
-  for either in [tab, other] { either.click("Suggestions") }
-  other.click("Rule out Raven Crag – Inlet")
-  tab.store(:unsent, "network", other.stored(:unsent, "network"), is_heard: false)
+  tab = open_tab("/")
+  tab.click("Suggestions")
+  run_elsewhere(tab, "Suggestions/Rule out Raven Crag – Inlet")
   tab.click("Try Raven Crag – Inlet")
   expect tab.is_visible("That link is ruled out.") and tab.count(css(".hairline.trial")) == 0
   tab.click("Rule out Pumice Flat – Ash Creek")
@@ -149,10 +149,7 @@ test "a tab that missed another's ruling can't try that link, or save over the r
 }
 
 test "on a phone, a finger can untick, rule out, show more and allow" {
-  tab = test_tabs.open_blank_tab()
-  tab.resize(390, 800)
-  tab.add_touch_screen()
-  tab.visit("/")
+  tab = open_on_phone()
   for target in [name("Inlet"), "Passes data on", takes_radio, "Suggestions", "Show more"] {
     tab.tap(target)
   }

@@ -1,9 +1,8 @@
-import json
 import test_tabs { BrowserTab, css, open_tab }
 import ./diagram { Diagram, Point, Role }
 import ./network { Network }
 import ./sample { sample }
-import ./page_helpers { bold, name, text_of }
+import ./page_helpers { bold, name, store_network, text_of }
 
 with test_tabs
 
@@ -52,7 +51,7 @@ fn long_valley() -> Diagram {
 test "a sheet that's full of names still gets the right answers" {
   set_time_limit(120s)
   tab = open_tab("/")
-  tab.store(:unsent, "network", json.encode(Network(long_valley())))
+  store_network(tab, Network(long_valley()))
   expect bold(tab) == List.filled_by(40, n => "Site {n + 1}")
   tab.click("Suggestions")
   tab.click(css("#suggestions li:first-child [aria-label^=Try]"))

@@ -1,5 +1,7 @@
 import test_tabs { BrowserTab, css, open_tab }
-import ./page_helpers { FieldExit, bold, faded, leave_field, name, showing, text_of }
+import ./page_helpers {
+  FieldExit, bold, faded, leave_field, miss, name, run, run_elsewhere, saved_text, showing, text_of,
+}
 
 with test_tabs
 
@@ -88,10 +90,9 @@ test "an unreadable save's text can be downloaded exactly, which changes nothing
 }
 
 test "a tab that missed another's save still downloads the text that its notice is about" {
-  (tab, other) = (open_tab("/"), open_tab("/", browser: "other"))
+  tab = open_tab("/")
   tab.store(:unsent, "network", "nonsense")
-  other.click("Need more in Larch Fault")
-  tab.store(:unsent, "network", other.stored(:unsent, "network"), is_heard: false)
+  run_elsewhere(tab, "Need more in Larch Fault")
   tab.click("Save its text")
   expect tab.downloads()[0].text() == "nonsense"
 }
@@ -152,24 +153,17 @@ test "restoring a relay keeps what another tab did meanwhile" {
   for tab in [first, second] { expect bold(tab) == ["New Mill"] and faded(tab) == [] }
 }
 
-// A tab that's frozen, or in the back/forward cache, doesn't hear what another tab saves. This one
-// has a step to undo and one to redo, and misses Larch Fault's number going up to 4.
+// This tab has a step to undo and one to redo, and misses Larch Fault's number going up to 4.
 fn tab_that_missed_an_edit() -> BrowserTab {
-  (tab, other) = (open_tab("/"), open_tab("/", browser: "other"))
-  tab.press_in(name("Sawmill"), "enter")
-  for button in ["Need more in Mirror Lake", "Need more in Mirror Lake", "Undo"] {
-    tab.click(button)
-  }
-
-  for button in ["Need more in Mirror Lake", "Need more in Larch Fault"] { other.click(button) }
-  tab.store(:unsent, "network", other.stored(:unsent, "network"), is_heard: false)
+  tab = open_tab("/")
+  run(tab, "Sawmill/Need more in Mirror Lake/Need more in Mirror Lake/Undo")
+  run_elsewhere(tab, "Need more in Larch Fault")
   tab
 }
 
 test "a tab that missed another's edit doesn't save over it" {
   tab = tab_that_missed_an_edit()
-  control = each("Need fewer in Mirror Lake", "Strike out Sawmill", "Undo", "Redo", "Name")
-  if control == "Name" { tab.type(control, "Mill") } else { tab.click(control) }
+  run(tab, each("Need fewer in Mirror Lake", "Strike out Sawmill", "Undo", "Redo", "Name"))
   tab.reload()
   expect tab.texts(css("output"))[1] == "4"
 }
@@ -181,9 +175,8 @@ test "undoing a blank sheet brings back an edit that this tab had missed" {
 }
 
 test "a tab that still shows the sample asks before it replaces work that it missed" {
-  (tab, other) = (open_tab("/"), open_tab("/", browser: "other"))
-  other.click("Need more in Larch Fault")
-  tab.store(:unsent, "network", other.stored(:unsent, "network"), is_heard: false)
+  tab = open_tab("/")
+  run_elsewhere(tab, "Need more in Larch Fault")
   for button in ["Network", "Start a blank sheet", "Keep it"] { tab.click(button) }
   expect text_of(tab, "output") == "3 | 4 | 3"
 }
@@ -223,19 +216,15 @@ test "each kind of change is kept where it outlasts a crash" {
     "Remove",
     "Network/Start a blank sheet/Replace it",
   ] {
-    for control in controls.split('/') {
-      if control == "Name" { tab.type(control, "Pit") } else { tab.click(control) }
-    }
-
-    for button in ["Network", "Save to a file"] { tab.click(button) }
-    expect tab.stored(:unsent, "network") == tab.downloads().last()?.text()
+    run(tab, "{controls}/Network/Save to a file")
+    expect saved_text(tab) == tab.downloads().last()?.text()
   }
 }
 
 test "a network that an earlier version saved opens, and can be edited" {
   (tab, earlier) = (test_tabs.open_blank_tab(), open_tab("/", browser: "earlier"))
   earlier.click("Need more in Larch Fault")
-  tab.store(:local, "network", earlier.stored(:unsent, "network"))
+  tab.store(:local, "network", saved_text(earlier))
   tab.visit("/")
   expect text_of(tab, "output") == "3 | 4 | 3"
   tab.click("Need fewer in Mirror Lake")
@@ -263,11 +252,11 @@ test "undo retraces each change, however the name's field was left in between" {
   var earlier = List<Text?>()
   for at, thing in ["Sawmill", "Name 0", "Mirror Lake", "Observatory", "Inlet"] {
     if thing == "Inlet" {
-      earlier.push(tab.stored(:unsent, "network"))
+      earlier.push(saved_text(tab))
       tab.press_in(name(thing), "left")
     }
 
-    earlier.push(tab.stored(:unsent, "network"))
+    earlier.push(saved_text(tab))
     tab.press_in(name(thing), "enter")
     tab.type("Name", "Name {at}")
     leave_field(tab, exit)
@@ -275,7 +264,7 @@ test "undo retraces each change, however the name's field was left in between" {
 
   for network in reverse earlier {
     tab.click("Undo")
-    expect tab.stored(:unsent, "network") == network
+    expect saved_text(tab) == network
   }
 }
 
@@ -285,9 +274,8 @@ fn add(tab: BrowserTab, tool: Str, typed: Str) {
 }
 
 test "adding a relay doesn't rename one that this tab had missed" {
-  (tab, other) = (open_tab("/"), open_tab("/", browser: "other"))
-  add(other, "+ Relay", "Theirs")
-  tab.store(:unsent, "network", other.stored(:unsent, "network"), is_heard: false)
+  tab = open_tab("/")
+  miss(tab, other => add(other, "+ Relay", "Theirs"))
   add(tab, "+ Relay", "Mine")
   expect text_of(tab, ".relay.faded .name") == "Theirs | Mine"
 }
@@ -296,16 +284,13 @@ test "an addition comes out the same, whether or not the tab heard the change be
   set_time_limit(120s)
   missed = each("+ Station", "+ Relay", "+ Area", "Start a blank sheet")
   tool = each("+ Station", "+ Relay", "+ Area")
-  (tab, other) = (open_tab("/"), open_tab("/", browser: "other"))
-  if missed.starts_with("+") {
-    add(other, missed, "Theirs")
-  } else {
-    for button in ["Network", missed] { other.click(button) }
-  }
+  tab = open_tab("/")
+  other = miss(tab, it => {
+    if missed.starts_with("+") { add(it, missed, "Theirs") } else { run(it, "Network/{missed}") }
+  })
 
-  tab.store(:unsent, "network", other.stored(:unsent, "network"), is_heard: false)
   for either in [tab, other] { add(either, tool, "Mine") }
-  expect tab.stored(:unsent, "network") == other.stored(:unsent, "network")
+  expect saved_text(tab) == saved_text(other)
 }
 
 test "edits add up even if the very first can't be saved" {

@@ -1,9 +1,6 @@
 // What's selected, or half linked, when things are removed and others are added.
-import json
-import test_tabs { BrowserTab, css, open_tab }
-import ./small_networks { small_diagram }
-import ./network { Network }
-import ./page_helpers { name, text_of }
+import test_tabs { css, open_tab }
+import ./page_helpers { miss, name, run, run_elsewhere, saved_text, text_of }
 
 with test_tabs
 
@@ -15,34 +12,6 @@ test "a relay that another tab adds isn't selected in place of a station that wa
   expect first.count(name("Relay 1")) == 1 and first.count(css(".selected")) == 0
   first.press("backspace")
   expect first.count(name("Relay 1")) == 1
-}
-
-// Takes steps such as "Link/Scarp/Inlet", each of which is a button or something on the sheet.
-fn run(tab: BrowserTab, controls: Str) {
-  for control in controls.split('/') {
-    if control == "a file" {
-      text = json.encode(Network(small_diagram([(1, 2)], 1)))
-      tab.add_file("other.json", "application/json", text.bytes)
-      tab.type("File to open", "other.json")
-    } else if control == "Name" {
-      tab.type(control, "Renamed")
-    } else if tab.count(name(control)) == 1 {
-      tab.press_in(name(control), "enter")
-    } else {
-      tab.click(control)
-    }
-  }
-}
-
-// Takes the steps in another tab. One that's frozen hears none of them, and sees only the outcome.
-fn run_elsewhere(tab: BrowserTab, controls: Str, is_heard: Bool) {
-  if is_heard { return run(open_tab("/"), controls) }
-  other = open_tab("/", browser: "other")
-  for key in tab.stored_keys(:unsent) { other.store(:unsent, key, tab.stored(:unsent, key)) }
-  run(other, controls)
-  for key in other.stored_keys(:unsent) {
-    tab.store(:unsent, key, other.stored(:unsent, key), is_heard: false)
-  }
 }
 
 const new_relay = "+ Relay/Put it anywhere"
@@ -72,10 +41,10 @@ test "nothing new is selected, linked or changed in place of something that has 
   tab = open_tab("/")
   run(tab, here)
   expect tab.count(css(".selected, .link-start")) == 1
-  run_elsewhere(tab, elsewhere, is_heard)
-  saved = tab.stored(:unsent, "network")
+  run_elsewhere(tab, elsewhere, is_heard: is_heard)
+  saved = saved_text(tab)
   if not is_heard { run(tab, then) }
-  expect tab.count(css(".selected, .link-start")) == 0 and tab.stored(:unsent, "network") == saved
+  expect tab.count(css(".selected, .link-start")) == 0 and saved_text(tab) == saved
 }
 
 test "nor does anything take a removed thing's place within one tab" {
@@ -97,17 +66,21 @@ test "nor does a new relay take the place of one that's being pressed or dragged
   tab.click(each("Select", "Link"))
   tab.point_at(css("#sheet"), 405.0, 300.0)
   tab.pointer_down()
-  run_elsewhere(tab, "Windy Gap/Remove/{new_relay}", true)
-  saved = tab.stored(:unsent, "network")
+  run_elsewhere(tab, "Windy Gap/Remove/{new_relay}", is_heard: true)
+  saved = saved_text(tab)
   if each(true, false) { tab.point_at(css("#sheet"), 565.0, 385.0) }
   tab.pointer_up()
-  expect tab.count(css(".selected, .link-start")) == 0 and tab.stored(:unsent, "network") == saved
+  expect tab.count(css(".selected, .link-start")) == 0 and saved_text(tab) == saved
 }
 
 test "a selection outlasts another tab's changes to it, and comes back if its removal is undone" {
   tab = open_tab("/")
   run(tab, "Quarry")
-  run_elsewhere(tab, "Quarry/Name/Strike it out/Spillway/Remove/{new_relay}", each(true, false))
+  run_elsewhere(
+    tab,
+    "Quarry/Name/Strike it out/Spillway/Remove/{new_relay}",
+    is_heard: each(true, false),
+  )
   run(tab, "Remove")
   expect tab.count(name("Renamed")) == 0
   run(tab, "Undo")
@@ -117,19 +90,21 @@ test "a selection outlasts another tab's changes to it, and comes back if its re
 test "a tab that missed a link's removal says so, and puts no relay on it" {
   tab = open_tab("/")
   run(tab, "Quarry – Old Mine")
-  run_elsewhere(tab, each("Quarry – Old Mine/Remove", "Old Mine/Remove"), false)
-  saved = tab.stored(:unsent, "network")
+  run_elsewhere(tab, each("Quarry – Old Mine/Remove", "Old Mine/Remove"))
+  saved = saved_text(tab)
   run(tab, put_relay)
   expect tab.is_visible("That's no longer in the diagram.") and tab.count(name("Relay 1")) == 0
-  expect tab.stored(:unsent, "network") == saved and tab.is_disabled("Undo")
+  expect saved_text(tab) == saved and tab.is_disabled("Undo")
 }
 
 test "a relay on a link allows for a relay and a move that this tab missed, and is shared" {
-  (tab, other) = (open_tab("/"), open_tab("/", browser: "other"))
+  tab = open_tab("/")
   run(tab, "Quarry – Old Mine")
-  run(other, new_relay)
-  other.press_in(name("Old Mine"), "down")
-  tab.store(:unsent, "network", other.stored(:unsent, "network"), is_heard: false)
+  miss(tab, other => {
+    run(other, new_relay)
+    other.press_in(name("Old Mine"), "down")
+  })
+
   run(tab, put_relay)
   expect tab.value("Name") == "Relay 2" and text_of(tab, ".relay.faded .name") == "Relay 1"
   expect tab.attribute(name("Relay 2"), "transform") == "translate(850 560)"
@@ -142,11 +117,11 @@ test "a relay on a link allows for a relay and a move that this tab missed, and 
 test "a strike that this tab missed stops a relay on that link, but one at its end doesn't" {
   tab = open_tab("/")
   run(tab, "Quarry – Old Mine")
-  run_elsewhere(tab, "Quarry – Old Mine/Strike it out", false)
-  saved = tab.stored(:unsent, "network")
+  run_elsewhere(tab, "Quarry – Old Mine/Strike it out")
+  saved = saved_text(tab)
   run(tab, put_relay)
   expect tab.is_visible("A link that's struck out can't take a relay. Restore it first.")
-  expect tab.stored(:unsent, "network") == saved and text_of(tab, ".faded .name") == "Old Mine"
+  expect saved_text(tab) == saved and text_of(tab, ".faded .name") == "Old Mine"
   expect tab.attribute(css(".struck.selected"), "aria-label") == "Quarry – Old Mine"
 
   run(tab, "Restore it/Quarry/Strike it out/Quarry – Old Mine/{put_relay}")

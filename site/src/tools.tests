@@ -1,5 +1,5 @@
 import test_tabs { css, open_tab }
-import ./page_helpers { bold, click_at, draw, faded, name, strike_out, text_of }
+import ./page_helpers { bold, click_at, draw, faded, name, open_wide, strike_out, text_of }
 
 with test_tabs
 
@@ -89,8 +89,7 @@ test "relays and areas can be added without pointing, and get names of their own
 
 test "something new goes where the click was" {
   kind = each("Station", "Relay", "Area")
-  tab = open_tab("/")
-  tab.resize(1448, 900)
+  tab = open_wide()
   tab.click("+ {kind}")
   click_at(tab, 620.0, 80.0)
   expect tab.attribute(name("{kind} 1"), "transform") == "translate(620 80)"

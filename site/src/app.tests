@@ -1,5 +1,5 @@
-import test_tabs { BoundingBox, BrowserTab, css, open_tab }
-import ./page_helpers { name, open_at_size, open_on_laptop, showing }
+import test_tabs { BrowserTab, css, open_tab }
+import ./page_helpers { is_inside, name, open_at_size, open_on_laptop, showing, window_box }
 
 with test_tabs
 
@@ -62,10 +62,6 @@ test "no control lies over the sheet when all of it is shown, whatever the windo
   }
 }
 
-fn is_within(box: BoundingBox, top: F64, bottom: F64) -> Bool {
-  top <= box.y and box.y + box.height <= bottom and 0.0 <= box.x and box.x + box.width <= 1366.0
-}
-
 fn laptop_with_suggestions() -> BrowserTab {
   tab = open_on_laptop()
   tab.click("Suggestions")
@@ -79,7 +75,7 @@ test "at 1366 by 768, a failure, the verdict and three suggestions are in view t
   expect tab.bounding_box(css("#areas")).y == top_of_lists  // Nothing had to be scrolled to.
   wanted = "#sheet, .headline, .as-struck, .verdict, #suggestions li, #struck-out button"
   boxes = tab.bounding_boxes(css(wanted))
-  expect boxes.size == 8 and boxes.all(box => is_within(box, 0.0, 768.0))
+  expect boxes.size == 8 and boxes.all(box => is_inside(box, window_box(1366, 768)))
 
   // The sheet's type shrinks with the sheet, which was this size before the margin was widened.
   sheet = tab.bounding_box(css("#sheet"))
@@ -93,7 +89,8 @@ test "the headline stays put while the margin scrolls, and never covers what has
   for button in ["Strike out Sawmill", "Suggestions", "Need more in Cinder Caldera"] {
     tab.focus(button)
     expect tab.bounding_box(css(".headline")) == headline
-    expect is_within(tab.bounding_box(button), headline.y + headline.height, 768.0)
+    box = tab.bounding_box(button)
+    expect is_inside(box, window_box(1366, 768)) and box.y >= headline.y + headline.height
   }
 }
 

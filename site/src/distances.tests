@@ -9,8 +9,7 @@ import ./links { SiteId }
 import ./model
 import ./network { Network }
 import ./page_helpers {
-  click_at, drag_name, drawn_at, name, open_on_laptop, saved_text, store_network, suggested,
-  text_of,
+  click_at, drag, drawn_at, name, open_on_laptop, saved_text, store_network, suggested, text_of,
 }
 import ./suggestions { suggest }
 
@@ -19,7 +18,7 @@ with test_tabs
 fn rename_and_drag(tab: BrowserTab, site: Str, new_name: Str, x: F64, y: F64) {
   tab.press_in(name(site), "enter")
   tab.type("Name", new_name)
-  drag_name(tab, new_name, x, y)
+  drag(tab, new_name, :on_sheet(x, y))
 }
 
 test "a relay goes halfway to a long name that's in the corner" {

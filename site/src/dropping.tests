@@ -6,7 +6,8 @@ import ./small_networks { small_diagram }
 import ./links { SiteId }
 import ./network { Network }
 import ./page_helpers {
-  bold, drag_name, drawn_at, name, open_on_laptop, open_on_phone, store_network, text_of,
+  Spot, bold, drag, drawn_at, is_inside, name, open_on_laptop, open_on_phone, store_network,
+  text_of, window_box,
 }
 
 with test_tabs
@@ -17,25 +18,9 @@ fn zoom_in(tab: BrowserTab) {
 }
 
 // Where the middle of a site's words is in the window, or would be if the frame were larger.
-fn in_window(tab: BrowserTab, site: Str) -> (F64, F64) {
+fn words_of(tab: BrowserTab, site: Str) -> Spot {
   box = tab.bounding_box(css("#sheet [aria-label='{site}'] .name"))
-  (box.x + box.width / 2.0, box.y + box.height / 2.0)
-}
-
-// Drags from a site's name to a point of the window, and lets go.
-fn drag(tab: BrowserTab, site: Str, to: (F64, F64), by_finger: Bool = false) {
-  (x, y) = drawn_at(tab, site)
-  page = tab.bounding_box(css("html"))
-  if by_finger {
-    tab.finger_down(css("#sheet"), x, y)
-    tab.finger_move(css("html"), to.0 - page.x, to.1 - page.y)
-    tab.finger_up()
-  } else {
-    tab.point_at(css("#sheet"), x, y)
-    tab.pointer_down()
-    tab.point_at(css("html"), to.0 - page.x, to.1 - page.y)
-    tab.pointer_up()
-  }
+  :in_window(box.x + box.width / 2.0, box.y + box.height / 2.0)
 }
 
 fn expect_no_change(tab: BrowserTab) {
@@ -47,9 +32,9 @@ test "a link that's dropped in the margin of a zoomed sheet joins nothing" {
   tab = open_on_laptop()
   zoom_in(tab)
   tab.click("Link")
-  drag(tab, "Windy Gap", (1084.0, 414.0))
+  drag(tab, "Windy Gap", :in_window(1084.0, 414.0))
   expect_no_change(tab)
-  drag(tab, "Windy Gap", in_window(tab, "Signal Peak"))
+  drag(tab, "Windy Gap", words_of(tab, "Signal Peak"))
   expect tab.count(css(".hairline")) == 30 and tab.count(name("Windy Gap – Signal Peak")) == 1
 }
 
@@ -57,18 +42,19 @@ test "nor does one that a finger drops below a phone's frame" {
   tab = open_on_phone()
   zoom_in(tab)
   tab.click("Link")
-  drag(tab, "Windy Gap", in_window(tab, "Spillway"), by_finger: true)
+  drag(tab, "Windy Gap", words_of(tab, "Spillway"), by_finger: true)
   expect_no_change(tab)
-  drag(tab, "Windy Gap", in_window(tab, "Sawmill"), by_finger: true)
+  drag(tab, "Windy Gap", words_of(tab, "Sawmill"), by_finger: true)
   expect tab.is_visible("Those two are already linked.")
 }
 
 test "a name stops at the edge, and a trial link that's dropped beyond it leaves the last one" {
   tab = open_on_laptop()
-  drag_name(tab, "Sag Pond", 1200.0, 375.0)
+  drag(tab, "Sag Pond", :on_sheet(1200.0, 375.0))
   expect drawn_at(tab, "Sag Pond") == (950.0, 375.0)
   for control in ["Suggestions", "Try Raven Crag – Inlet", "Trial link"] { tab.click(control) }
-  drag(tab, "Windy Gap", (1084.0, in_window(tab, "Sag Pond").1))
+  words = tab.bounding_box(css("[aria-label='Sag Pond'] .name"))
+  drag(tab, "Windy Gap", :in_window(1084.0, words.y + words.height / 2.0))
   expect text_of(tab, ".trial-name") == "Raven Crag – Inlet"
 }
 
@@ -82,14 +68,6 @@ fn scattered(edit rng: random.Rng) -> Network {
   }
 
   Network(diagram)
-}
-
-fn holds(box: BoundingBox, point: (F64, F64)) -> Bool {
-  box.x <= point.0 <= box.x + box.width and box.y <= point.1 <= box.y + box.height
-}
-
-fn overlap(a: BoundingBox, b: BoundingBox) -> Bool {
-  -a.width < a.x - b.x < b.width and -a.height < a.y - b.y < b.height
 }
 
 test "a drag links to the name that's in view under the pointer, and otherwise to nothing" {
@@ -107,7 +85,7 @@ test "a drag links to the name that's in view under the pointer, and otherwise t
   tab.click("Trial link")
   var rng = random.new(height)
   var network = scattered(edit rng)
-  window = BoundingBox { x: 0.0, y: 0.0, width: F64(width), height: F64(height) }
+  window = window_box(width, height)
   frame = tab.bounding_box(css("#frame"))
   sheet = tab.bounding_box(css("#sheet"))
 
@@ -125,13 +103,15 @@ test "a drag links to the name that's in view under the pointer, and otherwise t
     (x, y) = (target.x + target.width / 2.0, target.y + target.height / 2.0)
     beyond_x = if x < targets[0].x { target.x - 9.0 } else { target.x + target.width + 9.0 }
     beyond_y = if y < targets[0].y { target.y - 9.0 } else { target.y + target.height + 9.0 }
-    for point in [(beyond_x, y), (x, beyond_y), (target.x + 3.0, y), (x, y)] {
-      if not holds(window, point) { continue }
-      if holds(frame, point) and targets.find_last_where(it => holds(it, point)) is some(end) {
-        if end > 0 and overlap(words[end], frame) { trial = "Center – {names[end]}" }
+    for (across, down) in [(beyond_x, y), (x, beyond_y), (target.x + 3.0, y), (x, y)] {
+      point = BoundingBox { x: across, y: down, width: 0.0, height: 0.0 }
+      if not is_inside(point, window) { continue }
+      if is_inside(point, frame)
+          and targets.find_last_where(it => is_inside(point, it)) is some(end) {
+        if end > 0 and words[end].overlaps(frame) { trial = "Center – {names[end]}" }
       }
 
-      drag(tab, "Center", point, by_finger: by_finger)
+      drag(tab, "Center", :in_window(across, down), by_finger: by_finger)
       expect text_of(tab, ".trial-name") == trial
     }
   }

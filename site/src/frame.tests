@@ -1,7 +1,7 @@
 // What a zoomed sheet shows in its frame, as the focus moves.
 import test_tabs { BoundingBox, BrowserTab, css, open_tab, wait }
 import ./small_networks { random_network }
-import ./page_helpers { click_at, name, open_at_size, store_network }
+import ./page_helpers { click_at, is_inside, name, open_at_size, store_network, window_box }
 
 with test_tabs
 
@@ -14,11 +14,6 @@ fn zoomed_tab(width: Int, height: Int, presses: Int) -> BrowserTab {
 
 fn frame_box(tab: BrowserTab) -> BoundingBox { tab.bounding_box(css(".zoomable-frame")) }
 fn sheet_box(tab: BrowserTab) -> BoundingBox { tab.bounding_box(css("#sheet")) }
-
-fn is_inside(inner: BoundingBox, outer: BoundingBox) -> Bool {
-  outer.x <= inner.x <= outer.x + outer.width - inner.width
-    and outer.y <= inner.y <= outer.y + outer.height - inner.height
-}
 
 test "Tab from Quarry brings Fumarole into the frame, at the same zoom" {
   tab = zoomed_tab(1366, 768, 2)
@@ -57,7 +52,7 @@ test "whatever takes the focus comes into view, and the sheet moves only if it h
   tab = zoomed_tab(width, height, presses)
   tab.set_frame_rate(4)
   store_network(tab, random_network(seed))
-  window = BoundingBox { x: 0.0, y: 0.0, width: F64(width), height: F64(height) }
+  window = window_box(width, height)
   tab.focus(css(".zoomable-frame"))
   for at in 1..=tab.count(css("#sheet [role=button]")) {
     next = "#sheet > :nth-child({at} of [role=button])"

@@ -1,7 +1,5 @@
 import test_tabs { css, open_tab }
-import ./page_helpers {
-  FieldExit, bold, draw, faded, leave_field, name, strike_out, suggested, text_of, toggle,
-}
+import ./page_helpers { FieldExit, bold, draw, faded, leave_field, name, strike_out, suggested, text_of, toggle }
 
 with test_tabs
 

@@ -1,5 +1,5 @@
 import test_tabs { css, open_tab }
-import ./page_helpers { bold, name, run, saved_text, text_of }
+import ./page_helpers { bold, name, pull, run, saved_text, text_of }
 
 with test_tabs
 
@@ -25,9 +25,7 @@ test "Delete removes what's selected, but not while its name is being typed" {
 
 test "Escape calls off a drag" {
   tab = open_tab("/")
-  tab.point_at(css("#sheet"), 405.0, 300.0)
-  tab.pointer_down()
-  tab.point_at(css("#sheet"), 600.0, 80.0)
+  pull(tab, "Windy Gap", :on_sheet(600.0, 80.0))
   tab.press("escape")
   tab.pointer_up()
   expect tab.attribute(name("Windy Gap"), "transform") == "translate(405 300)"

@@ -1,6 +1,6 @@
 // What the page tests share: ways to open the page, read it back, act on it, and change its save.
 import json
-import test_tabs { BrowserTab, css, open_tab }
+import test_tabs { BoundingBox, BrowserTab, css, open_tab }
 import ./network { Network }
 import ./small_networks { small_diagram }
 
@@ -42,6 +42,15 @@ pub fn drawn_at(tab: BrowserTab, label: Str) -> (F64, F64) {
   numbers = transform.replace("translate(", "").replace(")", "")
   [x, y] = numbers.split(' ').list().filter_map(it => it.to_float()) else panic("no place")
   (x.round(), y.round())
+}
+
+pub fn window_box(width: Int, height: Int) -> BoundingBox {
+  BoundingBox { x: 0.0, y: 0.0, width: F64(width), height: F64(height) }
+}
+
+pub fn is_inside(inner: BoundingBox, outer: BoundingBox) -> Bool {
+  outer.x <= inner.x <= outer.x + outer.width - inner.width
+    and outer.y <= inner.y <= outer.y + outer.height - inner.height
 }
 
 // Using its controls
@@ -100,12 +109,33 @@ pub fn click_at(tab: BrowserTab, x: F64, y: F64) {
   tab.pointer_up()
 }
 
-pub fn drag_name(tab: BrowserTab, label: Str, x: F64, y: F64) {
+// A point in the sheet's own units, or in the window's pixels.
+pub type Spot = on_sheet(F64, F64) | in_window(F64, F64)
+
+// Presses on the middle of a name, and drags to a spot without letting go.
+pub fn pull(tab: BrowserTab, label: Str, to: Spot, by_finger: Bool = false) {
   from = drawn_at(tab, label)
-  tab.point_at(css("#sheet"), from.0, from.1)
-  tab.pointer_down()
-  tab.point_at(css("#sheet"), x, y)
-  tab.pointer_up()
+  (over, x, y) = match to {
+    :on_sheet(across, down) => ("#sheet", across, down)
+    :in_window(across, down) => {
+      page = tab.bounding_box(css("html"))
+      ("html", across - page.x, down - page.y)
+    }
+  }
+
+  if by_finger {
+    tab.finger_down(css("#sheet"), from.0, from.1)
+    tab.finger_move(css(over), x, y)
+  } else {
+    tab.point_at(css("#sheet"), from.0, from.1)
+    tab.pointer_down()
+    tab.point_at(css(over), x, y)
+  }
+}
+
+pub fn drag(tab: BrowserTab, label: Str, to: Spot, by_finger: Bool = false) {
+  pull(tab, label, to, by_finger: by_finger)
+  if by_finger { tab.finger_up() } else { tab.pointer_up() }
 }
 
 // The save, and other tabs

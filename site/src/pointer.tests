@@ -1,23 +1,16 @@
 import test_tabs { BrowserTab, css, open_tab }
 import ./page_helpers {
-  bold, click_at, drag_name, drawn_at, name, open_at_size, open_wide, text_of,
+  bold, click_at, drag, drawn_at, name, open_at_size, open_wide, pull, text_of,
 }
 
 with test_tabs
-
-// Presses on Windy Gap, and drags to a point of the sheet without letting go.
-fn pull_windy_gap(tab: BrowserTab, x: F64, y: F64) {
-  tab.point_at(css("#sheet"), 405.0, 300.0)
-  tab.pointer_down()
-  tab.point_at(css("#sheet"), x, y)
-}
 
 fn windy_gap(tab: BrowserTab) -> Text? { tab.attribute(name("Windy Gap"), "transform") }
 
 test "a name follows a drag, with its hairlines, and stays where it's dropped" {
   tab = open_wide()
   tab.click(css(".strike-tool"))
-  pull_windy_gap(tab, 320.0, 310.0)
+  pull(tab, "Windy Gap", :on_sheet(320.0, 310.0))
   expect tab.attribute(css("[aria-label='Windy Gap – Sawmill'] .ink"), "x1") == "320"
   tab.pointer_up()
   tab.point_at(css("#sheet"), 600.0, 80.0)
@@ -27,21 +20,19 @@ test "a name follows a drag, with its hairlines, and stays where it's dropped" {
 test "dragging from one name to another draws a link, and dragging to nowhere doesn't" {
   tab = open_wide()
   tab.click("Trial link")
-  pull_windy_gap(tab, 620.0, 80.0)
+  pull(tab, "Windy Gap", :on_sheet(620.0, 80.0))
   expect tab.count(css(".unfinished")) == 1
   tab.pointer_up()
   expect tab.count(css(".unfinished")) == 0 and tab.count(css(".hairline")) == 29
 
-  pull_windy_gap(tab, 565.0, 385.0)
-  tab.pointer_up()
+  drag(tab, "Windy Gap", :on_sheet(565.0, 385.0))
   expect tab.attribute(css(".hairline.trial"), "aria-label") == "Windy Gap – Signal Peak"
   expect bold(tab) == [] and windy_gap(tab) == "translate(405 300)"
 }
 
 test "a touch that's interrupted moves nothing, and the next tap still works" {
   tab = open_wide()
-  tab.finger_down(css("#sheet"), 405.0, 300.0)
-  tab.finger_move(css("#sheet"), 405.0, 60.0)
+  pull(tab, "Windy Gap", :on_sheet(405.0, 60.0), by_finger: true)
   expect windy_gap(tab) == "translate(405 60)"
   tab.cancel_touch()
   expect windy_gap(tab) == "translate(405 300)"
@@ -53,8 +44,7 @@ test "a drag still lands under the pointer once the sheet is zoomed" {
   tab = open_wide()
   tab.click("Zoom in")
   test_tabs.wait(1s)
-  pull_windy_gap(tab, 450.0, 330.0)
-  tab.pointer_up()
+  drag(tab, "Windy Gap", :on_sheet(450.0, 330.0))
   expect windy_gap(tab) == "translate(450 330)"
 }
 
@@ -80,8 +70,7 @@ test "a link lands on the name under the pointer, whatever the window's shape" {
     (1900, 600, 905.0, 605.0, "Old Mine"), (1000, 1200, 75.0, 235.0, "Fumarole"),
   ] {
     tab.resize(width, height)
-    pull_windy_gap(tab, x, y)
-    tab.pointer_up()
+    drag(tab, "Windy Gap", :on_sheet(x, y))
     expect tab.attribute(css(".hairline.trial"), "aria-label") == "Windy Gap – {end}"
   }
 }
@@ -110,10 +99,7 @@ test "a click in the margin beside the drawing adds a name at its edge, but zoom
 
 test "an area's name moves too, by a drag or by the keys" {
   tab = open_wide()
-  tab.point_at(css("#sheet"), 835.0, 70.0)
-  tab.pointer_down()
-  tab.point_at(css("#sheet"), 700.0, 60.0)
-  tab.pointer_up()
+  drag(tab, "Larch Fault", :on_sheet(700.0, 60.0))
   for key in ["left", "down"] { tab.press_in(name("Larch Fault"), key) }
   expect tab.attribute(name("Larch Fault"), "transform") == "translate(690 70)"
 }
@@ -122,16 +108,14 @@ test "a shaky click strikes a relay out without moving it, and a right click doe
   tab = open_wide()
   tab.click(css(".strike-tool"))
   tab.right_click(name("Sawmill"))
-  pull_windy_gap(tab, 408.0, 302.0)
-  tab.pointer_up()
+  drag(tab, "Windy Gap", :on_sheet(408.0, 302.0))
   expect text_of(tab, ".struck .name") == "Windy Gap" and windy_gap(tab) == "translate(405 300)"
 }
 
 test "a second finger calls off a move or a link" {
   tab = open_wide()
   tab.click(each("Select", "Link"))
-  tab.finger_down(css("#sheet"), 405.0, 300.0)
-  tab.finger_move(css("#sheet"), 565.0, 385.0)
+  pull(tab, "Windy Gap", :on_sheet(565.0, 385.0), by_finger: true)
   tab.finger_down(css("#sheet"), 795.0, 505.0, finger: 2)
   for finger in [1, 2] { tab.finger_up(finger: finger) }
   expect tab.is_disabled("Undo") and tab.count(css(".link-start, .selected")) == 0
@@ -153,20 +137,20 @@ test "a name moves from where it's drawn, by as much as it's moved, even from a 
     (0.0, 0.0, 1.0, ["right", "down"]),
     (1000.0, 700.0, -1.0, ["left", "up"]),
   ] {
-    drag_name(tab, label, corner_x, corner_y)
+    drag(tab, label, :on_sheet(corner_x, corner_y))
     (x, y) = drawn_at(tab, label)
     for key in keys { tab.press_in(name(label), key) }
     expect drawn_at(tab, label) == (x + 10.0 * inward, y + 10.0 * inward)
 
-    drag_name(tab, label, corner_x, corner_y)
-    drag_name(tab, label, 620.0, 80.0)
+    drag(tab, label, :on_sheet(corner_x, corner_y))
+    drag(tab, label, :on_sheet(620.0, 80.0))
     expect drawn_at(tab, label) == (620.0, 80.0)
   }
 }
 
 test "a relay that's dropped in the bottom right corner can be clicked" {
   tab = open_wide()
-  drag_name(tab, "Sawmill", 1000.0, 700.0)
+  drag(tab, "Sawmill", :on_sheet(1000.0, 700.0))
   (x, y) = drawn_at(tab, "Sawmill")
   click_at(tab, x, y)
   expect tab.value("Name") == "Sawmill"

@@ -4,10 +4,7 @@ import test_tabs { BrowserTab, css, open_tab }
 import ./small_networks { random_network }
 import ./model
 import ./sample { sample }
-import ./page_helpers {
-  bold, click_at, faded, name, open_on_laptop, open_on_phone, open_wide, saved_text, store_network,
-  strike_out, suggested, text_of, toggle,
-}
+import ./page_helpers { bold, click_at, faded, name, open_on_laptop, open_on_phone, open_wide, saved_text, store_network, strike_out, suggested, text_of, toggle }
 
 with test_tabs
 

@@ -1,6 +1,7 @@
 import test_tabs { BrowserTab, css, open_tab }
 import ./page_helpers {
-  FieldExit, bold, faded, leave_field, miss, name, run, run_elsewhere, saved_text, showing, text_of,
+  FieldExit, bold, faded, leave_field, miss, name, pull, run, run_elsewhere, saved_text, showing,
+  text_of,
 }
 
 with test_tabs
@@ -184,9 +185,7 @@ test "a tab that still shows the sample asks before it replaces work that it mis
 test "a name that another tab removes in the middle of a drag stays removed" {
   (first, second) = (open_tab("/"), open_tab("/"))
   first.click(each("Select", "Link"))
-  first.point_at(css("#sheet"), 405.0, 300.0)
-  first.pointer_down()
-  first.point_at(css("#sheet"), 565.0, 385.0)
+  pull(first, "Windy Gap", :on_sheet(565.0, 385.0))
   second.press_in(name("Windy Gap"), "enter")
   second.click("Remove")
   first.pointer_up()

@@ -26,6 +26,16 @@ test "after a double click on Put a relay on it, typing names the relay" {
   expect tab.count(css(".struck")) == 0 and bold(tab) == ["Sawmill"]
 }
 
+test "a double click doesn't remove the relay, though its Remove comes under the pointer" {
+  tab = open_on_laptop()
+  tab.press_in(name("Sawmill – Signal Peak"), "enter")
+  tab.point_at(put_relay, 15.0, 7.0)
+  tab.double_click(put_relay)
+  expect tab.count(css(".hairline")) == 30
+  expect ["Sawmill", "Signal Peak"].all(end => tab.count(name("{end} – Relay 1")) == 1)
+  expect text_of(tab, ".selected .name") == "Relay 1"
+}
+
 test "after a double click on Put it anywhere, typing names the one new relay" {
   tab = open_on_laptop()
   tab.click("+ Relay")

@@ -4,7 +4,10 @@ import test_tabs { BrowserTab, css, open_tab }
 import ./small_networks { random_network }
 import ./model
 import ./sample { sample }
-import ./page_helpers { bold, click_at, faded, name, open_on_laptop, open_on_phone, open_wide, saved_text, store_network, strike_out, suggested, text_of, toggle }
+import ./page_helpers {
+  bold, click_at, faded, name, open_on_phone, open_wide, saved_text, store_network, strike_out,
+  suggested, text_of, toggle,
+}
 
 with test_tabs
 
@@ -198,15 +201,6 @@ test "the middle of a cramped link strikes it out, but starts a link from the na
 
   expect text_of(tab, "#struck-out s") == "Observatory – Relay 1"
   expect text_of(tab, ".link-start .name") == "Observatory"
-}
-
-test "a double click doesn't remove the relay, though its Remove comes under the pointer" {
-  tab = open_on_laptop()
-  tab.press_in(name("Sawmill – Signal Peak"), "enter")
-  tab.point_at(button, 15.0, 7.0)
-  tab.double_click(button)
-  expect has_links(tab, 30, ["Sawmill – Relay 1", "Signal Peak – Relay 1"])
-  expect text_of(tab, ".selected .name") == "Relay 1"
 }
 
 test "the help mentions it" {

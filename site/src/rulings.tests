@@ -1,5 +1,7 @@
 import test_tabs { BrowserTab, css, open_tab, wait }
-import ./page_helpers { bold, draw, name, open_on_phone, open_text, run_elsewhere, suggested, text_of, toggle }
+import ./page_helpers {
+  bold, draw, name, open_on_phone, open_text, run_elsewhere, suggested, text_of, toggle,
+}
 
 with test_tabs
 

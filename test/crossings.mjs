@@ -14,14 +14,19 @@ const devices = { "in daylight": {}, "in dark mode": { scheme: "dark" }, "on pap
 
 const putRelay = "Put a relay on it";
 
-async function trace(tab, links) {
-  const found = [];
+// Expects that these hairlines cross no words and have no gaps. Returns the words that they meet.
+async function expectClean(tab, links, setting = {}) {
+  const allMet = [];
   for (const link of links) {
     await tab.run(showOnlyHairline, link);
-    found.push({ link, ...(await tab.run(traceHairline, link, await tab.photograph())) });
+    const { met, crossed, gaps } = await tab.run(traceHairline, link, await tab.photograph());
+    assert.deepEqual({ ...setting, link, crossed, gaps }, { ...setting, link, crossed: [], gaps: 0 });
+    allMet.push(...met);
   }
-  return found;
+  return allMet;
 }
+
+const allLinks = async (tab) => (await tab.run(readInk)).lines.map((line) => line.label);
 
 for (const [where, device] of Object.entries(devices)) {
   test(`a link from Raven Crag to Eagle Nest passes behind Windy Gap, ${where}`, async (context) => {
@@ -30,7 +35,7 @@ for (const [where, device] of Object.entries(devices)) {
     const link = "Raven Crag – Eagle Nest";
     for (const labels of [["Link", "Raven Crag", "Eagle Nest"], ["Strike out", "Windy Gap"]]) {
       await tab.run(press, labels);
-      assert.deepEqual(await trace(tab, [link]), [{ link, met: ["Windy Gap"], crossed: [], gaps: 0 }]);
+      assert.deepEqual(await expectClean(tab, [link]), ["Windy Gap"]);
     }
 
     const { names } = await tab.run(readInk);
@@ -42,9 +47,7 @@ for (const [where, device] of Object.entries(devices)) {
     context.after(() => tab.close());
     await tab.run(press, ["Signal Peak – Deer Lick", putRelay, "Raven Crag – Fumarole", putRelay, "Select"]);
     const links = ["Signal Peak – Relay 1", "Deer Lick – Relay 1", "Raven Crag – Relay 2", "Fumarole – Relay 2"];
-    for (const { link, crossed, gaps } of await trace(tab, links)) {
-      assert.deepEqual({ link, crossed, gaps }, { link, crossed: [], gaps: 0 });
-    }
+    await expectClean(tab, links);
 
     const struck = async () => (await tab.run(readInk)).names.filter((it) => it.isStruck).map((it) => it.label);
     assert.deepEqual(await struck(), []);
@@ -94,11 +97,8 @@ test("any hairline is hidden behind words, and nowhere else", async (context) =>
     await tab.run(openFile, strewnNetwork(seed));
     await tab.run(press, ["Select"]);
     const kinds = await tab.run(readKinds);
-    const links = (await tab.run(readInk)).lines.map((line) => line.label);
-    for (const { link, met, crossed, gaps } of await trace(tab, links)) {
-      assert.deepEqual({ seed, link, crossed, gaps }, { seed, link, crossed: [], gaps: 0 });
-      for (const [kind, words] of kinds) if (words.some((it) => met.includes(it))) kindsMet.add(kind);
-    }
+    const met = await expectClean(tab, await allLinks(tab), { seed });
+    for (const [kind, words] of kinds) if (words.some((it) => met.includes(it))) kindsMet.add(kind);
   }
 
   assert.equal(kindsMet.size, 9, `Hairlines met only ${[...kindsMet]}.`);
@@ -107,13 +107,9 @@ test("any hairline is hidden behind words, and nowhere else", async (context) =>
 test("whichever of the sample's links takes a relay, no word is crossed and no gap is bare", async (context) => {
   const tab = await browser.openTab({});
   context.after(() => tab.close());
-  for (const { label } of (await tab.run(readInk)).lines) {
+  for (const label of await allLinks(tab)) {
     await tab.run(press, [label, putRelay, "Select"]);
-    const links = label.split(" – ").map((end) => `${end} – Relay 1`);
-    for (const { link, crossed, gaps } of await trace(tab, links)) {
-      assert.deepEqual({ link, crossed, gaps }, { link, crossed: [], gaps: 0 });
-    }
-
+    await expectClean(tab, label.split(" – ").map((end) => `${end} – Relay 1`));
     await tab.run(press, ["Undo"]);
   }
 });
@@ -135,8 +131,5 @@ test("a hairline shows in even a narrow gap between long names", async (context)
   context.after(() => tab.close());
   await tab.run(openFile, longNames());
   await tab.run(press, ["Select"]);
-  const links = (await tab.run(readInk)).lines.map((line) => line.label);
-  for (const { link, crossed, gaps } of await trace(tab, links)) {
-    assert.deepEqual({ link, crossed, gaps }, { link, crossed: [], gaps: 0 });
-  }
+  await expectClean(tab, await allLinks(tab));
 });

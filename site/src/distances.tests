@@ -9,7 +9,8 @@ import ./links { SiteId }
 import ./model
 import ./network { Network }
 import ./page_helpers {
-  click_at, drag, drawn_at, name, open_on_laptop, saved_text, store_network, suggested, text_of,
+  click_at, drag, drawn_at, name, open_on_laptop, pull, run, saved_text, store_network, suggested,
+  text_of,
 }
 import ./suggestions { suggest }
 
@@ -146,4 +147,30 @@ test "a relay between two short names at the edge is kept inside the sheet" {
   tab.press_in(name("S – F"), "enter")
   tab.click("Put a relay on it")
   expect drawn_at(tab, "S").0 < 20.0 and drawn_at(tab, "Relay 1") == (42.0, 410.0)
+}
+
+test "a caption pushes a name in from the edge while it's there, and halfway allows for that" {
+  tab = open_on_laptop()
+  drag(tab, "Ferry Hill", :on_sheet(345.0, 750.0))
+  expect drawn_at(tab, "Ferry Hill") == (345.0, 685.0)
+  tab.click("Strike out Sawmill")
+  expect text_of(tab, "[aria-label='Ferry Hill'] .caption") == "if it fails too"
+  expect drawn_at(tab, "Ferry Hill") == (345.0, 671.0)
+  run(tab, "Ferry Hill – Boathouse/Put a relay on it")
+  expect drawn_at(tab, "Relay 1") == (232.0, 605.0)
+  tab.click("Restore Sawmill")
+  expect drawn_at(tab, "Ferry Hill") == (345.0, 685.0)
+  expect drawn_at(tab, "Relay 1") == (232.0, 605.0)
+}
+
+test "a name that's being dragged changes no distance until it's let go" {
+  tab = open_on_laptop()
+  tab.click("Suggestions")
+  pull(tab, "Ash Creek", :on_sheet(620.0, 80.0))
+  expect drawn_at(tab, "Ash Creek") == (620.0, 80.0) and tab.is_disabled("Undo")
+  expect suggested(tab)
+    == ["Pumice Flat – Ash Creek", "Raven Crag – Inlet", "Windy Gap – Ash Creek"]
+  tab.pointer_up()
+  expect suggested(tab)
+    == ["Raven Crag – Inlet", "Windy Gap – Signal Peak", "Pumice Flat – Ash Creek"]
 }

@@ -1,5 +1,7 @@
 import test_tabs { BrowserTab, open_tab }
-import ./page_helpers { bold, draw, faded, name, open_text, saved_text, text_of }
+import ./page_helpers {
+  bold, click_at, draw, drawn_at, faded, name, open_on_laptop, open_text, saved_text, text_of,
+}
 
 with test_tabs
 
@@ -160,4 +162,19 @@ test "work of any kind is replaced only after a yes" {
 
   tab.click("Undo")
   expect saved_text(tab) == work
+}
+
+test "a blank sheet's first station brings an area with it, above it if there's room" {
+  tab = open_on_laptop()
+  pick(tab, "Start a blank sheet")
+  expect tab.is_visible("The network was replaced. Undo brings the last one back.")
+  for (station_y, area_y) in [(100.0, 180.0), (300.0, 220.0)] {
+    tab.click("+ Station")
+    click_at(tab, 300.0, station_y)
+    expect drawn_at(tab, "Station 1") == (300.0, station_y)
+    expect drawn_at(tab, "Area 1") == (300.0, area_y)
+    expect text_of(tab, ".area .caption") == "none reporting, needs 3"
+    tab.click("Undo")
+    expect text_of(tab, "#sheet .name") == "Center"
+  }
 }

@@ -1,7 +1,9 @@
 // What a zoomed sheet shows in its frame, as the focus moves.
 import test_tabs { BoundingBox, BrowserTab, css, open_tab, wait }
 import ./small_networks { random_network }
-import ./page_helpers { click_at, is_inside, name, open_at_size, store_network, window_box }
+import ./page_helpers {
+  click_at, ends_of, is_inside, name, open_at_size, store_network, window_box,
+}
 
 with test_tabs
 
@@ -29,9 +31,7 @@ test "Tab from Quarry brings Fumarole into the frame, at the same zoom" {
 fn is_in_view(tab: BrowserTab, selector: Str) -> Bool {
   (box, frame) = (tab.bounding_box(css(selector)), frame_box(tab))
   if tab.count(css("{selector} .ink")) == 0 { return is_inside(box, frame) }
-  [x1, y1, x2, y2] = ["x1", "y1", "x2", "y2"].filter_map(
-    end => tab.attribute(css("{selector} .ink"), end)?.to_float()
-  ) else panic("{selector} isn't drawn")
+  (x1, y1, x2, y2) = ends_of(tab, "{selector} .ink")
 
   // These are where it meets each of the frame's edges, from 0 at its left end to 1 at its right.
   (left, top) = ((frame.x - box.x) / box.width, (frame.y - box.y) / box.height)

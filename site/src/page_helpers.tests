@@ -44,6 +44,15 @@ pub fn drawn_at(tab: BrowserTab, label: Str) -> (F64, F64) {
   (x.round(), y.round())
 }
 
+// A line's x1, y1, x2 and y2, in the sheet's own units.
+pub fn ends_of(tab: BrowserTab, selector: Str) -> (F64, F64, F64, F64) {
+  [x1, y1, x2, y2] = ["x1", "y1", "x2", "y2"].filter_map(
+    end => tab.attribute(css(selector), end)?.to_float()
+  ) else panic("{selector} isn't drawn")
+
+  (x1, y1, x2, y2)
+}
+
 pub fn window_box(width: Int, height: Int) -> BoundingBox {
   BoundingBox { x: 0.0, y: 0.0, width: F64(width), height: F64(height) }
 }

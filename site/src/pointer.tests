@@ -1,6 +1,7 @@
 import test_tabs { BrowserTab, css, open_tab }
 import ./page_helpers {
-  bold, click_at, drag, drawn_at, name, open_at_size, open_wide, pull, text_of,
+  bold, click_at, drag, drawn_at, ends_of, name, open_at_size, open_on_laptop, open_wide, pull,
+  saved_text, strike_out, text_of,
 }
 
 with test_tabs
@@ -154,4 +155,33 @@ test "a relay that's dropped in the bottom right corner can be clicked" {
   (x, y) = drawn_at(tab, "Sawmill")
   click_at(tab, x, y)
   expect tab.value("Name") == "Sawmill"
+}
+
+test "a link that's half drawn snaps to the name under the pointer, just where it will be" {
+  tab = open_on_laptop()
+  tab.click("Link")
+  tab.click(name("Windy Gap"))
+  tab.point_at(css("#sheet"), 590.0, 390.0)
+  (x1, y1, x2, y2) = ends_of(tab, ".unfinished")
+  expect [x1, y1, x2, y2].map(it => it.round()) == [433.0, 315.0, 537.0, 370.0]
+  click_at(tab, 590.0, 390.0)
+  expect ends_of(tab, "[aria-label='Windy Gap – Signal Peak'] .ink") == (x1, y1, x2, y2)
+}
+
+test "an area is moved and not linked, is selected and not struck, and a link isn't moved" {
+  tab = open_on_laptop()
+  tab.click("Link")
+  drag(tab, "Larch Fault", :on_sheet(700.0, 60.0))
+  expect drawn_at(tab, "Larch Fault") == (700.0, 60.0) and tab.count(css(".hairline")) == 29
+  expect text_of(tab, ".tools [aria-pressed=true]") == "Link"
+
+  strike_out(tab, "Larch Fault")
+  expect text_of(tab, ".selected .name") == "Larch Fault" and tab.count(css(".struck")) == 0
+  expect text_of(tab, ".tools [aria-pressed=true]") == "Select"
+
+  before = (tab.screen(), saved_text(tab))
+  tab.press_in(name("Quarry – Old Mine"), "right")
+  expect (tab.screen(), saved_text(tab)) == before
+  tab.click("Undo")
+  expect drawn_at(tab, "Larch Fault") == (835.0, 70.0) and tab.is_disabled("Undo")
 }

@@ -1,17 +1,11 @@
-import test_tabs { BrowserTab, css, open_tab }
+import test_tabs { css, open_tab }
 import ./diagram { Diagram, Point, Role }
+import ./model
 import ./network { Network }
 import ./sample { sample }
-import ./page_helpers { bold, name, store_network, text_of }
+import ./page_helpers { bold, ends_of, name, store_network, text_of }
 
 with test_tabs
-
-fn hairline_end(tab: BrowserTab, link: Str, end: Int) -> Point {
-  line = css("[aria-label='{link}'] .ink")
-  [x, y] = ["x", "y"].filter_map(axis => tab.attribute(line, "{axis}{end}")?.to_float())
-    else panic("{link} isn't drawn")
-  Point { x: x.to_int_clamped(0, sheet_width), y: y.to_int_clamped(0, sheet_height) }
-}
 
 test "each name is where it was put, and each hairline runs between its own two names" {
   tab = open_tab("/")
@@ -21,8 +15,9 @@ test "each name is where it was put, and each hairline runs between its own two 
   }
 
   for link in drawn.links {
-    nearest = [1, 2].filter_map(end => {
-      point = hairline_end(tab, wording.link_name(drawn, link), end)
+    (x1, y1, x2, y2) = ends_of(tab, "[aria-label='{model.name(drawn, :link(link))}'] .ink")
+    nearest = [(x1, y1), (x2, y2)].filter_map(((x, y)) => {
+      point = Point { x: x.to_int_clamped(0, sheet_width), y: y.to_int_clamped(0, sheet_height) }
       drawn.sites.keys().min_by(id => drawn.sites[id].at.squared_distance(point))
     })
 

@@ -1,7 +1,7 @@
 import test_tabs { BrowserTab, css, open_tab }
 import ./page_helpers {
-  FieldExit, bold, faded, leave_field, miss, name, pull, run, run_elsewhere, saved_text, showing,
-  text_of,
+  FieldExit, bold, click_at, faded, leave_field, miss, name, open_on_laptop, pull, run,
+  run_elsewhere, saved_text, showing, text_of,
 }
 
 with test_tabs
@@ -297,4 +297,22 @@ test "edits add up even if the very first can't be saved" {
   tab.set_storage_full(true)
   for button in ["Need more in Larch Fault", "Need fewer in Mirror Lake"] { tab.click(button) }
   expect text_of(tab, "output") == "3 | 4 | 2"
+}
+
+test "Strike out and Restore do as they say, even if this tab missed another doing the same" {
+  tab = open_on_laptop()
+  for (button, struck) in [("Strike out Sawmill", "Sawmill"), ("Restore Sawmill", "")] {
+    run_elsewhere(tab, button)
+    tab.click(button)
+    expect text_of(tab, ".struck .name") == struck and text_of(tab, "#struck-out s") == struck
+    expect tab.is_disabled("Undo")
+  }
+}
+
+test "a click on white space, or Delete with nothing selected, shows what this tab had missed" {
+  tab = open_on_laptop()
+  run_elsewhere(tab, "Need more in Larch Fault")
+  expect text_of(tab, "output") == "3 | 3 | 3"
+  if each("click", "delete") == "click" { click_at(tab, 620.0, 80.0) } else { tab.press("delete") }
+  expect text_of(tab, "output") == "3 | 4 | 3" and tab.is_disabled("Undo")
 }

@@ -1,5 +1,8 @@
 import test_tabs { css, open_tab }
-import ./page_helpers { bold, click_at, draw, faded, name, open_wide, strike_out, text_of }
+import ./page_helpers {
+  bold, click_at, draw, drawn_at, faded, name, open_on_laptop, open_wide, run, strike_out,
+  suggested, text_of,
+}
 
 with test_tabs
 
@@ -93,4 +96,31 @@ test "something new goes where the click was" {
   tab.click("+ {kind}")
   click_at(tab, 620.0, 80.0)
   expect tab.attribute(name("{kind} 1"), "transform") == "translate(620 80)"
+}
+
+test "with four parts struck out, the headline names the first two and counts the rest" {
+  tab = open_on_laptop()
+  for part in ["Scarp", "Fumarole", "Heron Bay", "Quarry – Old Mine"] { strike_out(tab, part) }
+  expect text_of(tab, ".headline")
+    == "With Scarp, Fumarole and 2 more out, every area still has enough stations."
+  expect tab.texts(css("#areas .detail")) == [
+    "4 of 5 reporting. Silent: Fumarole.",
+    "3 of 5 reporting. Silent: Scarp and Old Mine.",
+    "3 of 4 reporting. Silent: Heron Bay.",
+  ]
+
+  expect bold(tab) == ["Sawmill", "Eagle Nest"]
+}
+
+test "a new area is short for want of stations, which hides no weakness or suggestion" {
+  tab = open_on_laptop()
+  run(tab, "+ Area/Put it anywhere")
+  expect drawn_at(tab, "Area 1") == (600.0, 100.0)
+  expect text_of(tab, ".about")
+    == "No station watches it yet. Add one, or select one and change its area."
+  expect text_of(tab, ".headline") == "Too few stations are reporting from Area 1."
+  tab.click("Suggestions")
+  expect bold(tab) == ["Sawmill"] and text_of(tab, "#search").starts_with("105 links would help.")
+  expect suggested(tab)
+    == ["Pumice Flat – Ash Creek", "Raven Crag – Inlet", "Windy Gap – Ash Creek"]
 }

@@ -1,8 +1,12 @@
-// The keyboard's shortcuts.
+// The keyboard: the page's shortcuts, and the keys that act on whatever has the focus on the sheet.
 import page
 import widgets/shortcuts { Command }
+import ./diagram { Point }
+import ./frame
+import ./layout { nearest_point }
 import ./pointer
 import ./state
+import ./things { Named, Thing }
 import ./tools { Tool }
 
 pub type Action = choose(Tool) | cancel | remove | undo | redo
@@ -35,5 +39,33 @@ pub fn press(event: KeyEvent) {
     :remove => tools.remove_selection()
     :undo => state.step_back()
     :redo => state.step_forward()
+  }
+}
+
+// How far each arrow moves a name, in the sheet's own units.
+table arrow_step(key: Str) -> (Int, Int)? {
+  "ArrowLeft"  => (-10, 0)
+  "ArrowRight" => (10, 0)
+  "ArrowUp"    => (0, -10)
+  "ArrowDown"  => (0, 10)
+  else         => none
+}
+
+pub fn press_on_name(named: Named, middle: Point, event: KeyEvent) {
+  if arrow_step(event.key) is some((dx, dy)) {
+    tools.move(named, nearest_point(middle.x + dx, middle.y + dy))
+    frame.follow_focus()
+  }
+
+  press_on(named.thing(), event)
+}
+
+// Enter and Space click a name or a link. The arrows stop here too, or they would pan the frame.
+pub fn press_on(thing: Thing, event: KeyEvent) {
+  is_click = event.key is "Enter" | " "
+  if is_click { tools.click(thing) }
+  if is_click or arrow_step(event.key) is not none {
+    event.prevent_default()
+    event.stop_propagation()
   }
 }

@@ -4,21 +4,33 @@ import browser
 import page
 import ./diagram { Point, sheet_height, sheet_width }
 import ./layout { nearest_point }
-import ./links { SiteId }
+import ./links { Link, SiteId }
 import ./state
-import ./things { Held, Thing }
+import ./things { Held, Named, Thing }
 import ./tools
 
 // How many screen pixels a press may wander and still be a click.
 const slack = 6.0
 
-// `name_at` is where the pressed name was drawn. Near an edge, that isn't its stored point.
+// What's pressed. A name's `middle` is where it was drawn, which near an edge isn't its saved
+// place.
+pub type Target = white_space | link(Link) | name(named: Named, middle: Point)
+
+fn Target.thing(self) -> Thing? {
+  match self {
+    :white_space => none
+    :link(link) => :link(link)
+    :name(named, _) => named.thing()
+  }
+}
+
+// `x` and `y` are in screen pixels, and `from` is the same point on the sheet.
 type Press {
   id: Int,
   x: F64,
   y: F64,
-  target: Held?,
-  name_at: Point?,
+  target: Target,
+  held: Held?,
   from: Point,
   is_drag: Bool = false,
 }
@@ -32,22 +44,19 @@ pub var position: Point? = none
 var pointed_at: Held? = none
 pub live link_end = tools.site_if_there(@pointed_at)
 
+// The name that a drag is moving, and how far it has got. A link tool draws from a site instead.
+pub live moving: (Named, Point)? = match (@press, @position) {
+  (some(Press { target: :name(named, middle), is_drag: true, from, .. }), some(now))
+    if not (tools.is_linking and named is :site(_)) =>
+      (named, nearest_point(middle.x + now.x - from.x, middle.y + now.y - from.y))
+  else => none
+}
+
 task let_go_of_what_is_removed {
-  run while @press?.target is some(target) and not state.is_there(target)
+  run while @press?.held is some(held) and not state.is_there(held)
 
   cancel()
 }
-
-// Where to draw a name, allowing for a drag that's under way.
-pub fn shown_at(thing: Thing, at: Point) -> Point {
-  held = @press else return at
-  now = @position else return at
-  start = held.name_at else return at
-  if not held.is_drag or held.target?.thing != thing or draws_link(thing) { return at }
-  nearest_point(start.x + now.x - held.from.x, start.y + now.y - held.from.y)
-}
-
-fn draws_link(thing: Thing) -> Bool { tools.is_linking and thing is :site(_) }
 
 // That includes the margins beside the drawing, but not the zoom buttons.
 pub fn is_on_white_space(event: PointerEvent) -> Bool {
@@ -55,13 +64,12 @@ pub fn is_on_white_space(event: PointerEvent) -> Bool {
   target.closest("button, [role=button], .grip") is none
 }
 
-// `thing` is none for a press on white space.
-pub fn down(thing: Thing?, event: PointerEvent, name_at: Point? = none) {
+pub fn down(target: Target, event: PointerEvent) {
   if event.button != 0 { return }
-  if @press is some(held) and held.id != event.id { return cancel() }
+  if @press is some(other) and other.id != event.id { return cancel() }
   from = point_of(event) else return
-  target = thing.map(it => state.hold(it))
-  @press = Press { id: event.id, x: event.client_x, y: event.client_y, target, name_at, from }
+  held = target.thing().map(thing => state.hold(thing))
+  @press = Press { id: event.id, x: event.client_x, y: event.client_y, target, held, from }
   @position = from
 }
 
@@ -72,28 +80,33 @@ pub fn move(event: PointerEvent) {
     @pointed_at = site_in_view_under(event).map(id => state.hold(:site(id)))
   }
 
-  held = @press else return
-  if held.is_drag or (event.client_x - held.x).hypot(event.client_y - held.y) <= slack { return }
-  @press = Press { ..held, is_drag: true }
-  if tools.is_linking and held.target?.thing is some(:site(id)) { tools.start_link(id) }
+  begun = @press else return
+  if begun.is_drag or (event.client_x - begun.x).hypot(event.client_y - begun.y) <= slack { return }
+  @press = Press { ..begun, is_drag: true }
+  if tools.is_linking and begun.target is :name(:site(id), _) { tools.start_link(id) }
 }
 
 pub fn up(event: PointerEvent) {
   move(event)
-  held = @press else return
-  if held.id != event.id { return }
-  match held.target?.thing {
-    none => if not held.is_drag { tools.click_white_space(held.from) }
-    some(thing) if not held.is_drag => tools.click(thing)
-    some(:site(start)) if tools.is_linking => tools.finish_link(@link_end else start)
-    some(thing) => if held.name_at is some(at) { tools.move(thing, shown_at(thing, at)) }
+  begun = @press else return
+  if begun.id != event.id { return }
+  if not begun.is_drag {
+    if begun.target.thing() is some(thing) {
+      tools.click(thing)
+    } else {
+      tools.click_white_space(begun.from)
+    }
+  } else if @moving is some((named, to)) {
+    tools.move(named, to)
+  } else if begun.target is :name(:site(start), _) {
+    tools.finish_link(@link_end else start)
   }
 
   @press = none
 }
 
 pub fn cancel() {
-  if @press is some(held) and held.is_drag and tools.is_linking { tools.let_go() }
+  if @press is some(begun) and begun.is_drag and tools.is_linking { tools.let_go() }
   @press = none
 }
 

@@ -1,25 +1,30 @@
 // Draws the diagram, with nothing but names, hairlines and white space.
 import ./diagram { Area, AreaId, Point, Role, Site, sheet_height, sheet_width }
 import ./frame { Frame }
+import ./keys
 import ./labels { area_label, caption_of, site_label, tally_of }
-import ./layout { Label, hairline, has_room, nearest_point }
+import ./layout { Label, hairline, has_room }
 import ./links { Link, Route, SiteId }
 import ./pointer
 import ./state
-import ./things { Thing }
+import ./things { Named }
 import ./tools
 import ./wording
 
 live labels = Map.of(state.diagram.sites.keys(), id => {
-  (id, site_label(id, pointer.shown_at(:site(id), state.diagram.sites[id].at)))
+  (id, site_label(id, shown_at(:site(id), state.diagram.sites[id].at)))
 })
 
 live area_labels = Map.of(state.diagram.areas.keys(), id => {
-  (id, area_label(id, pointer.shown_at(:area(id), state.diagram.areas[id].at)))
+  (id, area_label(id, shown_at(:area(id), state.diagram.areas[id].at)))
 })
 
-live all_labels = @area_labels.map((id, label) => (Thing.area(id), label))
-  + @labels.map((id, label) => (Thing.site(id), label))
+fn shown_at(named: Named, at: Point) -> Point {
+  if pointer.moving is some((moved, to)) and moved == named { to } else { at }
+}
+
+live all_labels = @area_labels.map((id, label) => (Named.area(id), label))
+  + @labels.map((id, label) => (Named.site(id), label))
 
 // The selected site's way to the center, whose hairlines are darkened.
 live route: Route = if tools.selection is some(:site(id)) {
@@ -33,7 +38,7 @@ pub view Sheet() {
   <div
     class="desk"
     style.--zoom="{frame.zoom.scale}"
-    on.pointerdown={if pointer.is_on_white_space(event) { pointer.down(none, event) }}
+    on.pointerdown={if pointer.is_on_white_space(event) { pointer.down(:white_space, event) }}
     // The second half of a double click leaves the focus where the first put it, as in a new name.
     on.mousedown={if event.click_count > 1 { event.prevent_default() }}
     on.pointermove={pointer.move(event)}
@@ -86,20 +91,19 @@ fn is_cramped(link: Link) -> Bool { not has_room(@labels[link.low], @labels[link
 // the words, and is no wider, so a hairline shows in any gap beside them.
 view Clearings() {
   <g class="clearings" aria-hidden="true">
-    for (thing, label) in @all_labels key thing {
+    for (named, label) in @all_labels key named {
       <g transform="translate({label.x} {label.y})">
-        <use href="#name-{key_of(thing)}" filter="url(#paper)"/>
-        <use href="#caption-{key_of(thing)}" filter="url(#paper)"/>
+        <use href="#name-{key_of(named)}" filter="url(#paper)"/>
+        <use href="#caption-{key_of(named)}" filter="url(#paper)"/>
       </g>
     }
   </g>
 }
 
-fn key_of(thing: Thing) -> Text {
-  match thing {
+fn key_of(named: Named) -> Text {
+  match named {
     :site(id) => "site{Int(id)}"
     :area(id) => "area{Int(id)}"
-    :link(_) => panic("a link has no words")
   }
 }
 
@@ -122,7 +126,7 @@ view Hairline(link: Link) {
     tabindex="0"
     on.pointerdown={pointer.down(:link(link), event)}
     on.focus={frame.follow_focus(line: @line)}
-    on.keydown={press_key(:link(link), event)}
+    on.keydown={keys.press_on(:link(link), event)}
   >
     <line class="target" x1={@line.x1} y1={@line.y1} x2={@line.x2} y2={@line.y2}/>
     <line class="ink" x1={@line.x1} y1={@line.y1} x2={@line.x2} y2={@line.y2}/>
@@ -178,7 +182,7 @@ view SiteName(id: SiteId, site: Site) {
   live description = spoken_state(@is_struck, @is_cut_off, @is_weak)
 
   <Lettered
-    thing={:site(id)}
+    named={:site(id)}
     label={@labels[id]}
     name={site.name}
     caption={caption_of(id, site)}
@@ -213,7 +217,7 @@ table spoken_state(is_struck: Bool, is_cut_off: Bool, is_weak: Bool) -> Str {
 
 view AreaName(id: AreaId, area: Area) {
   <Lettered
-    thing={:area(id)}
+    named={:area(id)}
     label={@area_labels[id]}
     name={area.name}
     caption={tally_of(id)}
@@ -223,20 +227,20 @@ view AreaName(id: AreaId, area: Area) {
   />
 }
 
-view Lettered(thing: Thing, label: Label, name: Str, caption: Str, face: Literal, ...g) {
+view Lettered(named: Named, label: Label, name: Str, caption: Str, face: Literal, ...g) {
   <g
     transform="translate({label.x} {label.y})"
     role="button"
     tabindex="0"
     aria-label={name}
-    class.selected={tools.selection == thing}
+    class.selected={tools.selection == named.thing()}
     on.pointerdown={
       event.stop_propagation()  // Otherwise the frame would pan.
-      pointer.down(thing, event, name_at: label.middle())
+      pointer.down(:name(named, label.middle()), event)
     }
     on.pointermove={}
     on.focus={frame.follow_focus()}
-    on.keydown={press_key(thing, event, name_at: label.middle())}
+    on.keydown={keys.press_on_name(named, label.middle(), event)}
     ...
   >
     <rect
@@ -246,29 +250,9 @@ view Lettered(thing: Thing, label: Label, name: Str, caption: Str, face: Literal
       width={label.half_width * 2.0}
       height={label.above + label.below}
     />
-    <text id="name-{key_of(thing)}" class="name {face}" y="6">{name}</text>
+    <text id="name-{key_of(named)}" class="name {face}" y="6">{name}</text>
     if not caption.is_empty() {
-      <text id="caption-{key_of(thing)}" class="caption {face}" y="21">{caption}</text>
+      <text id="caption-{key_of(named)}" class="caption {face}" y="21">{caption}</text>
     }
   </g>
-}
-
-fn press_key(thing: Thing, event: KeyEvent, name_at: Point? = none) {
-  match event.key {
-    "Enter" | " " => tools.click(thing)
-    "ArrowLeft" => nudge(thing, name_at, -10, 0)
-    "ArrowRight" => nudge(thing, name_at, 10, 0)
-    "ArrowUp" => nudge(thing, name_at, 0, -10)
-    "ArrowDown" => nudge(thing, name_at, 0, 10)
-    else => return
-  }
-
-  event.prevent_default()
-  event.stop_propagation()
-}
-
-fn nudge(thing: Thing, from: Point?, dx: Int, dy: Int) {
-  at = from else return
-  tools.move(thing, nearest_point(at.x + dx, at.y + dy))
-  frame.follow_focus()
 }

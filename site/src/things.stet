@@ -6,6 +6,16 @@ import ./links { Link, SiteId }
 // Anything on the sheet that can be clicked.
 pub type Thing = site(SiteId) | link(Link) | area(AreaId)
 
+// A thing that's drawn as a name, and so has a place of its own. A link only follows its ends.
+pub type Named = site(SiteId) | area(AreaId)
+
+pub fn Named.thing(self) -> Thing {
+  match self {
+    :site(id) => :site(id)
+    :area(id) => :area(id)
+  }
+}
+
 // Ids are reused, and networks share them. So a thing gets a new stamp whenever it comes or goes,
 // which even a tab that missed those changes can see.
 pub type Stamps { latest: Map<Thing, Int> }

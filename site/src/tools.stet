@@ -7,7 +7,7 @@ import ./labels
 import ./links { Link, SiteId }
 import ./network { Part, can_fail }
 import ./state
-import ./things { Held, Thing }
+import ./things { Held, Named, Thing }
 
 pub table Tool | label: Str   | shortcut: Str | hint: Str {
   select       | "Select"     | "v"           | "Click a name or a link to edit it. Drag to move."
@@ -137,11 +137,9 @@ pub fn remove_selection() {
   state.apply([change])
 }
 
-// A link has no place of its own, since it follows its ends.
-pub fn move(thing: Thing, to: Point) {
-  match thing {
+pub fn move(named: Named, to: Point) {
+  match named {
     :site(id) => state.apply([:move_site(id, to)])
     :area(id) => state.apply([:move_area(id, to)])
-    :link(_) => {}
   }
 }

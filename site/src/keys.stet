@@ -3,7 +3,7 @@ import page
 import widgets/shortcuts { Command }
 import ./diagram { Point }
 import ./frame
-import ./layout { nearest_point }
+import ./layout { shifted }
 import ./pointer
 import ./state
 import ./things { Named, Thing }
@@ -53,7 +53,7 @@ table arrow_step(key: Str) -> (Int, Int)? {
 
 pub fn press_on_name(named: Named, middle: Point, event: KeyEvent) {
   if arrow_step(event.key) is some((dx, dy)) {
-    tools.move(named, nearest_point(middle.x + dx, middle.y + dy))
+    tools.move(named, shifted(middle, dx, dy))
     frame.follow_focus()
   }
 

@@ -2,42 +2,73 @@
 import ./diagram { AreaId, Point, sheet_height, sheet_width }
 import ./links { SiteId }
 
-// The white space that a name keeps round itself. (x, y) is the middle of the name.
-pub data Label { x: F64, y: F64, half_width: F64, above: F64, below: F64 }
+// The type that a name and its caption are set in, which is also their class in the style sheet.
+// Widths are estimated, and not measured, so that hairlines stay still when a name turns bold.
+pub table Lettering | name_letter_width: F64 | caption_letter_width: F64 {
+  upright           | 10.0                   | 6.4
+  bold              | 10.0                   | 6.4
+  italic            | 10.0                   | 6.4
+  capitals          | 15.0                   | 6.4
+  spaced            | 15.0                   | 8.0
+}
+
+// A name as it's drawn. (x, y) is its middle, and the last three are the white space round that.
+pub data Label {
+  name: Text,
+  caption: Text,
+  lettering: Lettering,
+  x: F64,
+  y: F64,
+  half_width: F64,
+  above: F64,
+  below: F64,
+}
+
 pub data Line { x1: F64, y1: F64, x2: F64, y2: F64 }
 
 // Where the middle of each name is drawn. Distances are measured between these, since beside an
 // edge they aren't the places that are saved.
 pub data Middles { sites: Map<SiteId, Point>, areas: Map<AreaId, Point> }
 
-// Widths are estimated, and not measured, so that hairlines stay still when a name turns bold.
-pub table Lettering | letter_width: F64 {
-  plain             | 10.0
-  capitals          | 15.0
-  caption           | 6.4
-  tally             | 8.0
+pub fn Label.new(at: Point, name: Str, lettering: Lettering, caption: Str) -> Label {
+  name_width = width(name) * lettering.name_letter_width
+  caption_width = width(caption) * lettering.caption_letter_width
+  half_width = max(name_width, caption_width) / 2.0 + 7.0
+  below = if caption.is_empty() { 15.0 } else { 29.0 }
+  Label { name, caption, lettering, x: 0.0, y: 0.0, half_width, above: 15.0, below }.moved_to(at)
 }
+
+// A label with no words, so that a hairline can run to a bare point and stop just short of it.
+pub fn Label.blank(at: Point) -> Label { Label(at, "", :upright, "") }
 
 // A name near an edge is nudged inward, so that none of it is cut off.
-pub fn Label.new(
-  at: Point,
-  name: Str,
-  lettering: Lettering,
-  caption: Str,
-  caption_lettering: Lettering = :caption,
-) -> Label {
-  half_width = max(width(name, lettering), width(caption, caption_lettering)) / 2.0 + 7.0
-  above = 15.0
-  below = if caption.is_empty() { 15.0 } else { 29.0 }
-  x = F64(at.x).clamp(half_width, F64(sheet_width) - half_width)
-  y = F64(at.y).clamp(above, F64(sheet_height) - below)
-  Label { x, y, half_width, above, below }
+pub fn Label.moved_to(self, at: Point) -> Label {
+  Label {
+    ..self,
+    x: F64(at.x).clamp(@half_width, F64(sheet_width) - @half_width),
+    y: F64(at.y).clamp(@above, F64(sheet_height) - @below),
+  }
 }
 
-fn width(text: Str, lettering: Lettering) -> F64 {
+pub fn Label.middle(self) -> Point { nearest_point(@x, @y) }
+
+// The nearest whole point that's on the sheet.
+pub fn nearest_point(x: F64, y: F64) -> Point {
+  Point {
+    x: x.round().to_int_clamped(0, sheet_width),
+    y: y.round().to_int_clamped(0, sheet_height),
+  }
+}
+
+pub fn shifted(at: Point, dx: Int, dy: Int) -> Point {
+  nearest_point(F64(at.x + dx), F64(at.y + dy))
+}
+
+// This is in ordinary letters.
+fn width(text: Str) -> F64 {
   var letters = 0.0
   for letter in text.chars { letters += relative_width(letter) }
-  letters * lettering.letter_width
+  letters
 }
 
 fn relative_width(letter: Char) -> F64 {
@@ -83,15 +114,4 @@ pub fn Line.rises(self) -> Bool { (@x2 > @x1) != (@y2 > @y1) }
 fn Label.exit(self, dx: F64, dy: F64) -> F64 {
   height = if dy < 0.0 { @above } else { @below }
   min(@half_width / max(dx.abs(), @half_width), height / max(dy.abs(), height))
-}
-
-pub fn Label.middle(self) -> Point {
-  Point {
-    x: @x.round().to_int_clamped(0, sheet_width),
-    y: @y.round().to_int_clamped(0, sheet_height),
-  }
-}
-
-pub fn nearest_point(x: Int, y: Int) -> Point {
-  Point { x: x.clamp(0, sheet_width), y: y.clamp(0, sheet_height) }
 }

@@ -1,4 +1,4 @@
-fn mill_at(x: Int, y: Int) -> Label { Label(Point { x, y }, "Mill", :plain, "") }
+fn mill_at(x: Int, y: Int) -> Label { Label(Point { x, y }, "Mill", :upright, "") }
 
 test "a hairline stops short of both names" {
   expect hairline(mill_at(100, 50), mill_at(300, 50))

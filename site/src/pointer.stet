@@ -3,7 +3,7 @@
 import browser
 import page
 import ./diagram { Point, sheet_height, sheet_width }
-import ./layout { nearest_point }
+import ./layout { nearest_point, shifted }
 import ./links { Link, SiteId }
 import ./state
 import ./things { Held, Named, Thing }
@@ -48,7 +48,7 @@ pub live link_end = tools.site_if_there(@pointed_at)
 pub live moving: (Named, Point)? = match (@press, @position) {
   (some(Press { target: :name(named, middle), is_drag: true, from, .. }), some(now))
     if not (tools.is_linking and named is :site(_)) =>
-      (named, nearest_point(middle.x + now.x - from.x, middle.y + now.y - from.y))
+      (named, shifted(middle, now.x - from.x, now.y - from.y))
   else => none
 }
 
@@ -129,8 +129,5 @@ fn point_of(event: PointerEvent) -> Point? {
   scale = min(sheet.width / width, sheet.height / height)
   x = width / 2.0 + (event.client_x - sheet.x - sheet.width / 2.0) / scale
   y = height / 2.0 + (event.client_y - sheet.y - sheet.height / 2.0) / scale
-  Point {
-    x: x.round().to_int_clamped(0, sheet_width),
-    y: y.round().to_int_clamped(0, sheet_height),
-  }
+  nearest_point(x, y)
 }

@@ -1,8 +1,8 @@
 // Draws the diagram, with nothing but names, hairlines and white space.
-import ./diagram { Area, AreaId, Point, Role, Site, sheet_height, sheet_width }
+import ./diagram { AreaId, Site, sheet_height, sheet_width }
 import ./frame { Frame }
 import ./keys
-import ./labels { area_label, caption_of, site_label, tally_of }
+import ./labels
 import ./layout { Label, hairline, has_room }
 import ./links { Link, Route, SiteId }
 import ./pointer
@@ -10,21 +10,6 @@ import ./state
 import ./things { Named }
 import ./tools
 import ./wording
-
-live labels = Map.of(state.diagram.sites.keys(), id => {
-  (id, site_label(id, shown_at(:site(id), state.diagram.sites[id].at)))
-})
-
-live area_labels = Map.of(state.diagram.areas.keys(), id => {
-  (id, area_label(id, shown_at(:area(id), state.diagram.areas[id].at)))
-})
-
-fn shown_at(named: Named, at: Point) -> Point {
-  if pointer.moving is some((moved, to)) and moved == named { to } else { at }
-}
-
-live all_labels = @area_labels.map((id, label) => (Named.area(id), label))
-  + @labels.map((id, label) => (Named.site(id), label))
 
 // The selected site's way to the center, whose hairlines are darkened.
 live route: Route = if tools.selection is some(:site(id)) {
@@ -65,16 +50,16 @@ view Drawing() {
     </filter>
     <UnfinishedLink/>
     if state.diagram.trial is some(link) {
-      <Ring label={@labels[link.low]}/>
-      <Ring label={@labels[link.high]}/>
+      <Ring label={labels.drawn[:site(link.low)]}/>
+      <Ring label={labels.drawn[:site(link.high)]}/>
     }
     // The cramped ones come last, so that they take the clicks where they cross another.
     for link in @links.filter(it => not is_cramped(it)) + @cramped key link {
       <Hairline link={link}/>
     }
     <Clearings/>
-    for id, area in state.diagram.areas key id {
-      <AreaName id={id} area={area}/>
+    for id, _ in state.diagram.areas key id {
+      <AreaName id={id}/>
     }
     for id, site in state.diagram.sites key id {
       <SiteName id={id} site={site}/>
@@ -85,13 +70,15 @@ view Drawing() {
   </svg>
 }
 
-fn is_cramped(link: Link) -> Bool { not has_room(@labels[link.low], @labels[link.high]) }
+fn is_cramped(link: Link) -> Bool {
+  not has_room(labels.drawn[:site(link.low)], labels.drawn[:site(link.high)])
+}
 
 // Blank paper, to hide the hairlines that pass behind words. The filter fills the box of a copy of
 // the words, and is no wider, so a hairline shows in any gap beside them.
 view Clearings() {
   <g class="clearings" aria-hidden="true">
-    for (named, label) in @all_labels key named {
+    for named, label in labels.drawn key named {
       <g transform="translate({label.x} {label.y})">
         <use href="#name-{key_of(named)}" filter="url(#paper)"/>
         <use href="#caption-{key_of(named)}" filter="url(#paper)"/>
@@ -108,7 +95,7 @@ fn key_of(named: Named) -> Text {
 }
 
 view Hairline(link: Link) {
-  live line = hairline(@labels[link.low], @labels[link.high])
+  live line = hairline(labels.drawn[:site(link.low)], labels.drawn[:site(link.high)])
   live is_struck = state.struck.has(:link(link))
   live is_on_route =
     @route.find(link.low) is some(a) and @route.find(link.high) is some(b) and (a - b).abs() == 1
@@ -135,7 +122,7 @@ view Hairline(link: Link) {
 
 // A cramped hairline lies wholly under its names' targets, so its middle gets a target over them.
 view Grip(link: Link) {
-  live line = hairline(@labels[link.low], @labels[link.high]).middle_half()
+  live line = hairline(labels.drawn[:site(link.low)], labels.drawn[:site(link.high)]).middle_half()
 
   <line
     class="target grip"
@@ -169,8 +156,10 @@ view UnfinishedLink() {
 
   if end == start { return }
 
-  line =
-    hairline(@labels[start], if end is some(id) { @labels[id] } else { Label(at, "", :plain, "") })
+  line = hairline(
+    labels.drawn[:site(start)],
+    if end is some(id) { labels.drawn[:site(id)] } else { Label.blank(at) },
+  )
 
   <line class="ink unfinished" x1={line.x1} y1={line.y1} x2={line.x2} y2={line.y2}/>
 }
@@ -183,10 +172,6 @@ view SiteName(id: SiteId, site: Site) {
 
   <Lettered
     named={:site(id)}
-    label={@labels[id]}
-    name={site.name}
-    caption={caption_of(id, site)}
-    face={face_of(site.role, @is_weak)}
     data-site={Int(id)}
     aria-description={@description}
     class.link-start={tools.link_start == id}
@@ -200,13 +185,6 @@ view SiteName(id: SiteId, site: Site) {
   />
 }
 
-table face_of(role: Role, is_weak: Bool) -> Literal {
-  :center     | _     => "capitals"
-  :station(_) | _     => "italic"
-  :relay      | true  => "bold"
-  :relay      | false => "upright"
-}
-
 // What a screen reader says in place of the lettering.
 table spoken_state(is_struck: Bool, is_cut_off: Bool, is_weak: Bool) -> Str {
   true | _    | _    => "struck out"
@@ -215,44 +193,40 @@ table spoken_state(is_struck: Bool, is_cut_off: Bool, is_weak: Bool) -> Str {
   _    | _    | _    => "working"
 }
 
-view AreaName(id: AreaId, area: Area) {
-  <Lettered
-    named={:area(id)}
-    label={@area_labels[id]}
-    name={area.name}
-    caption={tally_of(id)}
-    face="spaced"
-    class="area"
-    class.short={state.coverage.short_areas.has(id)}
-  />
+view AreaName(id: AreaId) {
+  <Lettered named={:area(id)} class="area" class.short={state.coverage.short_areas.has(id)}/>
 }
 
-view Lettered(named: Named, label: Label, name: Str, caption: Str, face: Literal, ...g) {
+view Lettered(named: Named, ...g) {
+  live label = labels.drawn[named]
+
   <g
-    transform="translate({label.x} {label.y})"
+    transform="translate({@label.x} {@label.y})"
     role="button"
     tabindex="0"
-    aria-label={name}
+    aria-label={@label.name}
     class.selected={tools.selection == named.thing()}
     on.pointerdown={
       event.stop_propagation()  // Otherwise the frame would pan.
-      pointer.down(:name(named, label.middle()), event)
+      pointer.down(:name(named, @label.middle()), event)
     }
     on.pointermove={}
     on.focus={frame.follow_focus()}
-    on.keydown={keys.press_on_name(named, label.middle(), event)}
+    on.keydown={keys.press_on_name(named, @label.middle(), event)}
     ...
   >
     <rect
       class="target"
-      x={-label.half_width}
-      y={-label.above}
-      width={label.half_width * 2.0}
-      height={label.above + label.below}
+      x={-@label.half_width}
+      y={-@label.above}
+      width={@label.half_width * 2.0}
+      height={@label.above + @label.below}
     />
-    <text id="name-{key_of(named)}" class="name {face}" y="6">{name}</text>
-    if not caption.is_empty() {
-      <text id="caption-{key_of(named)}" class="caption {face}" y="21">{caption}</text>
+    <text id="name-{key_of(named)}" class="name {@label.lettering.name}" y="6">{@label.name}</text>
+    if not @label.caption.is_empty() {
+      <text id="caption-{key_of(named)}" class="caption {@label.lettering.name}" y="21">
+        {@label.caption}
+      </text>
     }
   </g>
 }

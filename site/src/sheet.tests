@@ -1,5 +1,5 @@
 import test_tabs { css, open_tab }
-import ./diagram { Diagram, Point, Role }
+import ./diagram { Area, Diagram, Point, Role }
 import ./model
 import ./network { Network }
 import ./sample { sample }

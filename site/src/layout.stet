@@ -80,11 +80,22 @@ fn relative_width(letter: Char) -> F64 {
   }
 }
 
-// A hairline stops short of the names at its ends. If they're too close to leave room for one, it
-// runs from middle to middle, and shows in whatever gap their words leave.
-pub fn hairline(from: Label, to: Label) -> Line {
+// Where a link is drawn. A cramped one lies wholly under its names' targets, so it also has a
+// `grip`, which is the stretch of it that takes clicks in their place.
+pub data Span { line: Line, grip: Line? }
+
+// A hairline stops short of the names at its ends. It's cramped if they're too close to leave room
+// for that. Then it runs from middle to middle, and shows in whatever gap their words leave.
+pub fn Span.new(from: Label, to: Label) -> Span {
+  match open_stretch(from, to) {
+    some((leaves, arrives)) => Span { line: stretch(from, to, leaves, arrives), grip: none }
+    none => Span { line: stretch(from, to, 0.0, 1.0), grip: stretch(from, to, 0.25, 0.75) }
+  }
+}
+
+// The line between two fractions of the way from one label's middle to another's.
+fn stretch(from: Label, to: Label, start: F64, end: F64) -> Line {
   (dx, dy) = (to.x - from.x, to.y - from.y)
-  (start, end) = open_stretch(from, to) else (0.0, 1.0)
   Line {
     x1: from.x + dx * start,
     y1: from.y + dy * start,
@@ -93,18 +104,11 @@ pub fn hairline(from: Label, to: Label) -> Line {
   }
 }
 
-pub fn has_room(from: Label, to: Label) -> Bool { open_stretch(from, to) is not none }
-
 // The fractions of the way at which a hairline leaves one label and arrives at the other.
 fn open_stretch(from: Label, to: Label) -> (F64, F64)? {
   (dx, dy) = (to.x - from.x, to.y - from.y)
   (leaves, arrives) = (from.exit(dx, dy), 1.0 - to.exit(-dx, -dy))
   if (arrives - leaves) * dx.hypot(dy) >= 4.0 { (leaves, arrives) } else { none }
-}
-
-pub fn Line.middle_half(self) -> Line {
-  (dx, dy) = ((@x2 - @x1) / 4.0, (@y2 - @y1) / 4.0)
-  Line { x1: @x1 + dx, y1: @y1 + dy, x2: @x2 - dx, y2: @y2 - dy }
 }
 
 // Whether it goes up from left to right.

@@ -61,7 +61,7 @@ task let_go_of_what_is_removed {
 // That includes the margins beside the drawing, but not the zoom buttons.
 pub fn is_on_white_space(event: PointerEvent) -> Bool {
   target = browser.event_of(event.handle)?.target?.as<browser.Element>() else return false
-  target.closest("button, [role=button], .grip") is none
+  target.closest("button, [role=button], .target") is none
 }
 
 pub fn down(target: Target, event: PointerEvent) {

@@ -13,8 +13,11 @@ svg {
   -webkit-user-select: none;
 }
 
-g { transition: opacity 0.5s }
-.faded { opacity: 0.28 }
+/* These go for names and hairlines alike. */
+svg :global(g) { transition: opacity 0.5s }
+svg :global(:is([role=button], .target)) { outline: none; cursor: pointer }
+svg :global(.faded) { opacity: 0.28 }
+svg :global(.faded:is(:focus-visible, .selected, .link-start)) { opacity: 0.6 }
 
 /* The type is set by the words' own classes, since their copies in a clearing have no parents. */
 .name { fill: currentColor; font: 19px var(--serif) }
@@ -32,38 +35,20 @@ g { transition: opacity 0.5s }
 .clearings { pointer-events: none }
 .paper { flood-color: var(--background) }
 
-/* A hairline stays a hairline, however far the sheet is zoomed. */
-.hairline { color: var(--hairline) }
-.ink { stroke: currentColor; stroke-width: calc(0.75px / var(--zoom)); vector-effect: non-scaling-stroke }
-.hairline:is(.selected, .on-route) { color: var(--ink) }
-.hairline:is(.selected, .on-route) .ink { stroke-width: calc(1.25px / var(--zoom)) }
-.hairline.trial { color: var(--trial) }
-.hairline.trial .ink { stroke-dasharray: 7 4; stroke-width: calc(1.25px / var(--zoom)) }
-.hairline.struck .ink { stroke-dasharray: 1 5; stroke: var(--ink) }
 .ring { fill: none; stroke: var(--trial); stroke-width: calc(1px / var(--zoom)); vector-effect: non-scaling-stroke }
-.ring, .unfinished { pointer-events: none }
-.with-trial .unfinished { stroke: var(--trial); stroke-dasharray: 7 4 }
+.ring { pointer-events: none }
 
 /* A target is the unseen shape that takes clicks. It only shows for the keyboard's focus. */
-g[role=button], .grip { outline: none; cursor: pointer }
 rect.target { fill: transparent }
-line.target { stroke: transparent; stroke-width: 14 }
-svg:not(.with-select, .with-strike) :is(.hairline, .grip) { pointer-events: none }
 .with-station, .with-relay, .with-area { cursor: crosshair }
 g:focus-visible rect.target { stroke: var(--ink); stroke-width: 0.75; stroke-dasharray: 2 2 }
 .ringed:focus-visible rect.target { stroke-width: 2 }
-.hairline:focus-visible .ink { stroke: var(--ink); stroke-width: calc(2px / var(--zoom)) }
 .selected .name, .link-start .name { text-decoration: underline; text-underline-offset: 2px }
 .selected.struck .name, .link-start.struck .name { text-decoration: underline line-through }
 .with-trial .link-start { color: var(--trial) }
-.faded:focus-visible, .faded.selected, .faded.link-start { opacity: 0.6 }
-
-@media (hover: hover) {
-  :is(.with-select, .with-strike) .hairline:hover .ink { stroke-width: calc(1.5px / var(--zoom)) }
-}
 
 @media (prefers-reduced-motion) {
-  g { transition: none }
+  svg :global(g) { transition: none }
 }
 
 /* Paper can't be panned, so it gets the whole sheet. The zoom is in inline styles. */

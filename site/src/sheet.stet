@@ -1,22 +1,15 @@
 // Draws the diagram, with nothing but names, hairlines and white space.
 import ./diagram { AreaId, Site, sheet_height, sheet_width }
 import ./frame { Frame }
+import ./hairlines { Hairlines, UnfinishedLink }
 import ./keys
 import ./labels
-import ./layout { Label, hairline, has_room }
-import ./links { Link, Route, SiteId }
+import ./layout { Label }
+import ./links { SiteId }
 import ./pointer
 import ./state
 import ./things { Named }
 import ./tools
-import ./wording
-
-// The selected site's way to the center, whose hairlines are darkened.
-live route: Route = if tools.selection is some(:site(id)) {
-  state.coverage.routes.get(id) else []
-} else {
-  []
-}
 
 // The frame takes the pointer while it's panned, so moves are heard from outside it.
 pub view Sheet() {
@@ -35,9 +28,6 @@ pub view Sheet() {
 }
 
 view Drawing() {
-  live links = state.diagram.links_and_trial()
-  live cramped = @links.filter(it => is_cramped(it))
-
   <svg
     id="sheet"
     viewBox="0 0 {sheet_width} {sheet_height}"
@@ -53,25 +43,16 @@ view Drawing() {
       <Ring label={labels.drawn[:site(link.low)]}/>
       <Ring label={labels.drawn[:site(link.high)]}/>
     }
-    // The cramped ones come last, so that they take the clicks where they cross another.
-    for link in @links.filter(it => not is_cramped(it)) + @cramped key link {
-      <Hairline link={link}/>
-    }
-    <Clearings/>
-    for id, _ in state.diagram.areas key id {
-      <AreaName id={id}/>
-    }
-    for id, site in state.diagram.sites key id {
-      <SiteName id={id} site={site}/>
-    }
-    for link in @cramped key link {
-      <Grip link={link}/>
-    }
+    <Hairlines>
+      <Clearings/>
+      for id, _ in state.diagram.areas key id {
+        <AreaName id={id}/>
+      }
+      for id, site in state.diagram.sites key id {
+        <SiteName id={id} site={site}/>
+      }
+    </Hairlines>
   </svg>
-}
-
-fn is_cramped(link: Link) -> Bool {
-  not has_room(labels.drawn[:site(link.low)], labels.drawn[:site(link.high)])
 }
 
 // Blank paper, to hide the hairlines that pass behind words. The filter fills the box of a copy of
@@ -94,46 +75,6 @@ fn key_of(named: Named) -> Text {
   }
 }
 
-view Hairline(link: Link) {
-  live line = hairline(labels.drawn[:site(link.low)], labels.drawn[:site(link.high)])
-  live is_struck = state.struck.has(:link(link))
-  live is_on_route =
-    @route.find(link.low) is some(a) and @route.find(link.high) is some(b) and (a - b).abs() == 1
-  live is_carrying = [link.low, link.high].all(end => state.coverage.routes.has(end))
-
-  <g
-    class="hairline"
-    class.selected={tools.selection == :link(link)}
-    class.on-route={@is_on_route}
-    class.trial={state.diagram.trial == link}
-    class.struck={@is_struck}
-    class.faded={not @is_carrying and not @is_struck}
-    aria-label={wording.link_name(state.diagram, link)}
-    role="button"
-    tabindex="0"
-    on.pointerdown={pointer.down(:link(link), event)}
-    on.focus={frame.follow_focus(line: @line)}
-    on.keydown={keys.press_on(:link(link), event)}
-  >
-    <line class="target" x1={@line.x1} y1={@line.y1} x2={@line.x2} y2={@line.y2}/>
-    <line class="ink" x1={@line.x1} y1={@line.y1} x2={@line.x2} y2={@line.y2}/>
-  </g>
-}
-
-// A cramped hairline lies wholly under its names' targets, so its middle gets a target over them.
-view Grip(link: Link) {
-  live line = hairline(labels.drawn[:site(link.low)], labels.drawn[:site(link.high)]).middle_half()
-
-  <line
-    class="target grip"
-    x1={@line.x1}
-    y1={@line.y1}
-    x2={@line.x2}
-    y2={@line.y2}
-    on.pointerdown={pointer.down(:link(link), event)}
-  />
-}
-
 // A short trial link has hardly any ink of its own, so its names are ringed.
 view Ring(label: Label) {
   reach = label.half_width + 5.0  // A name in bold can fill its label from side to side.
@@ -146,22 +87,6 @@ view Ring(label: Label) {
     height={label.above + label.below}
     rx="7"
   />
-}
-
-// A link that's being drawn follows the pointer, and snaps to the name that's under it.
-view UnfinishedLink() {
-  start = tools.link_start else return
-  at = pointer.position else return
-  end = pointer.link_end
-
-  if end == start { return }
-
-  line = hairline(
-    labels.drawn[:site(start)],
-    if end is some(id) { labels.drawn[:site(id)] } else { Label.blank(at) },
-  )
-
-  <line class="ink unfinished" x1={line.x1} y1={line.y1} x2={line.x2} y2={line.y2}/>
 }
 
 view SiteName(id: SiteId, site: Site) {

@@ -1,5 +1,6 @@
 import test_tabs { css, open_tab }
 import ./diagram { Area, Diagram, Point, Role }
+import ./links { Link }
 import ./model
 import ./network { Network }
 import ./sample { sample }

@@ -1,5 +1,6 @@
-// A button that adds something gives way to that thing's fields. The second half of a double click
-// or tap would land on those, and take the focus from the new name.
+// Adding something puts the focus in its name, and the second half of a double click or tap mustn't
+// take it away. On the sheet, that half would focus the new thing. A button gives way to the
+// thing's fields, so there it would land on one of those.
 import browser
 
 // A pointer's own events don't count clicks, and a phone may not count taps. So a second press is
@@ -11,6 +12,12 @@ const finger_reach = 30.0
 // The press that added something, until there's a key or a press that doesn't repeat it.
 var first: PointerEvent? = none
 
+// On the sheet, the second click still counts, but leaves the focus where the first put it.
+pub fn keep_the_focus(event: PointerEvent) {
+  if event.click_count > 1 { event.prevent_default() }
+}
+
+// After one of these buttons, the second click or tap is ignored altogether.
 pub view AddButton(children: view(), on.add) {
   <button
     class="link"

@@ -3,6 +3,7 @@
 import browser
 import page
 import ./diagram { Point, sheet_height, sheet_width }
+import ./double_press
 import ./layout { nearest_point, shifted }
 import ./links { Link, SiteId }
 import ./state
@@ -58,13 +59,29 @@ task let_go_of_what_is_removed {
   cancel()
 }
 
+// This goes round the frame, which takes the pointer while it's panned. A name or a hairline calls
+// `down` itself, and the rest of its press is heard here.
+pub view PointerArea(children: view(), ...div) {
+  <div
+    on.pointerdown={if is_on_white_space(event) { down(:white_space, event) }}
+    on.mousedown={double_press.keep_the_focus(event)}
+    on.pointermove={move(event)}
+    on.pointerup={up(event)}
+    on.pointercancel={cancel()}
+    ...
+  >
+    children()
+  </div>
+}
+
 // That includes the margins beside the drawing, but not the zoom buttons.
-pub fn is_on_white_space(event: PointerEvent) -> Bool {
+fn is_on_white_space(event: PointerEvent) -> Bool {
   target = browser.event_of(event.handle)?.target?.as<browser.Element>() else return false
   target.closest("button, [role=button], .target") is none
 }
 
 pub fn down(target: Target, event: PointerEvent) {
+  if target is :name(_, _) { event.stop_propagation() }  // Otherwise the frame would pan.
   if event.button != 0 { return }
   if @press is some(other) and other.id != event.id { return cancel() }
   from = point_of(event) else return
@@ -73,7 +90,7 @@ pub fn down(target: Target, event: PointerEvent) {
   @position = from
 }
 
-pub fn move(event: PointerEvent) {
+fn move(event: PointerEvent) {
   if @press is some(other) and other.id != event.id { return }
   if @press is not none or tools.is_linking { @position = point_of(event) }
   if tools.is_linking {
@@ -86,7 +103,7 @@ pub fn move(event: PointerEvent) {
   if tools.is_linking and begun.target is :name(:site(id), _) { tools.start_link(id) }
 }
 
-pub fn up(event: PointerEvent) {
+fn up(event: PointerEvent) {
   move(event)
   begun = @press else return
   if begun.id != event.id { return }

@@ -1,6 +1,6 @@
 import test_tabs { css, open_tab }
-import ./diagram { Area, Diagram, Point, Role }
-import ./links { Link }
+import ./diagram { Area, AreaId, Diagram, Point, Role, Site }
+import ./links { Link, SiteId }
 import ./model
 import ./network { Network }
 import ./sample { sample }

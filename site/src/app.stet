@@ -1,18 +1,20 @@
 import browser
 import widgets/dialog
 import widgets/toasts
-import ./file_menu { FileMenu }
-import ./state
-import ./findings { Headline, StruckOut, WeakPoints }
 import ./areas { Areas }
+import ./changes
+import ./file_menu { FileMenu }
+import ./findings { Headline, StruckOut, WeakPoints }
 import ./help { Help }
-import ./keys
+import ./history
 import ./inspector { Inspector }
-import ./tools
+import ./keys
 import ./radio { SpareRadio }
 import ./rulings { RuledOut }
+import ./saves
 import ./sheet { Sheet }
 import ./toolbar { Hint, Toolbar }
+import ./tools
 
 view Page() {
   <div class="page" on.keydown={keys.press(event)}>
@@ -20,10 +22,10 @@ view Page() {
       <header>
         <h1>"Seismic Network Weak Points"</h1>
         <div class="commands">
-          <button class="link" disabled={not state.can_undo} on.click={state.step_back()}>
+          <button class="link" disabled={not history.can_undo} on.click={changes.step(:back)}>
             "Undo"
           </button>
-          <button class="link" disabled={not state.can_redo} on.click={state.step_forward()}>
+          <button class="link" disabled={not history.can_redo} on.click={changes.step(:forward)}>
             "Redo"
           </button>
           <FileMenu/>
@@ -41,7 +43,7 @@ view Page() {
       </footer>
     </main>
     <aside class="notes" aria-label="Findings" tabindex="-1">
-      if state.unreadable_text is some(text) { <Unreadable text={text}/> }
+      if saves.unreadable_text is some(text) { <Unreadable text={text}/> }
       <Headline/>
       <div class="lists" tabindex="-1">
         // The areas come first, so that their − and + don't move between clicks.

@@ -1,4 +1,5 @@
 // The list of watched areas, where each one's number is set.
+import ./changes
 import ./diagram { Area, AreaId, Quota }
 import ./state
 import ./wording { site_names }
@@ -45,7 +46,7 @@ view Step(id: AreaId, to: Quota?, children: view(), ...button) {
   <button
     class="plain"
     disabled={to is none}
-    on.click={state.apply([:set_needed(id, to else return)])}
+    on.click={changes.apply([:set_needed(id, to else return)])}
     ...
   >
     children()

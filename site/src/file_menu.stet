@@ -4,10 +4,11 @@ import json
 import widgets/dialog
 import widgets/menus
 import widgets/toasts
+import ./changes
 import ./diagram { Diagram, Point }
 import ./network { Network }
 import ./sample { sample }
-import ./state
+import ./saves
 import ./tools
 
 // A new key replaces the file field, so that the same file can be chosen again.
@@ -39,14 +40,13 @@ fn blank() -> Network { Network(Diagram("Center", Point { x: 500, y: 400 })) }
 action open(next: Network) {
   queue if running
 
-  state.catch_up()
-  would_lose_work = not [next, sample(), blank()].has(state.current)
+  would_lose_work = not [next, sample(), blank()].has(saves.newest().network)
   if would_lose_work and not await ask_to_replace() { return }
-  if next != state.current {
+  if next != saves.current {
     toasts.show("The network was replaced. Undo brings the last one back.")
   }
 
-  state.replace_with(next)
+  changes.replace_with(next)
   tools.choose(:select)
 }
 
@@ -61,7 +61,7 @@ fn ask_to_replace() -> Bool {
 }
 
 fn download() {
-  Files.download(File([json.encode(state.current)], "seismic-network.json"))
+  Files.download(File([json.encode(saves.current)], "seismic-network.json"))
 }
 
 fn choose_file() {

@@ -1,4 +1,5 @@
 // The notes in the margin that say what's weak, and what's struck out.
+import ./changes
 import ./report { Finding }
 import ./state
 import ./wording { part_name }
@@ -21,7 +22,7 @@ pub view StruckOut() {
         name = part_name(state.diagram, part)
         <li>
           <s>{name}</s>
-          <button class="link" aria-label="Restore {name}" on.click={state.toggle_strike(part)}>
+          <button class="link" aria-label="Restore {name}" on.click={changes.toggle_strike(part)}>
             "Restore"
           </button>
         </li>
@@ -63,7 +64,7 @@ view FindingList(findings: [Finding], ...ul) {
         <button
           class="link"
           aria-label="Strike out {finding.name}"
-          on.click={state.toggle_strike(finding.part)}
+          on.click={changes.toggle_strike(finding.part)}
         >
           "Strike out"
         </button>

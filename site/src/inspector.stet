@@ -1,7 +1,9 @@
 // The strip below the sheet, which describes and edits whatever is selected.
 import unicode
+import ./changes
 import ./diagram { Area, AreaId, Edit, Name, Site, longest_name }
 import ./double_press { AddButton }
+import ./history
 import ./links { Link, SiteId, center }
 import ./network { Part }
 import ./report
@@ -20,12 +22,12 @@ pub view Inspector(thing: Thing) {
 
 view SiteFields(id: SiteId, site: Site) {
   <div class="fields">
-    <NameField name={site.name} on.rename={state.apply_keystroke(:rename_site(id, value))}/>
+    <NameField name={site.name} on.rename={changes.apply_keystroke(:rename_site(id, value))}/>
     if site.role is :station(current) {
       <select
         aria-label="Watched area"
         value={Int(current)}
-        on.change={state.apply([:assign(id, AreaId(value))])}
+        on.change={changes.apply([:assign(id, AreaId(value))])}
       >
         for area_id, area in state.diagram.areas key area_id {
           <option value={Int(area_id)}>{area.name}</option>
@@ -40,14 +42,14 @@ view SiteFields(id: SiteId, site: Site) {
       if site.role is :station(_) {
         <Checkbox
           is_ticked={not state.diagram.end_only.has(id)}
-          on.tick={state.apply([:set_passes_on(id, value)])}
+          on.tick={changes.apply([:set_passes_on(id, value)])}
         >
           "Passes data on"
         </Checkbox>
       }
       <Checkbox
         is_ticked={not state.diagram.ruled_out_sites.has(id)}
-        on.tick={state.apply([:set_takes_radio(id, value)])}
+        on.tick={changes.apply([:set_takes_radio(id, value)])}
       >
         "Can take the spare radio"
       </Checkbox>
@@ -58,7 +60,7 @@ view SiteFields(id: SiteId, site: Site) {
 
 view AreaFields(id: AreaId, area: Area) {
   <div class="fields">
-    <NameField name={area.name} on.rename={state.apply_keystroke(:rename_area(id, value))}/>
+    <NameField name={area.name} on.rename={changes.apply_keystroke(:rename_area(id, value))}/>
     <RemoveButton/>
   </div>
   <p class="about">{report.about_area(state.diagram, id)}</p>
@@ -92,7 +94,7 @@ view NameField(name: Name, on.rename: Name) {
     value={@typed else name}
     // Any earlier typing ends here, since a field that's removed hears no blur.
     on.focus={
-      state.finish_typing()
+      history.finish_typing()
       @name_at_focus = name
     }
     on.input={
@@ -109,7 +111,7 @@ view Checkbox(is_ticked: Bool, children: view(), on.tick: Bool) {
 }
 
 view StrikeButton(part: Part) {
-  <button class="link toggle" on.click={state.toggle_strike(part)}>
+  <button class="link toggle" on.click={changes.toggle_strike(part)}>
     if state.struck.has(part) { "Restore it" } else { "Strike it out" }
   </button>
 }

@@ -1,11 +1,11 @@
 // The keyboard: the page's shortcuts, and the keys that act on whatever has the focus on the sheet.
 import page
 import widgets/shortcuts { Command }
+import ./changes
 import ./diagram { Point }
 import ./frame
 import ./layout { shifted }
 import ./pointer
-import ./state
 import ./things { Named, Thing }
 import ./tools { Tool }
 
@@ -37,8 +37,8 @@ pub fn press(event: KeyEvent) {
     :choose(tool) => tools.choose(tool)
     :cancel => tools.choose(:select)
     :remove => tools.remove_selection()
-    :undo => state.step_back()
-    :redo => state.step_forward()
+    :undo => changes.step(:back)
+    :redo => changes.step(:forward)
   }
 }
 

@@ -1,4 +1,5 @@
 // The notes on the spare radio: where it's being tried, and whether that helps.
+import ./changes
 import ./labels
 import ./links { Link }
 import ./report
@@ -23,8 +24,10 @@ pub view SpareRadio() {
     }
     <div class="choices">
       if state.diagram.trial is some(link) {
-        <button class="link" on.click={state.apply([:add_link(link)])}>"Make it permanent"</button>
-        <button class="link" on.click={state.apply([:discard_trial])}>"Take it away"</button>
+        <button class="link" on.click={changes.apply([:add_link(link)])}>
+          "Make it permanent"
+        </button>
+        <button class="link" on.click={changes.apply([:discard_trial])}>"Take it away"</button>
       } else {
         <button class="link" on.click={tools.choose(:trial)}>"Draw a trial link"</button>
       }
@@ -47,7 +50,7 @@ view Trial(link: Link) {
       <button
         class="link"
         aria-label="Rule out the trial link"
-        on.click={state.apply([:rule_out_pair(link)])}
+        on.click={changes.apply([:rule_out_pair(link)])}
       >
         "Rule out"
       </button>
@@ -73,7 +76,7 @@ view Suggestions() {
   live all = @found.allowed
 
   fn rule_out(link: Link, row: Int) {
-    state.apply([:rule_out_pair(link)])
+    changes.apply([:rule_out_pair(link)])
     rows.focus("suggestions", row, @all.size)
   }
 
@@ -96,7 +99,7 @@ view Suggestions() {
           class="link"
           aria-label="Try {name}"
           disabled={state.diagram.trial == suggestion.link}
-          on.click={state.apply([:try_link(suggestion.link)])}
+          on.click={changes.apply([:try_link(suggestion.link)])}
         >
           "Try"
         </button>

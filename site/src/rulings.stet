@@ -1,5 +1,6 @@
 // The list of new links that can't be built.
 import locale
+import ./changes
 import ./diagram { Diagram, Edit }
 import ./rows
 import ./state
@@ -21,7 +22,7 @@ pub view RuledOut() {
             class="link"
             aria-label="Allow {ruling.text}"
             on.click={
-              state.apply([ruling.allow])
+              changes.apply([ruling.allow])
               rows.focus("ruled-out", at, @all.size)
             }
           >

@@ -2,9 +2,26 @@
 import json { Json }
 import ./diagram { AreaId, Diagram, Edit }
 import ./links { Link, SiteId }
+import ./network { Network, Part }
 
 // Anything on the sheet that can be clicked.
 pub type Thing = site(SiteId) | link(Link) | area(AreaId)
+
+pub fn Thing.of(part: Part) -> Thing {
+  match part {
+    :site(id) => :site(id)
+    :link(link) => :link(link)
+  }
+}
+
+// An area isn't a part, since it can't fail.
+pub fn Thing.part(self) -> Part? {
+  match self {
+    :site(id) => :site(id)
+    :link(link) => :link(link)
+    :area(_) => none
+  }
+}
 
 // A thing that's drawn as a name, and so has a place of its own. A link only follows its ends.
 pub type Named = site(SiteId) | area(AreaId)
@@ -20,6 +37,9 @@ pub fn Named.thing(self) -> Thing {
 // which even a tab that missed those changes can see.
 pub type Stamps { latest: Map<Thing, Int> }
 pub Stamps is Json
+
+// A network with its stamps, which are saved and undone together.
+pub data Snapshot { network: Network, stamps: Stamps }
 
 // One particular thing, and not whatever has its id later.
 pub type Held { pub readonly thing: Thing, stamp: Int? }
@@ -58,5 +78,14 @@ pub fn named_by(change: Edit) -> List<Thing> {
     :remove_link(link) | :put_relay_on(link, _, _, _) => [:link(link)]
     :rename_area(id, _) | :move_area(id, _) | :set_needed(id, _) | :remove_area(id) => [:area(id)]
     :add_site(_, _) | :add_area(_, _) | :discard_trial => []
+  }
+}
+
+// The site or the area that an edit adds, if there is one.
+pub fn added_by(change: Edit) -> Named? {
+  match change {
+    :add_site(id, _) | :put_relay_on(_, id, _, _) => :site(id)
+    :add_area(id, _) => :area(id)
+    else => none
   }
 }

@@ -2,12 +2,13 @@
 import browser
 import widgets/toasts
 import ./additions
-import ./diagram { AreaId, Edit, Point }
+import ./changes
+import ./diagram { Diagram, Edit, Point }
 import ./labels
 import ./links { Link, SiteId }
 import ./network { Part, can_fail }
 import ./state
-import ./things { Held, Named, Thing }
+import ./things { Held, Named, Thing, added_by }
 
 pub table Tool | label: Str   | shortcut: Str | hint: Str {
   select       | "Select"     | "v"           | "Click a name or a link to edit it. Drag to move."
@@ -54,46 +55,43 @@ pub fn select(thing: Thing) {
 }
 
 pub fn click(thing: Thing) {
-  match (@tool, thing) {
-    (:strike, :site(id)) => strike(:site(id))
-    (:strike, :link(link)) => strike(:link(link))
-    (:trial | :link, :site(id)) => if @link_start is none {
-      start_link(id)
-    } else {
-      finish_link(id)
-    }
-    else => select(thing)
+  if @tool == :strike and thing.part() is some(part) {
+    strike(part)
+  } else if @is_linking and thing is :site(id) {
+    if @link_start is none { start_link(id) } else { finish_link(id) }
+  } else {
+    select(thing)
   }
 }
 
-pub fn click_emptiest_point() {
-  state.catch_up()
-  click_white_space(additions.emptiest_point(labels.middles))
+pub fn click_white_space(at: Point) {
+  if not @is_adding { let_go() }
+  add([], newest => edits_for_click(newest, at))
 }
 
-pub fn click_white_space(at: Point) {
-  state.catch_up()  // Another tab may have taken the id that looks unused here.
-  (site, area) = (state.diagram.unused_site_id(), state.diagram.unused_area_id())
+pub fn click_emptiest_point() {
+  add([], newest => edits_for_click(newest, additions.emptiest_point(labels.middles)))
+}
+
+fn edits_for_click(diagram: Diagram, at: Point) -> List<Edit> {
   match @tool {
-    :station => add(:site(site), additions.new_station(state.diagram, labels.middles, site, at))
-    :relay => add(:site(site), [additions.new_relay(state.diagram, site, at)])
-    :area => add(:area(area), [additions.new_area(state.diagram, area, at)])
-    else => let_go()
+    :station => additions.new_station(diagram, labels.middles, diagram.unused_site_id(), at)
+    :relay => [additions.new_relay(diagram, diagram.unused_site_id(), at)]
+    :area => [additions.new_area(diagram, diagram.unused_area_id(), at)]
+    else => []
   }
 }
 
 pub fn put_relay_on(link: Link) {
-  // Another tab may have removed the link, moved an end, or taken the next id or name.
-  if not state.catch_up_on([:link(link)]) { return }
-  site = state.diagram.unused_site_id()
-  add(:site(site), [additions.relay_on(state.diagram, labels.middles, link, site)])
+  add([:link(link)], newest => [
+    additions.relay_on(newest, labels.middles, link, newest.unused_site_id()),
+  ])
 }
 
-// If the edits are refused, what was selected stays so.
-fn add(thing: Thing, edits: [Edit]) {
-  state.apply(edits)
-  if not state.is_there(state.hold(thing)) { return }
-  select(thing)
+// Selects the last thing that's added. If the edits are refused, what was selected stays so.
+fn add(shown: [Thing], plan: fn(Diagram) -> List<Edit>) {
+  added = changes.apply_planned(shown, plan).filter_map(added_by).last() else return
+  select(added.thing())
   offer_name()
 }
 
@@ -109,7 +107,7 @@ action offer_name() {
 
 fn strike(part: Part) {
   if can_fail(state.diagram, part) {
-    state.toggle_strike(part)
+    changes.toggle_strike(part)
   } else {
     toasts.show("The recording center can't be struck out.")
   }
@@ -122,24 +120,23 @@ pub fn finish_link(end: SiteId) {
   start = @link_start else return
   @first_end = none
   link = Link.between(start, end) else return
-  state.apply([if @tool == :trial { :try_link(link) } else { :add_link(link) }])
+  changes.apply([if @tool == :trial { :try_link(link) } else { :add_link(link) }])
 }
 
+// If the selection turns out to be gone already, there's nothing to do or to say.
 pub fn remove_selection() {
-  state.catch_up()  // Another tab may have put a different link on trial.
-  thing = @selection else return
-  change: Edit = match thing {
-    :site(id) => :remove_site(id)
-    :link(link) => if state.diagram.trial == link { :discard_trial } else { :remove_link(link) }
-    :area(id) => :remove_area(id)
-  }
-
-  state.apply([change])
+  changes.apply_planned([], newest => match @selection {
+    some(:site(id)) => [:remove_site(id)]
+    some(:link(link)) if newest.trial == link => [:discard_trial]
+    some(:link(link)) => [:remove_link(link)]
+    some(:area(id)) => [:remove_area(id)]
+    none => []
+  })
 }
 
 pub fn move(named: Named, to: Point) {
   match named {
-    :site(id) => state.apply([:move_site(id, to)])
-    :area(id) => state.apply([:move_area(id, to)])
+    :site(id) => changes.apply([:move_site(id, to)])
+    :area(id) => changes.apply([:move_area(id, to)])
   }
 }

@@ -1,12 +1,13 @@
 // What must never happen, as the technician would put it. The other claims hold the code to the
 // definitions of "connected", "short" and "weakness". These would catch a slip in the definitions.
+// Nothing here is ever called. Each function is there for the prover, to state one rule.
 import ./coverage {
   can_pass_on, is_connected, is_short, is_working_hop, is_working_route, reporting_count,
 }
-import ./diagram { AreaId, Diagram, Name, Point }
+import ./diagram { AreaId, Diagram, Edit, Name, Point }
 import ./edit_rules { is_allowed, is_result_of }
 import ./links { Link, Route, SiteId, Walk, center }
-import ./network { Network, Part, can_fail }
+import ./network { Network, Part, can_fail, puts_relay_on }
 import ./weakness { Weakness, is_weakness }
 
 part proofs/harms
@@ -141,7 +142,7 @@ pub proof fn a_relay_on_a_link_changes_nobodys_connection(
 }
 
 // Whichever link it is, and whether or not it takes the relay, the same parts are struck out and
-// the same sites are heard. This is never called.
+// the same sites are heard.
 pub fn asking_for_a_relay_mends_and_breaks_nothing(
   before: Network,
   link: Link,
@@ -163,44 +164,38 @@ pub fn asking_for_a_relay_mends_and_breaks_nothing(
   after
 }
 
-proof fn more_hops_carry_more(
-  worse: Diagram,
-  worse_lost: [Part],
-  better: Diagram,
-  better_lost: [Part],
-  area: AreaId,
-) {
-  require identical(worse.sites, better.sites)
-  require every from: SiteId {
-    every to: SiteId {
-      if can_pass_on(worse, worse_lost, from, to) { can_pass_on(better, better_lost, from, to) }
+// Restoring a part brings back exactly what was there, and loses nothing that was done meanwhile,
+// which may be nothing at all.
+pub fn restoring_keeps_what_was_done(network: Network, part: Part, meanwhile: [Step]) -> Bool {
+  require not network.struck.has(part) and not meanwhile.has(:strike(part))
+  claim result
+
+  var restored = copy network, never_struck = copy network
+  restored.strike(part)
+  for step in meanwhile {
+    invariant identical(restored.diagram, never_struck.diagram)
+    invariant every other: Part {
+      never_struck.struck.has(other) == (other != part and restored.struck.has(other))
     }
+
+    // A struck link is refused a relay, so that step was never done.
+    is_refused =
+      restored.struck.has(part) and step is :change(change) and puts_relay_on(change, part)
+    take_step(edit restored, step)
+    if not is_refused { take_step(edit never_struck, step) }
   }
 
-  claim every site: SiteId {
-    if is_connected(worse, worse_lost, site) { is_connected(better, better_lost, site) }
-  }
-
-  claim reporting_count(worse, worse_lost, area) <= reporting_count(better, better_lost, area)
+  restored.restore(part)
+  restored == never_struck
 }
 
-proof fn route_stays_outside(
-  diagram: Diagram,
-  lost: [Part],
-  group: [SiteId],
-  route: [SiteId],
-  site: SiteId,
-) {
-  require not group.has(center) and is_working_route(diagram, lost, route, site)
-  require every from: SiteId {
-    every to: SiteId {
-      if is_working_hop(diagram, lost, from, to) { group.has(from) == group.has(to) }
-    }
-  }
+// Anything that the technician can do to a network.
+pub type Step = change(Edit) | strike(Part) | restore(Part)
 
-  claim not group.has(site)
-
-  if route.size > 1 {
-    route_stays_outside(diagram, lost, group, route[..route.size - 1], route[route.size - 2])
+fn take_step(edit network: Network, step: Step) {
+  match step {
+    :change(change) => network.apply(change) catch _ {}
+    :strike(part) => network.strike(part)
+    :restore(part) => network.restore(part)
   }
 }

@@ -68,52 +68,7 @@ pub fn Network.apply(edit self, change: Edit) {
   @struck = @struck.filter(part => can_fail(@diagram, part))
 }
 
-fn puts_relay_on(change: Edit, part: Part) -> Bool {
+// This is only for claims, and is kept apart from the code that they check.
+pub fn puts_relay_on(change: Edit, part: Part) -> Bool {
   change is :put_relay_on(link, _, _, _) and part == :link(link)
-}
-
-// These two are never called. Each states a rule about several calls, for the prover.
-
-pub fn restoring_undoes_striking(network: Network, part: Part) -> Bool {
-  require not network.struck.has(part)
-  claim result
-
-  var restored = copy network
-  restored.strike(part)
-  restored.restore(part)
-  restored == network
-}
-
-// Anything that the technician can do to a network.
-pub type Step = change(Edit) | strike(Part) | restore(Part)
-
-pub fn restoring_keeps_what_was_done(network: Network, part: Part, meanwhile: [Step]) -> Bool {
-  require not network.struck.has(part) and not meanwhile.has(:strike(part))
-  claim result
-
-  var restored = copy network, never_struck = copy network
-  restored.strike(part)
-  for step in meanwhile {
-    invariant identical(restored.diagram, never_struck.diagram)
-    invariant every other: Part {
-      never_struck.struck.has(other) == (other != part and restored.struck.has(other))
-    }
-
-    // A struck link is refused a relay, so that step was never done.
-    is_refused =
-      restored.struck.has(part) and step is :change(change) and puts_relay_on(change, part)
-    restored.take_step(step)
-    if not is_refused { never_struck.take_step(step) }
-  }
-
-  restored.restore(part)
-  restored == never_struck
-}
-
-fn Network.take_step(edit self, step: Step) {
-  match step {
-    :change(change) => @apply(change) catch _ {}
-    :strike(part) => @strike(part)
-    :restore(part) => @restore(part)
-  }
 }

@@ -1,7 +1,6 @@
 // The network as it's kept in the browser, where every tab shares it.
 import storage
 import ./history
-import ./network { Network }
 import ./sample { sample }
 import ./things { Snapshot, Stamps }
 

@@ -1,5 +1,51 @@
-// Why a route carries over, in either direction, when a link is given a relay.
+// The lemmas that harms.stet relies on.
 part of harms
+
+// Where every hop that worked still does, every site that was connected still is.
+proof fn more_hops_carry_more(
+  worse: Diagram,
+  worse_lost: [Part],
+  better: Diagram,
+  better_lost: [Part],
+  area: AreaId,
+) {
+  require identical(worse.sites, better.sites)
+  require every from: SiteId {
+    every to: SiteId {
+      if can_pass_on(worse, worse_lost, from, to) { can_pass_on(better, better_lost, from, to) }
+    }
+  }
+
+  claim every site: SiteId {
+    if is_connected(worse, worse_lost, site) { is_connected(better, better_lost, site) }
+  }
+
+  claim reporting_count(worse, worse_lost, area) <= reporting_count(better, better_lost, area)
+}
+
+// A route can't enter a group if no working hop crosses its border.
+proof fn route_stays_outside(
+  diagram: Diagram,
+  lost: [Part],
+  group: [SiteId],
+  route: [SiteId],
+  site: SiteId,
+) {
+  require not group.has(center) and is_working_route(diagram, lost, route, site)
+  require every from: SiteId {
+    every to: SiteId {
+      if is_working_hop(diagram, lost, from, to) { group.has(from) == group.has(to) }
+    }
+  }
+
+  claim not group.has(site)
+
+  if route.size > 1 {
+    route_stays_outside(diagram, lost, group, route[..route.size - 1], route[route.size - 2])
+  }
+}
+
+// The rest shows why a route carries over, in either direction, when a link is given a relay.
 
 // The hops that work are the same, except that those along the link now go by way of the relay.
 spec fn goes_by_relay(before: Diagram, relay: SiteId, after: Diagram, lost: [Part]) -> Bool {

@@ -1,7 +1,7 @@
-import ./diagram { Refusal }
 import ./small_networks { as_saved, random_network }
 import ./model
 import ./network { Part }
+import ./refusals { Refusal }
 import ./sample { link_named, sample, site_named }
 
 test "the first station starts an area, wherever it's put" (at: Point) {

@@ -1,9 +1,10 @@
 // Every way to change the network. Each starts from the newest save, by way of `saves.update`, so
 // no caller has to allow for a tab that has missed another's work.
 import widgets/toasts
-import ./diagram { Diagram, Edit, Refusal }
+import ./diagram { Diagram, Edit }
 import ./history { Direction }
 import ./network { Network, Part }
+import ./refusals { Refusal }
 import ./saves
 import ./state
 import ./things { Snapshot, Thing, added_or_removed, named_by, things_in }

@@ -3,6 +3,7 @@
 import json { Json }
 import ./edit_rules { is_allowed, is_result_of }
 import ./links { Link, SiteId, center }
+import ./refusals { Refusal }
 
 pub const sheet_width = 1000
 pub const sheet_height = 700
@@ -78,19 +79,6 @@ pub type Edit =
   | move_area(AreaId, Point)
   | set_needed(AreaId, Quota)
   | remove_area(AreaId)
-
-pub table Refusal | reason: Str {
-  missing         | "That's no longer in the diagram."
-  taken           | "That's already in the diagram."
-  one_center      | "A network has exactly one recording center."
-  not_a_station   | "Only a station belongs to an area."
-  always_passes   | "Only a station can be end only."
-  already_linked  | "Those two are already linked."
-  ruled_out       | "That link is ruled out."
-  not_built       | "The trial link can't take a relay. Make it permanent first."
-  struck_out      | "A link that's struck out can't take a relay. Restore it first."
-  area_in_use     | "Move or remove this area's stations first."
-}
 
 pub fn Point.squared_distance(self, other: Point) -> Int {
   (@x - other.x).pow(2) + (@y - other.y).pow(2)
@@ -201,6 +189,13 @@ fn Diagram.check_new(self, link: Link) {
   if @links.has(link) { fail Refusal.already_linked }
 }
 
+pub fn Diagram.check_built(self, link: Link) {
+  claim succeeds == @links.has(link)
+
+  if @trial == link { fail Refusal.not_built }
+  if not @links.has(link) { fail Refusal.missing }
+}
+
 // Adding the link that's on trial makes it permanent. This records what's really there, so no
 // ruling can stop it.
 fn Diagram.add_link(edit self, link: Link) {
@@ -212,8 +207,7 @@ fn Diagram.add_link(edit self, link: Link) {
 
 // Like a link that's added, these two record what's really there, so no ruling can stop them.
 fn Diagram.put_relay_on(edit self, link: Link, id: SiteId, name: Name, at: Point) {
-  if @trial == link { fail Refusal.not_built }
-  if not @links.has(link) { fail Refusal.missing }
+  @check_built(link)
   @add_site(id, Site { name, role: :relay, at })
   @links.retain(other => other != link)
   @links.add(Link.between(link.low, id) else panic("the relay isn't new"))

@@ -1,9 +1,10 @@
 // A diagram, and the parts of it that are struck out. A failure is only a mark beside the diagram,
 // so restoring a part has nothing to rebuild and no edit to lose.
 import json { Json }
-import ./diagram { Diagram, Edit, Refusal }
+import ./diagram { Diagram, Edit }
 import ./edit_rules { is_allowed, is_result_of }
 import ./links { Link, SiteId, center }
+import ./refusals { Refusal }
 
 // Something that can fail.
 pub type Part = site(SiteId) | link(Link)
@@ -57,15 +58,15 @@ pub fn Network.apply(edit self, change: Edit) {
     @struck.has(part) == ((old @struck).has(part) and can_fail(@diagram, part))
   }
 
-  // The strike would go with the old link. The trial link has a refusal of its own.
-  if change is :put_relay_on(link, _, _, _)
-      and @struck.has(:link(link))
-      and @diagram.trial != link {
-    fail Refusal.struck_out
-  }
-
+  if change is :put_relay_on(link, _, _, _) { @check_takes_relay(link) }
   @diagram.apply(change)
   @struck = @struck.filter(part => can_fail(@diagram, part))
+}
+
+// The link has to be built, and it has to be working, or its strike would go with it.
+fn Network.check_takes_relay(self, link: Link) {
+  @diagram.check_built(link)
+  if @struck.has(:link(link)) { fail Refusal.struck_out }
 }
 
 // This is only for claims, and is kept apart from the code that they check.

@@ -4,7 +4,7 @@ import widgets/toasts
 import ./areas { Areas }
 import ./changes
 import ./file_menu { FileMenu }
-import ./findings { Headline, StruckOut, WeakPoints }
+import ./findings { HeadlineNote, StruckOut, WeakPointList }
 import ./help { Help }
 import ./history
 import ./inspector { Inspector }
@@ -44,13 +44,13 @@ view Page() {
     </main>
     <aside class="notes" aria-label="Findings" tabindex="-1">
       if saves.unreadable_text is some(text) { <Unreadable text={text}/> }
-      <Headline/>
+      <HeadlineNote/>
       <div class="lists" tabindex="-1">
         // The areas come first, so that their − and + don't move between clicks.
         <Areas/>
         <StruckOut/>
         <SpareRadio/>
-        <WeakPoints/>
+        <WeakPointList/>
         <RuledOut/>
       </div>
     </aside>

@@ -26,9 +26,13 @@ view AreaRow(id: AreaId, area: Area) {
     <span class="area-name">{area.name}</span>
     <span class="quota">
       "needs"
-      <Step id={id} to={Quota.of(area.needed - 1)} aria-label="Need fewer in {area.name}">"−"</Step>
+      <QuotaButton id={id} to={Quota.of(area.needed - 1)} aria-label="Need fewer in {area.name}">
+        "−"
+      </QuotaButton>
       <output>"{area.needed}"</output>
-      <Step id={id} to={Quota.of(area.needed + 1)} aria-label="Need more in {area.name}">"+"</Step>
+      <QuotaButton id={id} to={Quota.of(area.needed + 1)} aria-label="Need more in {area.name}">
+        "+"
+      </QuotaButton>
     </span>
     <p class="detail">
       "{state.coverage.reporting[id]} of {@stations.size} reporting."
@@ -42,7 +46,7 @@ view AreaRow(id: AreaId, area: Area) {
   </li>
 }
 
-view Step(id: AreaId, to: Quota?, children: view(), ...button) {
+view QuotaButton(id: AreaId, to: Quota?, children: view(), ...button) {
   <button
     class="plain"
     disabled={to is none}

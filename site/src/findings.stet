@@ -4,7 +4,7 @@ import ./report { Finding }
 import ./state
 import ./wording { part_name }
 
-pub view Headline() {
+pub view HeadlineNote() {
   live headline = report.headline(state.diagram, state.struck, state.coverage, state.weak_points)
 
   <div class="lead" role="status">
@@ -31,7 +31,7 @@ pub view StruckOut() {
   </section>
 }
 
-pub view WeakPoints() {
+pub view WeakPointList() {
   live all = report.findings(state.diagram, state.struck, state.weak_points)
   live working = @all.filter(finding => not state.struck.has(finding.part))
   live relays = @working.filter(finding => is_relay(finding))

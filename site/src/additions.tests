@@ -1,8 +1,8 @@
-import ./small_networks { as_saved, random_network }
 import ./model
 import ./network { Part }
 import ./refusals { Refusal }
 import ./sample { link_named, sample, site_named }
+import ./small_networks { as_saved, random_network }
 
 test "the first station starts an area, wherever it's put" (at: Point) {
   var diagram = Diagram("Center", at)

@@ -2,10 +2,10 @@
 // and the margin, and compare them with the plain model.
 import test_tabs { BrowserTab, css, open_tab }
 import ./diagram { Diagram }
-import ./small_networks { random_network }
 import ./model
 import ./network { Part }
 import ./page_helpers { name, store_network, text_of }
+import ./small_networks { random_network }
 import ./wording { listed }
 
 with test_tabs

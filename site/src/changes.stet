@@ -7,7 +7,7 @@ import ./network { Network, Part }
 import ./refusals { Refusal }
 import ./saves
 import ./state
-import ./things { Snapshot, Thing, added_or_removed, named_by, things_in }
+import ./things { Thing, added_or_removed, named_by, things_in }
 
 // Makes all of the edits as one step, or else says why not and makes none.
 pub fn apply(edits: [Edit]) { apply_planned(edits.flat_map(named_by), _ => edits) }
@@ -54,11 +54,8 @@ fn make(kind: Kind, shown: [Thing], change: fn(edit Network) fails Refusal) -> i
     if next.network == newest.network { return none }
     history.record(newest, kind == :keystroke)
 
-    // A count would repeat after an undo.
-    next.stamps.renew(
-      to_stamp(kind, newest.network.diagram, next.network.diagram),
-      Random.below(1 << 48),
-    )
+    renewed = to_stamp(kind, newest.network.diagram, next.network.diagram)
+    next.stamps.renew(renewed, Random.below(1 << 48))  // A count would repeat after an undo.
     next
   }) catch refusal {
     toasts.show(refusal.reason)

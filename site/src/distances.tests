@@ -4,7 +4,6 @@ import json
 import random
 import test_tabs { BrowserTab, css, open_tab }
 import ./diagram { AreaId, Point }
-import ./small_networks { random_network }
 import ./links { SiteId }
 import ./model
 import ./network { Network }
@@ -12,6 +11,7 @@ import ./page_helpers {
   click_at, drag, drawn_at, name, open_on_laptop, pull, run, saved_text, store_network, suggested,
   text_of,
 }
+import ./small_networks { random_network }
 import ./suggestions { suggest }
 
 with test_tabs

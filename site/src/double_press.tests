@@ -1,8 +1,8 @@
 // A double click that adds something, and the name that's typed next. test/double_tap.mjs has taps.
 import test_tabs { BrowserTab, css, wait }
 import ./model
-import ./sample { sample }
 import ./page_helpers { bold, name, open_on_laptop, saved_text, text_of }
+import ./sample { sample }
 
 with test_tabs
 

@@ -2,13 +2,13 @@
 import random
 import test_tabs { BoundingBox, BrowserTab, css, wait }
 import ./diagram { Point }
-import ./small_networks { small_diagram }
 import ./links { SiteId }
 import ./network { Network }
 import ./page_helpers {
   Spot, bold, drag, drawn_at, is_inside, name, open_on_laptop, open_on_phone, store_network,
   text_of, window_box,
 }
+import ./small_networks { small_diagram }
 
 with test_tabs
 

@@ -1,9 +1,9 @@
 // What a zoomed sheet shows in its frame, as the focus moves.
 import test_tabs { BoundingBox, BrowserTab, css, open_tab, wait }
-import ./small_networks { random_network }
 import ./page_helpers {
   click_at, ends_of, is_inside, name, open_at_size, store_network, window_box,
 }
+import ./small_networks { random_network }
 
 with test_tabs
 

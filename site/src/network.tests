@@ -1,5 +1,5 @@
-import ./small_networks { random_network }
 import ./sample { link_named, sample, site_named }
+import ./small_networks { random_network }
 
 test "restoring a relay keeps the edits made meanwhile, even to its own name and links" {
   var network = sample(), never_struck = sample()

@@ -13,8 +13,7 @@ import ./tools
 // How many screen pixels a press may wander and still be a click.
 const slack = 6.0
 
-// What's pressed. A name's `middle` is where it was drawn, which near an edge isn't its saved
-// place.
+// A name's `middle` is where it was drawn when pressed. Near an edge, that isn't its saved place.
 pub type Target = white_space | link(Link) | name(named: Named, middle: Point)
 
 fn Target.thing(self) -> Thing? {
@@ -25,7 +24,8 @@ fn Target.thing(self) -> Thing? {
   }
 }
 
-// `x` and `y` are in screen pixels, and `from` is the same point on the sheet.
+// `x` and `y` are in screen pixels, and `from` is the same point on the sheet. `held` is the
+// target's thing, by which a press can tell that it has been removed.
 type Press {
   id: Int,
   x: F64,

@@ -1,13 +1,13 @@
 // "Put a relay on it", from the button to what's drawn and saved.
 import json
 import test_tabs { BrowserTab, css, open_tab }
-import ./small_networks { random_network }
 import ./model
-import ./sample { sample }
 import ./page_helpers {
   bold, click_at, faded, name, open_on_phone, open_wide, saved_text, store_network, strike_out,
   suggested, text_of, toggle,
 }
+import ./sample { sample }
+import ./small_networks { random_network }
 
 with test_tabs
 

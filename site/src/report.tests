@@ -1,7 +1,7 @@
-import ./small_networks { random_network, small_diagram }
 import ./links { Link }
 import ./model
 import ./sample { sample, site_named }
+import ./small_networks { random_network, small_diagram }
 
 // What's said of one of the sample's sites, while these are struck out.
 fn about(name: Str, struck: [Str]) -> Text {

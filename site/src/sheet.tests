@@ -3,8 +3,8 @@ import ./diagram { Area, AreaId, Diagram, Point, Role, Site }
 import ./links { Link, SiteId }
 import ./model
 import ./network { Network }
-import ./sample { sample }
 import ./page_helpers { bold, ends_of, name, store_network, text_of }
+import ./sample { sample }
 
 with test_tabs
 

@@ -1,7 +1,7 @@
 import messages
-import ./small_networks { SiteNumber, SmallQuota, as_saved, random_network, small_diagram }
 import ./model
 import ./sample { sample }
+import ./small_networks { SiteNumber, SmallQuota, as_saved, random_network, small_diagram }
 import ./trial { Verdict }
 
 with Intl = messages.English {}

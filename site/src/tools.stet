@@ -64,6 +64,7 @@ pub fn click(thing: Thing) {
   }
 }
 
+// Even with nothing to add, this brings the page up to date with the newest save.
 pub fn click_white_space(at: Point) {
   if not @is_adding { let_go() }
   add([], newest => edits_for_click(newest, at))

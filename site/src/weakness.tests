@@ -1,5 +1,5 @@
-import ./small_networks { SiteNumber, small_diagram }
 import ./sample { sample, site_named }
+import ./small_networks { SiteNumber, small_diagram }
 
 fn bold_names(struck: [Str]) -> List<Text> {
   diagram = sample().diagram

@@ -1,5 +1,7 @@
 import test_tabs { BrowserTab, css, open_tab }
-import ./page_helpers { is_inside, name, open_at_size, open_on_laptop, showing, window_box }
+import ./page_helpers {
+  bold, draw, faded, is_inside, name, open_at_size, open_on_laptop, showing, text_of, window_box,
+}
 
 with test_tabs
 
@@ -34,6 +36,30 @@ test "striking out the weak relay fades what's behind it, and restoring brings a
 
   tab.click("Restore Sawmill")
   expect showing(tab) == before and tab.count(css(".faded")) == 0
+}
+
+test "README.md's example runs as it's shown there" {
+  tab = open_on_laptop()
+  expect bold(tab) == ["Sawmill"]
+  expect text_of(tab, ".headline")
+    == "Losing Sawmill would leave Cinder Caldera with too few stations."
+
+  tab.click("Strike out Sawmill")
+  expect faded(tab).size == 4 and tab.count(css(".relay.faded")) == 3
+  expect text_of(tab, ".headline") == "Too few stations are reporting from Cinder Caldera."
+
+  draw(tab, "Trial link", "Raven Crag", "Inlet")
+  expect tab.count(css(".faded .name")) == 0
+  expect text_of(tab, ".headline") == "With Sawmill out, every area still has enough stations."
+  expect tab.texts(css(".as-struck, .verdict")) == [
+    "It brings back Cinder Caldera.",
+    "The weakness is gone. Cinder Caldera no longer depends on Sawmill.",
+  ]
+
+  tab.click("Restore Sawmill")
+  expect bold(tab) == []
+  expect text_of(tab, ".headline")
+    == "Once the trial link is built, every area can survive any single failure."
 }
 
 test "on a phone, the page fits and the weak relay is in view and large enough to tap" {
